@@ -1,0 +1,152 @@
+// Settles the spelling of an address, so that duplicates are looked up once.
+//
+// The checkpoint files each answer under its normalized address. So after a change to these rules,
+// any address whose normalized form is different will be looked up again.
+import unicode
+
+// Returns the address as lower-case words with one space between them, without punctuation and with
+// common words abbreviated. The result is empty if the address has no words.
+pub fn normalize(address: Str) -> Text {
+  tested claim normalize(result) == result
+
+  unicode.nfc(abbreviate_all(words_of(fold_case(address))).join(" "))
+}
+
+// ## Case
+
+const dot_above: Char = '\u{307}'
+
+// Removes differences of case, invisible characters, and the two ways to type an accent. Turkish
+// pairs ı with I and i with İ, so all four become i.
+fn fold_case(text: Str) -> Text {
+  var visible = ""
+  for c in unicode.fold_full(text).chars {
+    if not unicode.is_default_ignorable(c) {
+      visible.push_char(if c == 'ı' { 'i' } else { c })
+    }
+  }
+
+  var folded = ""
+  for c in unicode.nfd(visible).chars {
+    if not (c == dot_above and folded.ends_with("i")) { folded.push_char(c) }
+  }
+
+  folded
+}
+
+// ## Spacing and punctuation
+
+type Token = word(Text) | symbol(Char)
+
+// Letters, accents and numbers, in any script.
+fn is_word_char(c: Char) -> Bool { unicode.category(c).label[0] is 'L' | 'M' | 'N' }
+
+// Whitespace only ends a word, so nothing after this step can depend on it.
+fn tokens_of(text: Str) -> List<Token> {
+  var tokens = List<Token>(), word = ""
+  for c in text.chars {
+    if is_word_char(c) {
+      word.push_char(c)
+      continue
+    }
+
+    if not word.is_empty() { tokens.push(:word(replace(edit word, ""))) }
+    if c == '&' { tokens.push(:word("and")) } else if not c.is_space() { tokens.push(:symbol(c)) }
+  }
+
+  if not word.is_empty() { tokens.push(:word(word)) }
+  tokens
+}
+
+// Returns the one word that two words make when this symbol is between them, or none if the symbol
+// just separates them. "3/12" and "3-12" are different houses, and "King's" isn't "King S".
+fn joined(left: Str, symbol: Char, right: Str) -> Text? {
+  if symbol is '\'' | '’' and right == "s" { return "{left}s" }
+
+  is_between_digits = left.bytes.last() is some('0'..='9') and right.get(0) is some('0'..='9')
+  if not is_between_digits { return none }
+  if symbol == '/' { return "{left}/{right}" }
+  if unicode.category(symbol) is :dash_punctuation { "{left}-{right}" } else { none }
+}
+
+fn words_of(text: Str) -> List<Text> {
+  var words = List<Text>(), symbols_since_word = List<Char>()
+  for token in tokens_of(text) {
+    match token {
+      :symbol(symbol) => symbols_since_word.push(symbol)
+      :word(word) => {
+        if words.last() is some(previous)
+            and symbols_since_word is [symbol]
+            and joined(previous, symbol, word) is some(whole) {
+          words[words.size - 1] = whole
+        } else {
+          words.push(word)
+        }
+
+        symbols_since_word.clear()
+      }
+    }
+  }
+
+  words
+}
+
+// ## Abbreviations
+// Words are shortened and never expanded, since "St" may be a street or a saint.
+
+table street_type(word: Str) -> Str? {
+  "avenue" or "ave" or "av" => "ave"
+  "boulevard" or "blvd"     => "blvd"
+  "circle" or "cir"         => "cir"
+  "court" or "ct"           => "ct"
+  "drive" or "dr"           => "dr"
+  "highway" or "hwy"        => "hwy"
+  "lane" or "ln"            => "ln"
+  "parkway" or "pkwy"       => "pkwy"
+  "place" or "pl"           => "pl"
+  "road" or "rd"            => "rd"
+  "square" or "sq"          => "sq"
+  "street" or "st"          => "st"
+  "terrace" or "ter"        => "ter"
+  "way"                     => "way"
+  else                      => none
+}
+
+table compass_letter(word: Str) -> Str? {
+  "north" => "n"
+  "south" => "s"
+  "east"  => "e"
+  "west"  => "w"
+  else    => none
+}
+
+table other_abbreviation(word: Str) -> Str? {
+  "northeast" => "ne"
+  "northwest" => "nw"
+  "southeast" => "se"
+  "southwest" => "sw"
+  "apartment" => "apt"
+  "building"  => "bldg"
+  "floor"     => "fl"
+  "suite"     => "ste"
+  "fort"      => "ft"
+  "mount"     => "mt"
+  "saint"     => "st"
+  else        => none
+}
+
+fn abbreviate(word: Str) -> Str { street_type(word) else other_abbreviation(word) else word }
+
+// Beside a street type, a compass point may be the street's name, so it's left in full: a city can
+// have both a North Street and an N Street.
+fn abbreviate_all(words: [Text]) -> List<Text> {
+  short = words.map(word => "{abbreviate(word)}")
+  List.filled_by(short.size, i => {
+    may_be_name = is_street_type_at(short, i - 1) or is_street_type_at(short, i + 1)
+    if not may_be_name and compass_letter(short[i]) is some(letter) { letter } else { short[i] }
+  })
+}
+
+fn is_street_type_at(words: [Text], index: Int) -> Bool {
+  words.get(index) is some(word) and street_type(word) is not none
+}

@@ -1,0 +1,116 @@
+test normalize {
+  "  12  MAIN Street,\tSpringfield. " => "12 main st springfield"
+  "350 North Fifth Avenue, Suite #4"  => "350 n fifth ave ste 4"
+  "1 Saint John’s Road"               => "1 st johns rd"
+  "Via dell' Orso 2"                  => "via dell orso 2"
+  "Broadway&7th Av"                   => "broadway and 7th ave"
+  "3 / 12 – 14 Smith-Jones Lane"      => "3/12-14 smith jones ln"
+  "Große Straße 5"                    => "grosse strasse 5"
+  "9 Rue de l'E\u{301}glise"          => "9 rue de l église"
+  "İSTİKLAL, KADIKÖY"                 => "istiklal kadiköy"
+  "Haupt\u{ad}weg\u{a0}1"             => "hauptweg 1"
+  "東京都千代田区1-1"                 => "東京都千代田区1-1"
+  " -- , "                            => ""
+  ""                                  => ""
+}
+
+test "different places stay different" {
+  (a, b) = each(
+    ("1 23rd St", "12 3rd St"),
+    ("3/12 Smith St", "3-12 Smith St"),
+    ("3-12 Smith St", "312 Smith St"),
+    ("12½ Elm St", "121/2 Elm St"),
+    ("10 North Street", "10 N Street"),
+    ("10 Avenue South", "10 Avenue S"),
+    ("10 King's Road", "10 King S Road"),
+    ("Calle Peña 1", "Calle Pena 1"),
+  )
+  expect normalize(a) != normalize(b)
+}
+
+// The pieces that the rules treat specially, so that generated addresses often combine them.
+const pieces: List<Text> = [
+  "12",
+  "3",
+  "s",
+  "i",
+  "İ",
+  "ı",
+  "ß",
+  "Σ",
+  "ᾳ",
+  "é",
+  "\u{301}",
+  "\u{307}",
+  "\u{323}",
+  "\u{ad}",
+  "North",
+  "N",
+  "Street",
+  "Saint",
+  "av",
+  "Suite",
+  "Main",
+  "'",
+  "’",
+  "-",
+  "–",
+  "/",
+  "&",
+  ",",
+  ".",
+  " ",
+  " ",
+  " ",
+  " ",
+]
+
+fn text_of(choices: [u8]) -> Text { choices.map(n => pieces[Int(n) % pieces.size]).join("") }
+
+fn expect_settled(text: Str) {
+  normal = normalize(text)
+  expect normalize(normal) == normal
+  expect normalize(unicode.upper(text)) == normal
+  expect normalize(unicode.lower(text)) == normal
+}
+
+test "normalizing again, or changing case, makes no difference" (
+  choices: List<u8>,
+  any_text: Text,
+) {
+  expect_settled(text_of(choices))
+  expect_settled(any_text)
+}
+
+test "that holds for every character of Unicode" {
+  set_time_limit(120s)
+  for code in 0..0x11_0000 {
+    c = Char.of(u32(code)) else continue
+    if unicode.category(c) is :unassigned | :private_use { continue }
+    expect_settled("{c} i{c}1")
+  }
+}
+
+table Gap  | text: Str {
+  space    | " "
+  several  | "   "
+  tab      | "\t"
+  line     | "\r\n"
+  no_break | "\u{a0}"
+  wide     | "\u{3000}"
+}
+
+test "spacing makes no difference" (choices: List<u8>, gap: Gap) {
+  text = text_of(choices)
+  var spaced = text.replace(" ", gap.text)
+  for symbol in ["'", "’", "-", "–", "/", "&", ",", "."] {
+    spaced = spaced.replace(symbol, "{gap.text}{symbol}{gap.text}")
+  }
+
+  expect normalize("{gap.text}{spaced}{gap.text}") == normalize(text)
+}
+
+test "no digit is lost, added or moved" (choices: List<u8>) {
+  text = text_of(choices)
+  expect normalize(text).bytes.filter(b => b.is_digit()) == text.bytes.filter(b => b.is_digit())
+}
