@@ -1,0 +1,121 @@
+// Reads the user's CSV, and writes it back with three more columns.
+import csv
+import unicode
+import ./address
+import ./answers { Answer, Outcome }
+
+const byte_order_mark = "\u{feff}"
+
+// A row has either a normalized address to look up, or the reason that it has none.
+pub type Query = address(Text) | empty_address | extra_cells
+pub data Row { cells: List<Text>, query: Query }
+
+pub data Sheet {
+  header: List<Text>,
+  rows: List<Row>,
+  separator: csv.Separator,
+  has_byte_order_mark: Bool,  // Excel needs the mark to read UTF-8, so the output keeps it.
+}
+
+pub type Problem = no_header | no_such_column(Text) | repeated_column(Text)
+
+Problem is Shown {
+  fn text(self) -> LogLine {
+    match self {
+      :no_header => "there's no header row"
+      :no_such_column(name) => "there's no column named {name} (see --column and --separator)"
+      :repeated_column(name) => "more than one column is named {name}"
+    }
+  }
+}
+
+// ## Reading
+
+// A row's address is its cells in the named columns, in the order that they're named.
+pub fn parse(text: Str, separator: csv.Separator, column_names: [Text]) -> Sheet {
+  // A spreadsheet saves an empty row as a blank line, and skipping it would shift all later rows.
+  var reader = csv.reader_with_blank_lines(text.trim_prefix(byte_order_mark), separator)
+  if not reader.next() { fail Problem.no_header }
+  header = reader.row
+
+  var columns = List<Size>()
+  for name in column_names { columns.push(find_column(header, name)) }
+
+  var rows = List<Row>()
+  while reader.next() {
+    rows.push(Row { cells: reader.row, query: query_of(reader.row, header.size, columns) })
+  }
+
+  Sheet { header, rows, separator, has_byte_order_mark: text.starts_with(byte_order_mark) }
+}
+
+fn find_column(header: [Text], name: Str) -> Size {
+  keys = header.map(heading => unicode.name_key(heading))
+  key = unicode.name_key(name)
+  if keys.count(other => other == key) > 1 { fail Problem.repeated_column(name) }
+  keys.find(key) else fail Problem.no_such_column(name)
+}
+
+fn query_of(cells: [Text], width: Size, columns: [Size]) -> Query {
+  // A separator that wasn't quoted has probably split a cell, so part of the address may be
+  // elsewhere. Looking up the rest could give a place in the wrong town.
+  if cells.size > width { return :extra_cells }
+
+  parts = columns.filter(column => column < cells.size).map(column => copy cells[column])
+  normal = address.normalize(parts.join(", "))
+  if normal.is_empty() { :empty_address } else { :address(normal) }
+}
+
+// ## Writing
+
+pub fn Row.outcome(self, known: Map<Text, Answer>) -> Outcome {
+  match @query {
+    :address(normal) => answers.outcome_of(known.get(normal))
+    :empty_address => :unlocated(:empty_address)
+    :extra_cells => :unlocated(:extra_cells)
+  }
+}
+
+fn outcome_cells(outcome: Outcome) -> List<Text> {
+  match outcome {
+    :located(place) => ["{place.latitude}", "{place.longitude}", ""]
+    :unlocated(reason) => ["", "", "{reason.name}"]
+  }
+}
+
+// The new cells go under their headings, so a short row is padded before them, and a long row's
+// extra cells come after them.
+fn Row.output_cells(self, width: Size, known: Map<Text, Answer>) -> List<Text> {
+  kept = min(@cells.size, width)
+  var cells = copy @cells[..kept]
+  cells.grow_to(width, "")
+  cells.append(outcome_cells(@outcome(known)))
+  cells.extend(@cells[kept..])
+  cells
+}
+
+fn Sheet.output_rows(self, known: Map<Text, Answer>) -> List<List<Text>> {
+  // Every input row is in the output once, in its place, with its own cells and its own outcome.
+  claim result.size == @rows.size
+  claim every i, row in @rows { is_output_for(result[i], row, @header.size, known) }
+
+  @rows.map(row => row.output_cells(@header.size, known))
+}
+
+spec fn is_output_for(output: [Text], row: Row, width: Int, known: Map<Text, Answer>) -> Bool {
+  output.size == max(row.cells.size, width) + 3
+    and (every i, cell in row.cells {
+      output[if i < width { i } else { i + 3 }] == cell
+    })
+    and output[width..width + 3] == outcome_cells(row.outcome(known))
+}
+
+pub fn Sheet.render(self, known: Map<Text, Answer>) -> Text {
+  // `for_people` would alter some of the user's cells, and the new ones can't be formulas.
+  var writer = csv.Writer.for_programs(@separator)
+  writer.write_row(@header + ["latitude", "longitude", "reason"])
+  for cells in @output_rows(known) { writer.write_row(cells) }
+
+  mark = if @has_byte_order_mark { byte_order_mark } else { "" }
+  "{mark}{writer.take_text()}"
+}

@@ -1,0 +1,63 @@
+import ./answers { Coordinates }
+
+fn known_places() -> Map<Text, Answer> {
+  var known = Map<Text, Answer>()
+  known["1 main st"] = :found(Coordinates { latitude: 51.5, longitude: -0.0000001 })
+  known["nowhere"] = :no_match
+  known["junk"] = :rejected
+  known
+}
+
+// The output's lines, for an input whose address is in one column.
+fn output_for(input: Str) -> List<Text> {
+  parse(input, ',', ["address"]).render(known_places()).lines().map(line => "{line}")
+}
+
+test "each row gets its coordinates or a reason" {
+  input = "id, Address\n1,\"1, Main Street\"\n2,Nowhere\n3,junk\n4,?\n5,2 Elm St\n6,1 MAIN ST"
+  expect output_for(input) == [
+    "id, Address,latitude,longitude,reason",
+    "1,\"1, Main Street\",51.5000000,-0.0000001,",
+    "2,Nowhere,,,no_match",
+    "3,junk,,,rejected",
+    "4,?,,,empty_address",
+    "5,2 Elm St,,,pending",
+    "6,1 MAIN ST,51.5000000,-0.0000001,",
+  ]
+}
+
+test "blank, short and long rows keep their places and their cells" {
+  expect output_for("address,id\n\nnowhere\n1 Main St,Springfield,7\n") == [
+    "address,id,latitude,longitude,reason",
+    ",,,,empty_address",
+    "nowhere,,,,no_match",
+    "1 Main St,Springfield,,,extra_cells,7",
+  ]
+}
+
+test "an address can be in several columns" {
+  sheet = parse("City;Street\r\nLeeds;1 Main Street\r\nYork\r\n", ';', ["street", "city"])
+  expect sheet.rows.map(row => row.query) == [:address("1 main st leeds"), :address("york")]
+}
+
+test "the separator and the byte-order mark are kept" {
+  expect parse("\u{feff}\"address\";id\n", ';', ["address"]).render(Map())
+    == "\u{feff}address;id;latitude;longitude;reason\r\n"
+}
+
+test "a file that can't be understood is refused" {
+  expect output_for("") fails Problem.no_header
+  expect output_for("street\n") fails Problem.no_such_column("address")
+  expect output_for("address,ADDRESS\n") fails Problem.repeated_column("address")
+  expect output_for("address\nok\n\"open\n") fails csv.ParseError { line: 3, kind: :unclosed_quote }
+}
+
+test "any cells come out as they went in, in order" (rows: List<(Text, Text)>) {
+  var input = "note,address\n"
+  for (note, place) in rows {
+    input.add("\"{note.replace("\"", "\"\"")}\",\"{place.replace("\"", "\"\"")}\"\n")
+  }
+
+  output = csv.rows(parse(input, ',', ["address"]).render(known_places()), ',')
+  expect output[1..].map(cells => (copy cells[0], copy cells[1])) == rows
+}
