@@ -1,0 +1,70 @@
+// The geocoding service, which speaks Nominatim's search API.
+import json
+import time
+import web
+import ./answers { Answer, Coordinates, Degrees, Latitude, Longitude }
+
+pub type Geocoder { api: web.Client }
+
+// Nominatim's usage policy asks each client to name itself.
+pub fn at(url: Url, take auth: web.Auth? = none) -> Geocoder {
+  headers: List<(Text, Text)> = [("user-agent", "batch-geocode/1")]
+  Geocoder { api: web.Client { site: web.site(url), auth, headers, timeout: 30s } }
+}
+
+// `failed` may go better next time. `refused` won't, until the user mends a setting.
+pub type Verdict = answered(Answer) | throttled | failed(Text) | refused(Text)
+
+// A reply of any kind can ask for a wait.
+pub data Reply { verdict: Verdict, wait: Duration? = none }
+
+// Sends one request.
+pub fn Geocoder.look_up(self, normal_address: Str) -> Reply {
+  // Without `once`, the client would resend on a closed connection, outside the rate limit.
+  // `truncate_body` keeps the Retry-After of a reply whose body breaks off.
+  request = web.Request { effect: :once, truncate_body: true }
+  sent = @api.send("/search?format=json&limit=1&q={normal_address}", request)
+  match sent {
+    :response(response) => {
+      wait = wait_asked_by(response, Clock.now())
+      Reply { verdict: verdict_of(response, wait is not none), wait }
+    }
+    :too_large(429, _) | :truncated(429, _) => Reply { verdict: :throttled }
+    :not_sent(cause) if cause.is_lasting() => Reply { verdict: :refused(sent.describe()) }
+    else => Reply { verdict: :failed(sent.describe()) }
+  }
+}
+
+// A date in Retry-After is by the service's clock, which may be behind this machine's.
+fn wait_asked_by(response: web.Response, now: Moment) -> Duration? {
+  service_now = time.parse_http(response.header("date") else "", now) else now
+  response.retry_after(service_now, limit: forever)
+}
+
+fn verdict_of(response: web.Response, asks_for_wait: Bool) -> Verdict {
+  match response.status {
+    200 => :answered(answer_in(response.body) else return :failed("its reply can't be read"))
+    400 | 414 | 422 => :answered(:rejected)
+    429 => :throttled
+    403 | 503 if asks_for_wait => :throttled
+    408 | 500..=599 => :failed("it replied with status {response.status}")
+    // That includes 404, which means a wrong URL. Taking it for "no match" would spoil every row.
+    else => :refused("it replied with status {response.status}")
+  }
+}
+
+// The body is a list of places, with the best first.
+fn answer_in(body: [u8]) -> Answer? {
+  document = json.parse(body) catch _ { return none }
+  places = try document.root().as_list()
+  best = places.first() else return :no_match
+  latitude = try Latitude.of(try degrees_in(best.at("lat")))
+  longitude = try Longitude.of(try degrees_in(best.at("lon")))
+  :found(Coordinates { latitude, longitude })
+}
+
+// Nominatim puts its numbers in quotes, and some of its imitators don't.
+fn degrees_in(node: json.Node) -> Degrees? {
+  number = try if node.as_text() is some(text) { text.to_float() } else { node.as_float() }
+  Degrees.from_float(number, :half_even)
+}

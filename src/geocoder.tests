@@ -1,0 +1,67 @@
+fn reply_to(status: u16, body: Str = "", headers: [(Str, Str)] = []) -> Reply {
+  with Http = web.FakeHttp { replies: [web.reply(status, body, headers)] } {
+    at("https://geo.example").look_up("1 main st")
+  }
+}
+
+test "the address is escaped in the query" {
+  var http = web.FakeHttp { replies: [web.reply(200, "[]")] }
+  with Http = edit http { _ = at("https://geo.example/v1?key=k").look_up("3/12 peña") }
+  expect http.sent[0].url
+    == "https://geo.example/v1/search?key=k&format=json&limit=1&q=3%2F12%20pe%C3%B1a"
+}
+
+test "the first place is the answer" {
+  place = Coordinates { latitude: 51.5034879, longitude: -180 }
+  body = each(
+    `[{"lat": "51.5034879", "lon": "-180", "name": "x"}, {"lat": "1", "lon": "2"}]`,
+    `[{"lat": 51.503487912, "lon": -1.8e2}]`,
+  )
+  expect reply_to(200, body) == Reply { verdict: :answered(:found(place)) }
+}
+
+test "no match and a rejection are answers too" {
+  expect reply_to(200, "[]").verdict == :answered(:no_match)
+  expect reply_to(each(400, 414, 422)).verdict == :answered(:rejected)
+}
+
+test "a reply that makes no sense is never taken for an answer" {
+  body = each(
+    "",
+    "<html>",
+    "null",
+    "[null]",
+    `{"error": "busy"}`,
+    `[{"lat": "1"}]`,
+    `[{"lat": "1", "lon": "2"`,
+    `[{"lat": "90.1", "lon": "2"}]`,
+    `[{"lat": "1", "lon": "-180.1"}]`,
+    `[{"lat": "NaN", "lon": "1e300"}]`,
+  )
+  expect reply_to(200, body).verdict is :failed(_)
+}
+
+test "a failure that may pass is told from one that won't" {
+  expect reply_to(each(408, 500, 503)).verdict is :failed(_)
+  expect reply_to(each(301, 401, 403, 404), "[]").verdict is :refused(_)
+}
+
+test "throttling comes with the whole wait that was asked for" {
+  expect reply_to(429) == Reply { verdict: :throttled }
+  expect reply_to(429, headers: [("retry-after", "soon")]) == Reply { verdict: :throttled }
+  expect reply_to(each(403, 429, 503), headers: [("retry-after", "604800")])
+    == Reply { verdict: :throttled, wait: 24h * 7 }
+}
+
+test "a wait until a date is measured by the service's clock" {
+  headers: [(Str, Str)] = [
+    ("date", "Sun, 06 Nov 1994 08:49:37 GMT"),
+    ("retry-after", "Sun, 06 Nov 1994 08:51:37 GMT"),
+  ]
+  expect reply_to(429, headers: headers).wait == 2m
+}
+
+test "an answer can ask for a wait too" {
+  expect reply_to(200, "[]", [("retry-after", "3")])
+    == Reply { verdict: :answered(:no_match), wait: 3s }
+}
