@@ -66,6 +66,20 @@ fn query_of(cells: [Text], width: Size, columns: [Size]) -> Query {
   if normal.is_empty() { :empty_address } else { :address(normal) }
 }
 
+// Returns each distinct address once, in the order that they first appear.
+pub fn Sheet.addresses(self) -> Set<Text> {
+  claim every row in @rows {
+    if row.query is :address(normal) { result.has(normal) }
+  }
+
+  var addresses = Set<Text>()
+  for row in @rows {
+    if row.query is :address(normal) { addresses.add(normal) }
+  }
+
+  addresses
+}
+
 // ## Writing
 
 pub fn Row.outcome(self, known: Map<Text, Answer>) -> Outcome {

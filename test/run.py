@@ -1,0 +1,60 @@
+#!/usr/bin/env python3
+"""Runs the built program, $PROGRAM, against a real HTTP server. It starts in an empty folder."""
+import csv
+import http.server
+import json
+import os
+import subprocess
+import threading
+import urllib.parse
+
+lookups = []
+
+
+class Service(http.server.BaseHTTPRequestHandler):
+    """Puts house number N at latitude N / 10,000."""
+
+    protocol_version = "HTTP/1.1"
+    disable_nagle_algorithm = True
+
+    def do_GET(self):
+        address = urllib.parse.parse_qs(urllib.parse.urlsplit(self.path).query)["q"][0]
+        lookups.append(address)
+        body = json.dumps([{"lat": latitude(int(address.split()[0])), "lon": "8"}]).encode()
+        self.send_response(200)
+        self.send_header("Content-Length", str(len(body)))
+        self.end_headers()
+        self.wfile.write(body)
+
+    def log_message(self, *_):
+        pass
+
+
+def latitude(house):
+    return f"{house / 10_000:.7f}"
+
+
+def main():
+    row_count, house_count = 500_000, 1_000
+    spellings = ["{} Main Street, Bern", "{}  MAIN ST BERN", " {} main st., bern"]
+    rows = [[str(i), spellings[i % 3].format(i % house_count)] for i in range(row_count)]
+    with open("in.csv", "w", newline="") as file:
+        csv.writer(file).writerows([["id", "address"]] + rows)
+
+    server = http.server.ThreadingHTTPServer(("127.0.0.1", int(os.environ["PORT"])), Service)
+    threading.Thread(target=server.serve_forever, daemon=True).start()
+    os.environ["GEOCODER_URL"] = os.environ["URL"]
+    command = [os.environ["PROGRAM"], "in.csv", "out.csv", "--rate", "1000"]
+
+    subprocess.run(command, check=True, timeout=120)
+    assert lookups == [f"{house} main st bern" for house in range(house_count)]
+
+    with open("out.csv", newline="") as file:
+        header, *written = csv.reader(file)
+    assert header == ["id", "address", "latitude", "longitude", "reason"]
+    assert written == [
+        row + [latitude(i % house_count), "8.0000000", ""] for i, row in enumerate(rows)
+    ]
+
+
+main()
