@@ -1,4 +1,5 @@
 // What the service can say about an address, and what a row can end up with.
+import json { Json }
 
 // Seven places is about a centimeter.
 pub type Degrees = Decimal(7)
@@ -9,6 +10,7 @@ pub data Coordinates { latitude: Latitude, longitude: Longitude }
 // An answer is final, so its address is never sent again. `rejected` means that the service
 // wouldn't take the address as a query.
 pub type Answer = found(Coordinates) | no_match | rejected
+pub Answer is Json
 
 // Why a row has no coordinates. The output has these names.
 pub type Reason = no_match | rejected | empty_address | extra_cells | pending

@@ -1,0 +1,110 @@
+// The file that lets a later run resume. After its heading, it has a line for each event: a
+// checksum, a space, and the event in JSON. Lines are only added, and each is synced at once.
+import crc
+import io
+import json { Json }
+import ./answers { Answer }
+
+const heading = "geocode checkpoint 1\n"
+
+pub type Event = answered(Answered)
+pub data Answered { address: Text, answer: Answer }
+
+pub Event is Json {
+  tag = :member("event")
+  is_saved = true
+}
+
+// What the events add up to.
+pub data Progress { answers: Map<Text, Answer> = Map() }
+
+fn Progress.apply(edit self, take event: Event) {
+  // No answer is ever forgotten.
+  claim every address, _ in old @answers { @answers.has(address) }
+
+  match event {
+    :answered(answered) => @answers[answered.address] = answered.answer
+  }
+}
+
+// ## The format
+
+pub type Problem = not_a_checkpoint | damaged(line_number: Int) | unknown_event(line_number: Int)
+
+Problem is Shown {
+  fn text(self) -> LogLine {
+    match self {
+      :not_a_checkpoint => "it isn't a checkpoint"
+      :damaged(line_number) => "line {line_number} is damaged, so delete that line to go on"
+      :unknown_event(line_number) => "line {line_number} is from another version of this program"
+    }
+  }
+}
+
+fn checksum(payload: [u8]) -> Text { Int(crc.crc32(0, payload)).hex(8) }
+
+fn line_for(event: Event) -> Text {
+  payload = json.encode(event)
+  "{checksum(payload)} {payload}\n"
+}
+
+fn intact_payload(line: [u8]) -> [u8]? {
+  (sum, some(payload)) = line.cut(' ') else return none
+  if sum == checksum(payload).bytes { payload } else { none }
+}
+
+// `end` is where the last intact line ends.
+data Replayed { progress: Progress, end: Size }
+
+// A crash can only tear the end of the file, which is left out. Damage before an intact line has
+// some other cause, and skipping it would quietly send its address again.
+fn replay(contents: [u8]) -> Replayed {
+  var rest = contents.strip_prefix(heading) else fail Problem.not_a_checkpoint
+  var replayed = Replayed { progress: Progress {}, end: heading.size }
+  var line_number = 1, first_damaged: Int? = none
+  while rest.cut('\n') is (line, some(after)) {
+    rest = after
+    line_number += 1
+    payload = intact_payload(line) else {
+      first_damaged = first_damaged else line_number
+      continue
+    }
+
+    if first_damaged is some(damaged) { fail Problem.damaged(damaged) }
+    event = json.decode<Event>(payload) catch _ { fail Problem.unknown_event(line_number) }
+    replayed.progress.apply(event)
+    replayed.end = contents.size - rest.size
+  }
+
+  replayed
+}
+
+// ## The file
+
+// It holds the file's lock until it's dropped. `progress` only has what's safe on the disk.
+pub unique type Checkpoint { log: io.Appender, pub readonly progress: Progress }
+
+// Creates the file if it's missing. Fails with `busy` if another run has it open.
+pub fn open(path: Path) -> Checkpoint {
+  // The heading appears all at once, so a file without it is someone else's and is left alone.
+  if not io.exists(path) {
+    io.save_new(path, heading) catch io.Error { reason: :exists, .. } {}
+  }
+
+  var log = io.open_appender(path, wait: 0s)
+  Replayed { progress, end } = replay(log.file.read_all())
+  log.cut_to(end)
+  log.sync()  // The last run may have been killed before it synced its last line.
+  Checkpoint { log, progress }
+}
+
+pub fn Checkpoint.record(edit self, take event: Event) {
+  // An event counts only once it's on the disk.
+  claim if succeeds { @log.added == old @log.added + line_for(old event).bytes }
+  claim if succeeds { @log.synced_size == @log.size }
+  claim if fails { identical(@progress, old @progress) }
+
+  @log.add(line_for(event))
+  @log.sync()
+  @progress.apply(event)
+}
