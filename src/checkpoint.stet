@@ -27,6 +27,14 @@ fn Progress.apply(edit self, take event: Event) {
   }
 }
 
+// Returns the addresses that are still to be looked up.
+pub fn Progress.pending(self, addresses: Set<Text>) -> List<Text> {
+  claim every address in result { addresses.has(address) and not @answers.has(address) }
+  claim every address in addresses { @answers.has(address) or result.has(address) }
+
+  addresses.keys().filter(address => not @answers.has(address))
+}
+
 // ## The format
 
 pub type Problem = not_a_checkpoint | damaged(line_number: Int) | unknown_event(line_number: Int)

@@ -10,8 +10,8 @@ import io
 import settings
 import system
 import web
-import ./answers { Answer }
 import ./batch
+import ./checkpoint { Checkpoint }
 import ./geocoder { Geocoder }
 import ./sheet { Sheet }
 
@@ -19,6 +19,7 @@ import ./sheet { Sheet }
 data Options {
   input: cli.File,
   output: cli.File,
+  checkpoint: cli.File?,  // where answers are kept between runs (geocode.checkpoint by default)
   columns: List<Text>,  // a column that has all or part of the address, if it isn't "address"
   separator: Separator = :comma,  // what's between the cells
   rate: batch.Rate = 1,  // the most lookups to send in a second
@@ -64,17 +65,35 @@ fn refuse_overwriting(output: Path, kept: Path, role: Literal) {
   }
 }
 
+fn open_checkpoint(options: Options) -> Checkpoint {
+  path: Path = options.checkpoint?.path() else "geocode.checkpoint"
+  saved = checkpoint.open(path) catch e {
+    fail Failure.cannot_start(match e {
+      io.Error { reason: :busy, .. } => "{path}: another run is using this checkpoint"
+      io.Error(cause) => "{cause}"
+      checkpoint.Problem(problem) => "{path}: {problem}"
+    })
+  }
+
+  refuse_overwriting(options.output.path(), path, "checkpoint")
+  saved
+}
+
 fn run(options: Options) {
   service = configured_geocoder() catch e { fail Failure.cannot_start("{e}") }
   input = read_sheet(options)
   refuse_overwriting(options.output.path(), options.input.path(), "input")
 
-  var known = Map<Text, Answer>(), gave_up: batch.GaveUp? = none
-  batch.look_up_all(service, input.addresses().keys(), options.rate, edit known) catch e {
-    gave_up = e
+  var saved = open_checkpoint(options)
+  var gave_up: batch.GaveUp? = none
+  batch.look_up_all(service, input.addresses(), options.rate, edit saved) catch e {
+    match e {
+      batch.GaveUp(stop) => gave_up = stop
+      io.Error(cause) => fail Failure.cannot_save("can't add to the checkpoint: {cause}")
+    }
   }
 
-  io.save(options.output.path(), input.render(known)) catch e {
+  io.save(options.output.path(), input.render(saved.progress.answers)) catch e {
     fail Failure.cannot_save("can't save the output: {e}")
   }
 

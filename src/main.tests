@@ -1,6 +1,9 @@
 // These tests run the real main on a simulated machine, against a fake service.
+import json
+import tasks
 import server/scenarios {
   CommandResult, FakeResponse, PeerRequest, Peers, peer_address, read_file, run_command, write_file,
+  becomes_true, set_disk_fault, start_command, wait,
 }
 
 with scenarios
@@ -109,5 +112,100 @@ test "nothing is sent or written if the run can't start" {
 test "the service's URL is required" {
   scenarios.run(main, autostart: false, files: [("in", input)], () => {
     expect run_command("in out") == refusal("GEOCODER_URL isn't set")
+  })
+}
+
+// ## Resuming
+
+test "a killed run is resumed without sending anything twice, or too soon" {
+  with_tool(() => {
+    first = start_command("in out")
+    expect becomes_true(1m, () => (read_file("geocode.checkpoint") else "").contains("atlantis"))
+    first.signal(each(:kill, :int))
+    _ = first.wait_for_exit(1s)
+    expect read_file("out") is none
+
+    expect run_command("in out").exit_code == 0
+    expect read_file("out") == full_output
+    expect addresses_sent() == ["1 main st", "atlantis", "2 elm rd"]
+    expect Peers.lookups[2].at - Peers.lookups[1].at >= 1s
+  })
+}
+
+test "after the input is edited, only its new addresses are sent" {
+  with_tool(() => {
+    expect run_command("in out --checkpoint saved").exit_code == 0
+    write_file("in", "address\n3 Oak Ln\n2 elm road\n")
+    expect run_command("in out --checkpoint saved").exit_code == 0
+    expect addresses_sent()[3..] == ["3 oak ln"]
+    expect read_file("out")?.lines().last() == "2 elm road,2.0000000,-0.5000000,"
+  })
+}
+
+test "whatever fails, no recorded address is sent again, and the next run finishes" {
+  with_tool(() => {
+    _ = simulate(() => run_command("in out"))
+
+    // There's never a part of an output, nor one that shows an answer that isn't recorded.
+    recorded = read_file("geocode.checkpoint") else ""
+    if read_file("out") is some(output) {
+      expect output.lines().size == 6 and output.ends_with("\r\n")
+      expect recorded.contains("2 elm rd") or not output.contains("2.0000000")
+    }
+
+    sent_before = Peers.lookups.size
+    expect run_command("in out").exit_code == 0
+    expect read_file("out") == full_output
+    for address in addresses_sent()[sent_before..] {
+      expect not recorded.lines().any(line => line.contains(address) and is_whole_answer(line))
+    }
+  })
+}
+
+fn is_whole_answer(line: Str) -> Bool {
+  line.cut(' ').1 is some(payload)
+    and json.try_decode<checkpoint.Event>(payload) is some(:answered(_))
+}
+
+test "two runs at once never send the same address" {
+  with_tool(() => {
+    runs = simulate(only: [], () => tasks.map_index(2, i => run_command("in out{i}")))
+    expect addresses_sent() == ["1 main st", "atlantis", "2 elm rd"]
+
+    // In some orders, one has finished before the other reaches the checkpoint.
+    for i, run in runs {
+      expect run == refusal(busy_message)
+        or (run.exit_code == 0 and read_file("out{i}") == full_output)
+    }
+  })
+}
+
+const busy_message = "\"geocode.checkpoint\": another run is using this checkpoint"
+
+test "a second run is refused while the first is going" {
+  with_tool(() => {
+    first = start_command("in out")
+    wait(1500ms)
+    expect run_command("in other") == refusal(busy_message)
+    expect first.wait_for_exit(1m) == 0
+  })
+}
+
+test "the lookups stop as soon as an answer can't be recorded" {
+  with_tool(() => {
+    run = start_command("in out")
+    wait(1500ms)
+    set_disk_fault(:full)
+    expect run.wait_for_exit(1m) == 3 and run.stderr().contains("can't add to the checkpoint")
+    expect addresses_sent() == ["1 main st", "atlantis"] and read_file("out") is none
+  })
+}
+
+test "the checkpoint can't be the input or the output" {
+  with_tool(() => {
+    expect run_command("in out --checkpoint in") == refusal("\"in\": it isn't a checkpoint")
+    expect run_command("in out --checkpoint out")
+      == refusal("the output would replace the checkpoint")
+    expect addresses_sent().is_empty() and read_file("in") == input
   })
 }

@@ -8,7 +8,12 @@ import subprocess
 import threading
 import urllib.parse
 
+ROW_COUNT = 500_000
+HOUSE_COUNT = 1_000
+
 lookups = []
+halfway = threading.Event()
+killed = threading.Event()
 
 
 class Service(http.server.BaseHTTPRequestHandler):
@@ -20,6 +25,12 @@ class Service(http.server.BaseHTTPRequestHandler):
     def do_GET(self):
         address = urllib.parse.parse_qs(urllib.parse.urlsplit(self.path).query)["q"][0]
         lookups.append(address)
+        if len(lookups) == HOUSE_COUNT // 2:
+            halfway.set()
+            killed.wait()
+            self.close_connection = True
+            return
+
         body = json.dumps([{"lat": latitude(int(address.split()[0])), "lon": "8"}]).encode()
         self.send_response(200)
         self.send_header("Content-Length", str(len(body)))
@@ -35,9 +46,8 @@ def latitude(house):
 
 
 def main():
-    row_count, house_count = 500_000, 1_000
     spellings = ["{} Main Street, Bern", "{}  MAIN ST BERN", " {} main st., bern"]
-    rows = [[str(i), spellings[i % 3].format(i % house_count)] for i in range(row_count)]
+    rows = [[str(i), spellings[i % 3].format(i % HOUSE_COUNT)] for i in range(ROW_COUNT)]
     with open("in.csv", "w", newline="") as file:
         csv.writer(file).writerows([["id", "address"]] + rows)
 
@@ -46,14 +56,22 @@ def main():
     os.environ["GEOCODER_URL"] = os.environ["URL"]
     command = [os.environ["PROGRAM"], "in.csv", "out.csv", "--rate", "1000"]
 
+    # Only the lookup that was in flight at the kill may be sent again.
+    with subprocess.Popen(command) as first:
+        reached_halfway = halfway.wait(timeout=120)
+        first.kill()
+        killed.set()
+    assert reached_halfway and not os.path.exists("out.csv")
+
     subprocess.run(command, check=True, timeout=120)
-    assert lookups == [f"{house} main st bern" for house in range(house_count)]
+    addresses = [f"{house} main st bern" for house in range(HOUSE_COUNT)]
+    assert lookups == addresses[: HOUSE_COUNT // 2] + addresses[HOUSE_COUNT // 2 - 1 :]
 
     with open("out.csv", newline="") as file:
         header, *written = csv.reader(file)
     assert header == ["id", "address", "latitude", "longitude", "reason"]
     assert written == [
-        row + [latitude(i % house_count), "8.0000000", ""] for i, row in enumerate(rows)
+        row + [latitude(i % HOUSE_COUNT), "8.0000000", ""] for i, row in enumerate(rows)
     ]
 
 
