@@ -2,9 +2,10 @@
 //
 // Only one request is ever in flight. With more, one could be on its way while the service was
 // already asking for a wait.
+import backoff
 import rate_limit
-import ./checkpoint { Answered, Checkpoint }
-import ./geocoder { Geocoder }
+import ./checkpoint { Answered, Checkpoint, Wait }
+import ./geocoder { Geocoder, Reply }
 
 // Lookups a second. A microsecond is the shortest gap that can be timed.
 pub type Rate = Int where 1 <= it <= 1_000_000
@@ -24,16 +25,52 @@ pub fn look_up_all(service: Geocoder, addresses: Set<Text>, rate: Rate, edit sav
   // The turns are evenly spaced, since the service throttles bursts.
   gap = 1s / rate
   with Pace = rate_limit.Limiter.new(rate_limit.WindowLimit { n: 1, per: gap }) {
-    Pace.pause(gap)  // An earlier run may have only just sent a request.
+    // An earlier run may have been asked to wait, or have only just sent a request.
+    owed = saved.progress.remaining_wait(Clock.now())
+    if owed > 0s {
+      Log.line("waiting {owed} more, as the service asked an earlier run to")
+    }
+
+    Pace.pause(owed + gap)
+
     for done, address in pending {
       if done > 0 and done % lookups_per_report == 0 { Log.line("{done} of {pending.size} done") }
-
-      rate_limit.wait_for_turn(Pace) catch _ { panic("nothing cancels the lookups") }
-      match service.look_up(address).verdict {
-        :answered(answer) => saved.record(:answered(Answered { address, answer }))
-        :throttled => fail GaveUp { why: "it asked for a wait" }
-        :failed(why) | :refused(why) => fail GaveUp { why }
-      }
+      look_up(service, address, edit saved)
     }
   }
+}
+
+// Asks about one address for as long as the service throttles it.
+fn look_up(service: Geocoder, address: Str, edit saved: Checkpoint) {
+  var throttles = 0
+  loop {
+    rate_limit.wait_for_turn(Pace) catch _ { panic("nothing cancels the lookups") }
+    reply = service.look_up(address)
+    if reply.verdict is :throttled { throttles += 1 }
+
+    // The wait is recorded first, so that a kill can't keep an answer and lose its wait.
+    if wait_after(reply, throttles) is some(wait) { begin_wait(wait, edit saved) }
+
+    match reply.verdict {
+      :answered(answer) => return saved.record(:answered(Answered { address, answer }))
+      :throttled => {}
+      :failed(why) | :refused(why) => fail GaveUp { why }
+    }
+  }
+}
+
+// A service that keeps throttling gets longer and longer waits, even if it names none.
+fn wait_after(reply: Reply, throttles: Int) -> Duration? {
+  // The wait is never shorter than what was asked for.
+  claim if reply.wait is some(asked) { result is some(wait) and wait >= asked }
+
+  if reply.verdict is not :throttled { return reply.wait }
+  max(reply.wait else 0s, backoff.delay_after(throttles, 1s, 1m))
+}
+
+fn begin_wait(wait: Duration, edit saved: Checkpoint) {
+  Pace.pause(wait)
+  now = Clock.now()
+  saved.record(:wait(Wait { from: now, until: now + wait }))
+  Log.line("the service asked for a wait, so pausing for {wait}")
 }

@@ -7,8 +7,10 @@ import ./answers { Answer }
 
 const heading = "geocode checkpoint 1\n"
 
-pub type Event = answered(Answered)
+pub type Event = answered(Answered) | wait(Wait)
 pub data Answered { address: Text, answer: Answer }
+
+pub data Wait { from: Moment, until: Moment }
 
 pub Event is Json {
   tag = :member("event")
@@ -16,7 +18,7 @@ pub Event is Json {
 }
 
 // What the events add up to.
-pub data Progress { answers: Map<Text, Answer> = Map() }
+pub data Progress { answers: Map<Text, Answer> = Map(), last_wait: Wait? = none }
 
 fn Progress.apply(edit self, take event: Event) {
   // No answer is ever forgotten.
@@ -24,6 +26,7 @@ fn Progress.apply(edit self, take event: Event) {
 
   match event {
     :answered(answered) => @answers[answered.address] = answered.answer
+    :wait(wait) => @last_wait = wait
   }
 }
 
@@ -33,6 +36,16 @@ pub fn Progress.pending(self, addresses: Set<Text>) -> List<Text> {
   claim every address in addresses { @answers.has(address) or result.has(address) }
 
   addresses.keys().filter(address => not @answers.has(address))
+}
+
+// Returns how much of the last wait is left. A clock that has been set back can't make it longer
+// than the whole wait.
+pub fn Progress.remaining_wait(self, now: Moment) -> Duration {
+  claim if @last_wait is some(wait) and now >= wait.from { now + result >= wait.until }
+  claim if @last_wait is some(wait) and now < wait.from { result >= wait.until - wait.from }
+
+  wait = @last_wait else return 0s
+  max(wait.until - max(now, wait.from), 0s)
 }
 
 // ## The format

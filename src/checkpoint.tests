@@ -25,7 +25,22 @@ test "the format stays the same" {
   ]
 }
 
-test "what was recorded is there after a power cut" (events: List<Event>) {
+fn wait_between(from_ms: Int, until_ms: Int) -> Event {
+  :wait(Wait { from: Moment.from_ms(from_ms), until: Moment.from_ms(until_ms) })
+}
+
+test "what's left of a wait" {
+  var progress = Progress {}
+  expect progress.remaining_wait(Moment.epoch()) == 0s
+
+  progress.apply(wait_between(10_000, 40_000))
+  expect [0, 10, 25, 40, 99].map(now => progress.remaining_wait(Moment.from_seconds(now)))
+    == [30s, 30s, 15s, 0s, 0s]
+}
+
+test "what was recorded is there after a power cut" (answers: List<Answered>, wait: (u32, u32)) {
+  var events = answers.map(answered => Event.answered(answered))
+  events.push(wait_between(wait.0, wait.1))
   var expected = Progress {}
   for event in events { expected.apply(event) }
 

@@ -35,10 +35,13 @@ pub fn Geocoder.look_up(self, normal_address: Str) -> Reply {
   }
 }
 
+// A century is as good as forever, and its end is a date that can be saved.
+const longest_wait = 24h * 36_525
+
 // A date in Retry-After is by the service's clock, which may be behind this machine's.
 fn wait_asked_by(response: web.Response, now: Moment) -> Duration? {
   service_now = time.parse_http(response.header("date") else "", now) else now
-  response.retry_after(service_now, limit: forever)
+  response.retry_after(service_now, limit: longest_wait)
 }
 
 fn verdict_of(response: web.Response, asks_for_wait: Bool) -> Verdict {

@@ -13,7 +13,8 @@ with scenarios
 data Lookup { address: Text, at: Moment, authorization: Text? }
 
 // It puts house number N at latitude N, and knows no address without a number.
-shared type Service { lookups: List<Lookup> = [] }
+// It first uses up the responses in `upcoming`.
+shared type Service { lookups: List<Lookup> = [], upcoming: List<FakeResponse> = [] }
 
 Service is Peers {
   fn respond(edit self, request: PeerRequest) -> FakeResponse {
@@ -24,6 +25,8 @@ Service is Peers {
       at: request.at,
       authorization: request.header("authorization"),
     })
+
+    if not @upcoming.is_empty() { return @upcoming.remove(0) }
 
     number = address.cut(' ').0.to_int() else return FakeResponse { body: "[]" }
     FakeResponse { body: "[\{\"lat\": \"{number}\", \"lon\": \"-0.5\"}]" }
@@ -129,6 +132,19 @@ test "a killed run is resumed without sending anything twice, or too soon" {
     expect read_file("out") == full_output
     expect addresses_sent() == ["1 main st", "atlantis", "2 elm rd"]
     expect Peers.lookups[2].at - Peers.lookups[1].at >= 1s
+  })
+}
+
+test "a resumed run waits out what the service asked of the one before" {
+  with_tool(() => {
+    Peers.upcoming = [FakeResponse { status: 429, headers: [("retry-after", "600")] }]
+    first = start_command("in out")
+    wait(4m)
+    first.signal(:kill)
+    _ = first.wait_for_exit(1s)
+
+    expect run_command("in out").exit_code == 0 and read_file("out") == full_output
+    expect 10m <= Peers.lookups[1].at - Peers.lookups[0].at <= 10m + 2s
   })
 }
 
