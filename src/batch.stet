@@ -4,11 +4,17 @@
 // already asking for a wait.
 import backoff
 import rate_limit
-import ./checkpoint { Answered, Checkpoint, Wait }
+import system
+import ./answers { Answer }
+import ./checkpoint { Answered, Checkpoint, Failed, Wait }
 import ./geocoder { Geocoder, Reply }
 
 // Lookups a second. A microsecond is the shortest gap that can be timed.
 pub type Rate = Int where 1 <= it <= 1_000_000
+
+// Together, these outlast an outage of about five minutes.
+const max_tries = 5
+const max_misses_in_a_row = 10
 
 const lookups_per_report = 1000
 
@@ -20,7 +26,7 @@ pub data GaveUp { why: Text }
 // Looks up each address that has no recorded answer, and records the answers as they come.
 pub fn look_up_all(service: Geocoder, addresses: Set<Text>, rate: Rate, edit saved: Checkpoint) {
   pending = saved.progress.pending(addresses)
-  Log.line("{addresses.size} distinct addresses, {pending.size} to look up")
+  Log.line("distinct addresses: {addresses.size}, to look up: {pending.size}")
 
   // The turns are evenly spaced, since the service throttles bursts.
   gap = 1s / rate
@@ -33,16 +39,23 @@ pub fn look_up_all(service: Geocoder, addresses: Set<Text>, rate: Rate, edit sav
 
     Pace.pause(owed + gap)
 
+    var misses = 0
     for done, address in pending {
       if done > 0 and done % lookups_per_report == 0 { Log.line("{done} of {pending.size} done") }
-      look_up(service, address, edit saved)
+
+      // A run of rejections counts too, since a wrong URL can get one for every address.
+      answer = settle(service, address, edit saved)
+      misses = if answer is none or answer is some(:rejected) { misses + 1 } else { 0 }
+      if misses == max_misses_in_a_row {
+        fail GaveUp { why: "{misses} addresses in a row failed or were rejected" }
+      }
     }
   }
 }
 
-// Asks about one address for as long as the service throttles it.
-fn look_up(service: Geocoder, address: Str, edit saved: Checkpoint) {
-  var throttles = 0
+// Asks about one address until it's answered or has failed too often, and records which.
+fn settle(service: Geocoder, address: Str, edit saved: Checkpoint) -> Answer? {
+  var throttles = 0, failures = 0
   loop {
     rate_limit.wait_for_turn(Pace) catch _ { panic("nothing cancels the lookups") }
     reply = service.look_up(address)
@@ -52,9 +65,25 @@ fn look_up(service: Geocoder, address: Str, edit saved: Checkpoint) {
     if wait_after(reply, throttles) is some(wait) { begin_wait(wait, edit saved) }
 
     match reply.verdict {
-      :answered(answer) => return saved.record(:answered(Answered { address, answer }))
+      :answered(answer) => {
+        saved.record(:answered(Answered { address, answer }))
+        return answer
+      }
       :throttled => {}
-      :failed(why) | :refused(why) => fail GaveUp { why }
+      :failed(why) => {
+        failures += 1
+        Log.line("a lookup failed (try {failures} of {max_tries}): {system.unquoted_line(why)}")
+        if failures == max_tries {
+          saved.record(:failed(Failed { address }))
+          return none
+        }
+
+        Pace.pause(backoff.delay_after(failures, 2s, 1m))
+      }
+      :refused(why) => {
+        saved.record(:failed(Failed { address }))
+        fail GaveUp { why }
+      }
     }
   }
 }

@@ -84,3 +84,88 @@ test "a wait that came with a run's last answer holds up the next run" {
   run = run_batch(["a", "b"])
   expect run.sent() == ["b"] and run.arrivals[0].at_ms / 1000 == 300
 }
+
+// ## Failures
+
+fn hang_up() -> List<Step> { [Step { after_ms: latency_ms, action: :close }] }
+
+fn numbered(count: Size) -> List<Text> { List.filled_by(count, i => "{i}") }
+
+test "a failed lookup is tried again after a pause, even on a reused connection" {
+  failure = each(respond(500), respond(200, body: "<html>"), hang_up(), [Step { action: :reset }])
+  run = run_batch(["a", "b"], [respond(200), failure])
+  expect run.sent() == ["a", "b", "b"] and run.gaps() == [0, 2] and run.answered == ["a", "b"]
+}
+
+test "a lookup that gets no reply times out" {
+  run = run_batch(["a"], [[]])
+  expect run.sent() == ["a", "a"] and run.answered == ["a"]
+
+  // The 30 s count from the dial, just before the request arrives, and then there's a 2 s pause.
+  expect 31_990 <= run.arrivals[1].at_ms - run.arrivals[0].at_ms <= 32_010
+}
+
+test "a failure's own wait is kept if it's longer than the pause" {
+  expect run_batch(["a"], [respond(500, "retry-after: 45")]).gaps() == [45]
+}
+
+test "an address that keeps failing is left for the next run" {
+  run = run_batch(["a", "b"], List.filled(5, respond(500)))
+  expect run.sent() == ["a", "a", "a", "a", "a", "b"] and run.gaps() == [2, 4, 8, 16, 0]
+  expect run.answered == ["b"] and run.gave_up is none
+  expect run_batch(["a", "b"]).sent() == ["a"]
+}
+
+test "ten failed addresses in a row end a run, and the next one begins with the others" {
+  run = run_batch(numbered(12), List.filled(60, respond(500)))
+  expect run.arrivals.size == 50 and run.gave_up == "10 addresses in a row failed or were rejected"
+  expect run_batch(numbered(12)).sent() == ["10", "11"] + numbered(10)
+}
+
+test "rejections end a run only if ten come in a row, and are never sent again" {
+  script = List.filled(9, respond(400)) + [respond(200)] + List.filled(10, respond(400))
+  run = run_batch(numbered(21), script)
+  expect run.answered == numbered(20) and run.gave_up is not none
+  expect run_batch(numbered(21)).sent() == ["20"]
+}
+
+test "a refusal ends the run at once" {
+  run = run_batch(["a", "b"], [respond(404)])
+  expect run == Run { ..run, answered: [], gave_up: "it replied with status 404" }
+  expect run.sent() == ["a"]
+}
+
+// ## Any mix of replies
+
+table Move         | status: Int | wait_seconds: Int {
+  answer           | 200         | 0
+  answer_then_wait | 200         | 3
+  reject           | 400         | 0
+  throttle         | 429         | 20
+  overload         | 503         | 5
+  break_down       | 500         | 0
+  refuse           | 401         | 0
+}
+
+test "whatever the service does, it's never asked too soon or after it has answered" (
+  moves: List<Move>,
+) {
+  script = moves.map(
+    move => respond(
+      move.status,
+      if move.wait_seconds > 0 { "retry-after: {move.wait_seconds}" } else { "x-test: 1" },
+    )
+  )
+  run = run_batch(numbered(4), script)
+
+  var answered = List<Text>(), earliest_ms = 0
+  for i, arrival in run.arrivals {
+    expect not answered.has(arrival.address) and arrival.at_ms >= earliest_ms
+
+    move = moves.get(i) else Move.answer
+    if move.status is 200 | 400 { answered.push(arrival.address) }
+    earliest_ms = arrival.at_ms + max(100, latency_ms + move.wait_seconds * 1000)
+  }
+
+  expect run.answered == answered
+}

@@ -7,9 +7,11 @@ import ./answers { Answer }
 
 const heading = "geocode checkpoint 1\n"
 
-pub type Event = answered(Answered) | wait(Wait)
+// `failed` means that a run gave up on an address, which is still to be looked up.
+pub type Event = answered(Answered) | failed(Failed) | wait(Wait)
 pub data Answered { address: Text, answer: Answer }
 
+pub data Failed { address: Text }
 pub data Wait { from: Moment, until: Moment }
 
 pub Event is Json {
@@ -18,7 +20,11 @@ pub Event is Json {
 }
 
 // What the events add up to.
-pub data Progress { answers: Map<Text, Answer> = Map(), last_wait: Wait? = none }
+pub data Progress {
+  answers: Map<Text, Answer> = Map(),
+  failures: Map<Text, Int> = Map(),
+  last_wait: Wait? = none,
+}
 
 fn Progress.apply(edit self, take event: Event) {
   // No answer is ever forgotten.
@@ -26,16 +32,19 @@ fn Progress.apply(edit self, take event: Event) {
 
   match event {
     :answered(answered) => @answers[answered.address] = answered.answer
+    :failed(failed) => @failures.increment(failed.address)
     :wait(wait) => @last_wait = wait
   }
 }
 
-// Returns the addresses that are still to be looked up.
+// Returns the addresses that are still to be looked up. Those that have failed go last, so that a
+// few that always fail can't stop every run before it reaches the others.
 pub fn Progress.pending(self, addresses: Set<Text>) -> List<Text> {
   claim every address in result { addresses.has(address) and not @answers.has(address) }
   claim every address in addresses { @answers.has(address) or result.has(address) }
 
-  addresses.keys().filter(address => not @answers.has(address))
+  unanswered = addresses.keys().filter(address => not @answers.has(address))
+  unanswered.sorted_by(address => @failures.get(address) else 0)
 }
 
 // Returns how much of the last wait is left. A clock that has been set back can't make it longer

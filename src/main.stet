@@ -85,10 +85,10 @@ fn run(options: Options) {
   refuse_overwriting(options.output.path(), options.input.path(), "input")
 
   var saved = open_checkpoint(options)
-  var gave_up: batch.GaveUp? = none
-  batch.look_up_all(service, input.addresses(), options.rate, edit saved) catch e {
+  addresses = input.addresses()
+  batch.look_up_all(service, addresses, options.rate, edit saved) catch e {
     match e {
-      batch.GaveUp(stop) => gave_up = stop
+      batch.GaveUp(stop) => Log.line("giving up on the service: {system.unquoted_line(stop.why)}")
       io.Error(cause) => fail Failure.cannot_save("can't add to the checkpoint: {cause}")
     }
   }
@@ -97,8 +97,12 @@ fn run(options: Options) {
     fail Failure.cannot_save("can't save the output: {e}")
   }
 
-  if gave_up is some(stop) {
-    fail Failure.unfinished("gave up on the service: {system.unquoted_line(stop.why)}")
+  located = input.rows.count(row => row.outcome(saved.progress.answers) is :located(_))
+  Log.line("rows written: {input.rows.size}, with coordinates: {located}")
+
+  pending = saved.progress.pending(addresses).size
+  if pending > 0 {
+    fail Failure.unfinished("addresses still pending: {pending}. Run it again to retry them")
   }
 }
 

@@ -65,7 +65,8 @@ fn refusal(message: Str) -> CommandResult {
 
 test "every row is written, and duplicates are looked up once" {
   with_tool(() => {
-    expect run_command("in out").exit_code == 0
+    report = "distinct addresses: 3, to look up: 3\nrows written: 5, with coordinates: 3\n"
+    expect run_command("in out") == CommandResult { stderr: report }
     expect read_file("out") == full_output
     expect addresses_sent() == ["1 main st", "atlantis", "2 elm rd"]
   })
@@ -145,6 +146,31 @@ test "a resumed run waits out what the service asked of the one before" {
 
     expect run_command("in out").exit_code == 0 and read_file("out") == full_output
     expect 10m <= Peers.lookups[1].at - Peers.lookups[0].at <= 10m + 2s
+  })
+}
+
+test "a run that gives up still writes every row, and the next one finishes" {
+  with_tool(() => {
+    Peers.upcoming = [FakeResponse { body: "[]" }, FakeResponse { status: 401 }]
+    write_file("in", "address\nAtlantis\n1 Main St\n2 Elm Rd\n")
+    run = run_command("in out")
+    expect run.exit_code == 1 and run.stderr.contains("status 401")
+    expect read_file("out")?.lines() == [
+      "address,latitude,longitude,reason",
+      "Atlantis,,,no_match",
+      "1 Main St,,,pending",
+      "2 Elm Rd,,,pending",
+    ]
+
+    expect run_command("in out").exit_code == 0
+    expect addresses_sent() == ["atlantis", "1 main st", "2 elm rd", "1 main st"]
+  })
+}
+
+test "an output that can't be saved costs no lookups" {
+  with_tool(() => {
+    expect run_command("in missing/out").exit_code == 3
+    expect run_command("in out").exit_code == 0 and addresses_sent().size == 3
   })
 }
 
