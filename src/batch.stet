@@ -25,6 +25,8 @@ pub data GaveUp { why: Text }
 
 // Looks up each address that has no recorded answer, and records the answers as they come.
 pub fn look_up_all(service: Geocoder, addresses: Set<Text>, rate: Rate, edit saved: Checkpoint) {
+  claim never uses Geocoder.look_up except [settle]
+
   pending = saved.progress.pending(addresses)
   Log.line("distinct addresses: {addresses.size}, to look up: {pending.size}")
 
@@ -41,6 +43,8 @@ pub fn look_up_all(service: Geocoder, addresses: Set<Text>, rate: Rate, edit sav
 
     var misses = 0
     for done, address in pending {
+      invariant every i in done..pending.size { not saved.progress.answers.has(pending[i]) }
+
       if done > 0 and done % lookups_per_report == 0 { Log.line("{done} of {pending.size} done") }
 
       // A run of rejections counts too, since a wrong URL can get one for every address.
@@ -55,8 +59,26 @@ pub fn look_up_all(service: Geocoder, addresses: Set<Text>, rate: Rate, edit sav
 
 // Asks about one address until it's answered or has failed too often, and records which.
 fn settle(service: Geocoder, address: Str, edit saved: Checkpoint) -> Answer? {
+  // An address is never sent once it has been answered, in an earlier run or in this one.
+  proved require not saved.progress.answers.has(address)
+  claim before Geocoder.look_up(_, sent) {
+    sent == address
+      and every Geocoder.look_up(_, _) returned reply { reply.verdict is not :answered(_) }
+  }
+
+  claim every other, _ in saved.progress.answers {
+    other == address or (old saved.progress.answers).has(other)
+  }
+
+  // Each request takes a turn of its own.
+  claim before Geocoder.look_up(_, _) {
+    Geocoder.look_up.calls.size < rate_limit.wait_for_turn.calls.size
+  }
+
   var throttles = 0, failures = 0
   loop {
+    invariant every other, _ in saved.progress.answers { (old saved.progress.answers).has(other) }
+
     rate_limit.wait_for_turn(Pace) catch _ { panic("nothing cancels the lookups") }
     reply = service.look_up(address)
     if reply.verdict is :throttled { throttles += 1 }

@@ -19,6 +19,10 @@ pub Event is Json {
   is_saved = true
 }
 
+pub spec fn Event.answers(self, address: Str) -> Bool {
+  self is :answered(answered) and answered.address == address
+}
+
 // What the events add up to.
 pub data Progress {
   answers: Map<Text, Answer> = Map(),
@@ -29,6 +33,8 @@ pub data Progress {
 fn Progress.apply(edit self, take event: Event) {
   // No answer is ever forgotten.
   claim every address, _ in old @answers { @answers.has(address) }
+  claim every address, _ in @answers { (old @answers).has(address) or (old event).answers(address) }
+  claim if old event is :answered(answered) { @answers.get(answered.address) == answered.answer }
 
   match event {
     :answered(answered) => @answers[answered.address] = answered.answer
@@ -42,6 +48,9 @@ fn Progress.apply(edit self, take event: Event) {
 pub fn Progress.pending(self, addresses: Set<Text>) -> List<Text> {
   claim every address in result { addresses.has(address) and not @answers.has(address) }
   claim every address in addresses { @answers.has(address) or result.has(address) }
+  claim every i in 0..result.size {
+    every j in 0..i { result[j] != result[i] }
+  }
 
   unanswered = addresses.keys().filter(address => not @answers.has(address))
   unanswered.sorted_by(address => @failures.get(address) else 0)
@@ -133,6 +142,11 @@ pub fn Checkpoint.record(edit self, take event: Event) {
   claim if succeeds { @log.added == old @log.added + line_for(old event).bytes }
   claim if succeeds { @log.synced_size == @log.size }
   claim if fails { identical(@progress, old @progress) }
+
+  // No other address gets an answer.
+  claim every address, _ in @progress.answers {
+    (old @progress.answers).has(address) or (old event).answers(address)
+  }
 
   @log.add(line_for(event))
   @log.sync()

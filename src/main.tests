@@ -119,6 +119,37 @@ test "the service's URL is required" {
   })
 }
 
+// ## The order of writes
+
+// Whether this address's answer has been written, and a sync has succeeded since.
+fn is_checkpointed(address: Str) -> Bool {
+  record = "\"answered\",\"address\":\"{address}\""
+  write =
+    FileControl.append.calls.first_where(call => call.args.data.contains(record)) else return false
+  Disk.sync_yielding.calls.any(
+    sync => sync.start_index > write.start_index and sync.result is some(:done)
+  )
+}
+
+test "each answer is checkpointed before its row is written" {
+  (address, row) =
+    each(("1 main st", "a,1 Main"), ("atlantis", "b,Atlantis"), ("2 elm rd", "e,2 Elm"))
+  with_tool(() => {
+    expect run_command("in out").exit_code == 0
+    expect Disk.write_at.calls.count(write => write.args.data.contains(row)) == 1
+    expect before Disk.write_at(_, _, data) { not data.contains(row) or is_checkpointed(address) }
+  })
+}
+
+test "each answer is checkpointed before the next lookup" {
+  with_tool(() => {
+    expect run_command("in out").exit_code == 0 and Peers.respond.calls.size == 3
+    expect before Peers.respond(_) {
+      Peers.respond.calls.all(earlier => is_checkpointed(earlier.args.request.query["q"]))
+    }
+  })
+}
+
 // ## Resuming
 
 test "a killed run is resumed without sending anything twice, or too soon" {
