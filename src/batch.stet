@@ -66,6 +66,13 @@ fn settle(service: Geocoder, address: Str, edit saved: Checkpoint) -> Answer? {
       and every Geocoder.look_up(_, _) returned reply { reply.verdict is not :answered(_) }
   }
 
+  // The service's answer is always recorded, and only under the address that was sent.
+  claim if succeeds {
+    every Geocoder.look_up(_, _) returned reply {
+      if reply.verdict is :answered(answer) { saved.progress.answers.get(address) == answer }
+    }
+  }
+
   claim every other, _ in saved.progress.answers {
     other == address or (old saved.progress.answers).has(other)
   }

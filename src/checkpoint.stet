@@ -61,6 +61,10 @@ pub fn Progress.pending(self, addresses: Set<Text>) -> List<Text> {
 pub fn Progress.remaining_wait(self, now: Moment) -> Duration {
   claim if @last_wait is some(wait) and now >= wait.from { now + result >= wait.until }
   claim if @last_wait is some(wait) and now < wait.from { result >= wait.until - wait.from }
+  claim result == 0s
+    or (@last_wait is some(wait)
+      and result <= wait.until - wait.from
+      and now + result <= wait.until)
 
   wait = @last_wait else return 0s
   max(wait.until - max(now, wait.from), 0s)
@@ -142,6 +146,10 @@ pub fn Checkpoint.record(edit self, take event: Event) {
   claim if succeeds { @log.added == old @log.added + line_for(old event).bytes }
   claim if succeeds { @log.synced_size == @log.size }
   claim if fails { identical(@progress, old @progress) }
+
+  claim if succeeds and old event is :answered(answered) {
+    @progress.answers.get(answered.address) == answered.answer
+  }
 
   // No other address gets an answer.
   claim every address, _ in @progress.answers {
