@@ -5,6 +5,7 @@
 import backoff
 import rate_limit
 import system
+import tasks
 import ./answers { Answer }
 import ./checkpoint { Answered, Checkpoint, Failed, Wait }
 import ./geocoder { Geocoder, Reply }
@@ -129,6 +130,10 @@ fn wait_after(reply: Reply, throttles: Int) -> Duration? {
 fn begin_wait(wait: Duration, edit saved: Checkpoint) {
   Pace.pause(wait)
   now = Clock.now()
-  saved.record(:wait(Wait { from: now, until: now + wait }))
   Log.line("the service asked for a wait, so pausing for {wait}")
+  saved.record(:wait(Wait { from: now, until: now + wait })) catch e {
+    // The next run won't know of this wait, so this one keeps the checkpoint's lock until it ends.
+    _ = tasks.sleep(wait)
+    fail e
+  }
 }

@@ -180,6 +180,20 @@ test "a resumed run waits out what the service asked of the one before" {
   })
 }
 
+test "a wait that can't be recorded is over before the next run can start" {
+  with_tool(() => {
+    Peers.upcoming = [FakeResponse { status: 429, headers: [("retry-after", "600")] }]
+    first = start_command("in out")
+    wait(500ms)
+    set_disk_fault(:full)
+    expect first.wait_for_exit(1h) == 3
+
+    set_disk_fault(:ok)
+    expect run_command("in out").exit_code == 0
+    expect Peers.lookups[1].at - Peers.lookups[0].at >= 10m
+  })
+}
+
 test "a run that gives up still writes every row, and the next one finishes" {
   with_tool(() => {
     Peers.upcoming = [FakeResponse { body: "[]" }, FakeResponse { status: 401 }]
