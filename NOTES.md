@@ -20,3 +20,43 @@
 5. Every input row is in the output exactly once, in its original order, with the coordinates of
    its own address or the reason that it has none.
 6. An answer is safe in the checkpoint before any output shows it, and before the next lookup.
+
+## Other rules that a user would notice
+
+Addresses
+- The normalized address is what's sent. It's in lower case, keeps its accents, and has English
+  street words shortened ("Street" is "st").
+- Punctuation separates words, except that "&" is "and", "'s" joins its word, and a dash or a slash
+  between digits is kept.
+- A compass point beside a street type isn't shortened, so "North St" and "N St" are two lookups.
+
+The sheet
+- Column names match whatever their case. A name that's missing or repeated stops the run before any
+  lookup, as does invalid CSV or UTF-8.
+- A blank line is a row. A short row is padded, and a long row's extra cells follow the new columns.
+- The output keeps the input's cells, separator and byte-order mark, and its lines end in CR LF.
+  Coordinates are rounded to seven places.
+- The output is saved whole at the end of a run, so an interrupted run leaves the old one. It can't
+  be the input or the checkpoint.
+
+The service
+- One request is in flight at a time, so a slow service is asked less often than `--rate` allows.
+  Requests are evenly spaced, with a tenth added for delays on the way.
+- Throttling is a 429, or a 403 or 503 with Retry-After. It's retried without limit, after the
+  longer of Retry-After and a pause that doubles from 1 s to 1 min. Retry-After is obeyed on any
+  other reply too.
+- 400, 414 and 422 reject the address.
+- Any other 5xx, a 408, an unreadable reply, a lost connection or 30 s with no reply is a failure.
+  An address gets five tries in a run, 2, 4, 8 and 16 s apart.
+- A run gives up after ten addresses in a row fail or are rejected, and at once at any other status
+  (such as 401, 404 or a redirect) or an untrusted certificate. It still writes every row.
+- Addresses that failed in earlier runs are looked up last.
+
+The checkpoint
+- Answers are filed by address alone. So the input can be edited between runs, and several inputs
+  can share a checkpoint, but another service needs a new one.
+- Only one run can use a checkpoint at a time. Runs with different ones don't share a rate or a wait.
+- A reply that's in flight or not yet recorded at a kill is lost, with any wait that it asked for. A
+  run whose disk can't record a wait sits it out before it exits.
+- Between runs, a wait is timed by the machine's date, so setting that forward shortens it.
+- A torn end is dropped. A damaged line elsewhere stops the run, and deleting that line mends it.
