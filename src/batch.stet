@@ -44,6 +44,7 @@ pub fn look_up_all(service: Geocoder, addresses: Set<Text>, rate: Rate, edit sav
 
     var misses = 0
     for done, address in pending {
+      // No address is listed twice, so answering one leaves the later ones unanswered.
       invariant every i in done..pending.size { not saved.progress.answers.has(pending[i]) }
 
       if done > 0 and done % lookups_per_report == 0 { Log.line("{done} of {pending.size} done") }
