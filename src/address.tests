@@ -14,6 +14,44 @@ test normalize {
   ""                                  => ""
 }
 
+test "letters with full stops are one word" {
+  (typed, normal) = each(
+    ("P.O. Box 12, Albany, N.Y.", "po box 12 albany ny"),
+    ("9 U.S. Highway 1", "9 us hwy 1"),
+    ("9 u. s. hwy. 1", "9 us hwy 1"),
+    ("9 U . S . Hwy 1", "9 us hwy 1"),
+    ("9 US Hwy 1", "9 us hwy 1"),
+    ("20 K St. N.W., U.S.A.", "20 k st nw usa"),
+    ("20 K Street Northwest, USA", "20 k st nw usa"),
+    ("100 N.E. 5th St", "100 ne 5th st"),
+    ("N. E. St", "ne st"),
+    ("P.O.Box 7", "po box 7"),
+    ("P.J.'s Pub", "pjs pub"),
+    ("P.J.'s. N. End", "pjs n end"),
+    ("1 King's. N. E. End", "1 kings ne end"),
+    ("N.W..D.C.", "nw dc"),
+    ("U.S.A", "us a"),
+    ("5 North A.V.", "5 north ave"),
+    ("İ.T.Ü.", "it ü"),
+  )
+  expect normalize(typed) == normal
+}
+
+test "other letters stay apart" {
+  (typed, normal) = each(
+    ("100 N. E St", "100 n e st"),
+    ("P.O Box 7", "p o box 7"),
+    ("P O Box 7", "p o box 7"),
+    ("5 John F. Kennedy Blvd.", "5 john f kennedy blvd"),
+    ("12B. N. Main St", "12b n main st"),
+    ("1 King's. N. End", "1 kings n end"),
+    ("Apt. B., N. Miami", "apt b n miami"),
+    ("Apt. B.. N. Miami", "apt b n miami"),
+    ("5 North. E. Main", "5 n e main"),
+  )
+  expect normalize(typed) == normal
+}
+
 test "different places stay different" {
   (a, b) = each(
     ("1 23rd St", "12 3rd St"),

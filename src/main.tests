@@ -72,6 +72,33 @@ test "every row is written, and duplicates are looked up once" {
   })
 }
 
+test "an address is looked up once, with or without full stops after its letters" {
+  with_tool(() => {
+    rows = [
+      `"P.O. Box 12, Albany, N.Y."`,
+      `"PO Box 12, Albany, NY"`,
+      `"1600 Pennsylvania Ave. N.W., Washington, D.C."`,
+      `"1600 Pennsylvania Ave NW, Washington, DC"`,
+    ]
+    write_file("in", "address\n{rows.join("\n")}\n")
+    Peers.upcoming = [
+      FakeResponse { body: `[{"lat": "42", "lon": "-73"}]` },
+      FakeResponse { body: `[{"lat": "38", "lon": "-77"}]` },
+    ]
+
+    run = run_command("in out")
+    expect addresses_sent() == ["po box 12 albany ny", "1600 pennsylvania ave nw washington dc"]
+    expect run.exit_code == 0
+    expect read_file("out")?.lines() == [
+      "address,latitude,longitude,reason",
+      "{rows[0]},42.0000000,-73.0000000,",
+      "{rows[1]},42.0000000,-73.0000000,",
+      "{rows[2]},38.0000000,-77.0000000,",
+      "{rows[3]},38.0000000,-77.0000000,",
+    ]
+  })
+}
+
 test "lookups are spread out at the rate" {
   with_tool(() => {
     expect run_command("in out --rate 4").exit_code == 0
@@ -226,6 +253,31 @@ test "after the input is edited, only its new addresses are sent" {
     expect run_command("in out --checkpoint saved").exit_code == 0
     expect addresses_sent()[3..] == ["3 oak ln"]
     expect read_file("out")?.lines().last() == "2 elm road,2.0000000,-0.5000000,"
+  })
+}
+
+// An earlier version filed "P.O. Box" under "p o box".
+const older_checkpoint: Text = [
+  "geocode checkpoint 1",
+  `fcc2e46d {"event":"answered","address":"p o box 12","answer":{"found":{"latitude":1.0000000,"longitude":0.0000000}}}`,
+  `b15417a3 {"event":"answered","address":"po box 12","answer":{"found":{"latitude":2.0000000,"longitude":0.0000000}}}`,
+  `22ce8b04 {"event":"answered","address":"p o box 9","answer":{"found":{"latitude":3.0000000,"longitude":0.0000000}}}`,
+  "",
+].join("\n")
+
+test "an address whose normalized form has changed is sent once, unless that form is answered" {
+  with_tool(() => {
+    write_file("geocode.checkpoint", older_checkpoint)
+    write_file("in", "address\nP.O. Box 12\nP.O. Box 9\n")
+    for output in ["first", "second"] {
+      expect run_command("in {output}").exit_code == 0
+      expect addresses_sent() == ["po box 9"]
+      expect read_file(output)?.lines() == [
+        "address,latitude,longitude,reason",
+        "P.O. Box 12,2.0000000,0.0000000,",
+        "P.O. Box 9,,,no_match",
+      ]
+    }
   })
 }
 

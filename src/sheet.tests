@@ -40,6 +40,11 @@ test "an address can be in several columns" {
   expect sheet.rows.map(row => row.query) == [:address("1 main st leeds"), :address("york")]
 }
 
+test "letters in different columns aren't joined" {
+  sheet = parse("unit,city\nApt. B.,N. Miami\n", ',', ["unit", "city"])
+  expect sheet.rows.map(row => row.query) == [:address("apt b n miami")]
+}
+
 test "the separator and the byte-order mark are kept" {
   expect parse("\u{feff}\"address\";id\n", ';', ["address"]).render(Map())
     == "\u{feff}address;id;latitude;longitude;reason\r\n"
