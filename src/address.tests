@@ -48,6 +48,7 @@ test "other letters stay apart" {
     ("Apt. B., N. Miami", "apt b n miami"),
     ("Apt. B.. N. Miami", "apt b n miami"),
     ("5 North. E. Main", "5 n e main"),
+    ("J.'s Pub", "j s pub"),
   )
   expect normalize(typed) == normal
 }
@@ -84,6 +85,9 @@ const pieces: List<Text> = [
   "\u{ad}",
   "North",
   "N",
+  "N.",
+  " s.",
+  " İ.",
   "Street",
   "Saint",
   "av",
@@ -125,7 +129,7 @@ test "that holds for every character of Unicode" {
   for code in 0..0x11_0000 {
     c = Char.of(u32(code)) else continue
     if unicode.category(c) is :unassigned | :private_use { continue }
-    expect_settled("{c} i{c}1")
+    expect_settled("{c} i{c}1 a.{c}.")
   }
 }
 
@@ -151,4 +155,65 @@ test "spacing makes no difference" (choices: List<u8>, gap: Gap) {
 test "no digit is lost, added or moved" (choices: List<u8>) {
   text = text_of(choices)
   expect normalize(text).bytes.filter(b => b.is_digit()) == text.bytes.filter(b => b.is_digit())
+}
+
+// ## Letters with full stops
+
+type Letter = u8 where it.is_letter()
+
+test "letters with full stops are the word without them, wherever they are" (
+  letters: (Letter, Letter, List<Letter>),
+  before: List<u8>,
+  after: List<u8>,
+  gap: Gap?,
+) {
+  drawn = "{Char(letters.0)}{Char(letters.1)}{letters.2.map(b => "{Char(b)}").join("")}"
+  space = gap?.text else ""
+
+  // No opening or closing adds a letter to the run, or makes its first letter part of another word.
+  for word in [drawn, "Av", "North"] {
+    dotted = word.char_list().map(c => "{c}{space}.").join(space)
+    for opening in [",", "(", " 12-", " St.", " 12B.", " King's.", " N ", " N..", "&"] {
+      for closing in [",", ".", "'s", "-", "/", "&", "Box", "12", "E,"] {
+        start = "{text_of(before)}{opening}"
+        end = "{closing}{text_of(after)}"
+        expect normalize("{start}{dotted}{end}") == normalize("{start}{word} {end}")
+      }
+    }
+  }
+}
+
+table Word   | typed: Str | normal: Str | is_single_letter: Bool {
+  upper_a    | "A"        | "a"         | true
+  upper_s    | "S"        | "s"         | true
+  lower_z    | "z"        | "z"         | true
+  digit      | "7"        | "7"         | false
+  house      | "12B"      | "12b"       | false
+  possessive | "B's"      | "bs"        | false
+  pair       | "PO"       | "po"        | false
+  accented   | "É"        | "é"         | false
+  greek      | "Σ"        | "σ"         | false
+  shortened  | "North"    | "n"         | false
+}
+
+test "two words are joined exactly when both are single letters with their own full stops" {
+  a = each(Word.all)
+  b = each(Word.all)
+  c = each(Word.all)
+  marks: List<Str> = [" ", ".", "..", ".,", ",.", ","]
+  for after_a in marks {
+    for after_b in marks {
+      for after_c in marks {
+        typed = "{a.typed}{after_a}{b.typed}{after_b}{c.typed}{after_c}"
+        first_gap = expected_gap(a, after_a, b, after_b)
+        second_gap = expected_gap(b, after_b, c, after_c)
+        expect normalize(typed) == "{a.normal}{first_gap}{b.normal}{second_gap}{c.normal}"
+      }
+    }
+  }
+}
+
+fn expected_gap(left: Word, between: Str, right: Word, after: Str) -> Str {
+  are_letters = left.is_single_letter and right.is_single_letter
+  if are_letters and between == "." and after.starts_with(".") { "" } else { " " }
 }
