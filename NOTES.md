@@ -20,14 +20,21 @@
 5. Every input row is in the output exactly once, in its original order, with the coordinates of
    its own address or the reason that it has none.
 6. An answer is safe in the checkpoint before any output shows it, and before the next lookup.
+7. An address whose letters are joined across full stops ("P.O. Box") shares its lookup with the one
+   that has them typed as a single word ("PO Box").
 
 ## Other rules that a user would notice
 
 Addresses
 - The normalized address is what's sent. It's in lower case, keeps its accents, and has English
   street words shortened ("Street" is "st").
-- Punctuation separates words, except that "&" is "and", "'s" joins its word, and a dash or a slash
-  between digits is kept.
+- Punctuation separates words, except that "&" is "and", "'s" joins its word, a dash or a slash
+  between digits is kept, and single letters with full stops are joined, as README.md says.
+- A single letter is one of A to Z, in either case, that is a word by itself, unlike the B of "12B"
+  or the s of "King's". By rule 2, that takes in what differs from one only in case, such as the
+  Turkish İ, and leaves out the S of "Lot 'S.W.'", which differs from "Lot's. W.'" only in spacing.
+- Only one full stop and spacing may come between letters that are joined, so they're never joined
+  across columns. Anything after the last stop is ordinary punctuation, so "P.J.'s" is "PJ's".
 - A compass point beside a street type isn't shortened, so "North St" and "N St" are two lookups.
 
 The sheet
@@ -55,6 +62,8 @@ The service
 The checkpoint
 - Answers are filed by address alone. So the input can be edited between runs, and several inputs
   can share a checkpoint, but another service needs a new one.
+- A checkpoint from an earlier version still opens. An address whose normalized form has changed
+  since then is looked up once under its new form, unless that form already has an answer.
 - Only one run can use a checkpoint at a time. Runs with different ones don't share a rate or a wait.
 - A reply that's in flight or not yet recorded at a kill is lost, with any wait that it asked for. A
   run whose disk can't record a wait sits it out before it exits.

@@ -32,6 +32,13 @@ The input is UTF-8, with a header row. The service has to speak Nominatim's sear
 If it needs a key, put that in the URL's query, or set `GEOCODER_TOKEN` to a bearer token, which is
 only sent over https or to this machine.
 
+Two or more single letters in a row, each followed by a full stop, are read as one word, so
+"P.O. Box 12" and "PO Box 12" share a lookup. That has two limits:
+
+- A letter without its own full stop isn't joined, since "N. E St" isn't "NE St". So "P.O Box" stays
+  apart from "PO Box".
+- Spacing between the letters makes no difference, so "N. E. St" is read as "NE St".
+
 | Reason | Why the row has no coordinates |
 |-|-|
 | `no_match` | The service doesn't know the address |
@@ -60,6 +67,7 @@ Only tested:
 
 - Normalizing twice, or changing case or spacing, makes no difference. That's tried on generated
   addresses, and the first two on every assigned Unicode character.
+- Letters with full stops normalize as the word without them does, and no other letters are joined.
 - The rate, waits and retries, against a scripted service on a simulated clock.
 - Resuming after a kill, a power cut or a failing disk, and two runs at once.
 - Each answer is on the disk before its row is written, and before the next lookup.

@@ -69,18 +69,42 @@ fn joined(left: Str, symbol: Char, right: Str) -> Text? {
   if unicode.category(symbol) is :dash_punctuation { "{left}-{right}" } else { none }
 }
 
+// If the tokens begin with two or more letters that each have a full stop, as in "P.O.", returns
+// those letters as one word.
+fn dotted_word(tokens: [Token]) -> Text? {
+  var letters = ""
+  for pair in tokens.chunks(2) {
+    [:word(word), :symbol('.')] = pair else break
+    if word.bytes is not ['a'..='z'] { break }
+    letters.add(word)
+  }
+
+  if letters.size >= 2 { letters } else { none }
+}
+
 fn words_of(text: Str) -> List<Text> {
-  var words = List<Text>(), symbols_since_word = List<Char>()
-  for token in tokens_of(text) {
-    match token {
-      :symbol(symbol) => symbols_since_word.push(symbol)
+  tokens = tokens_of(text)
+  var words = List<Text>(), symbols_since_word = List<Char>(), at = 0
+  while at < tokens.size {
+    match tokens[at] {
+      :symbol(symbol) => {
+        symbols_since_word.push(symbol)
+        at += 1
+      }
       :word(word) => {
+        // This comes before dotted letters, since the s of "King's. N." isn't a word by itself.
         if words.last() is some(previous)
             and symbols_since_word is [symbol]
             and joined(previous, symbol, word) is some(whole) {
           words[words.size - 1] = whole
+          at += 1
+        } else if dotted_word(tokens[at..]) is some(letters) {
+          // The last stop is used up too, so that "P.J.'s" is "PJ's".
+          at += 2 * letters.size
+          words.push(letters)
         } else {
           words.push(word)
+          at += 1
         }
 
         symbols_since_word.clear()
