@@ -2,13 +2,7 @@
 
 ## Open questions about the spec
 
-- **Which service is it?** The spec names none, so the program speaks Nominatim's search API. Only
-  src/geocoder.stet knows that.
-- **Does "differ only in spacing" cover a space inside a word or a number?** It's taken not to, since
-  "1 23rd St" and "12 3rd St" are different places. It covers the amount and kind of whitespace
-  between words, and any whitespace at the ends or beside punctuation.
-- **Is a throttling reply, a server error or a timeout an answer?** It's taken not to be, so that
-  address is sent again. Coordinates, "no match" and a rejection of the address are answers.
+None.
 
 ## Rules that must always hold
 
@@ -28,6 +22,9 @@
 Addresses
 - The normalized address is what's sent. It's in lower case, keeps its accents, and has English
   street words shortened ("Street" is "st").
+- A space inside a word or a number is a real difference, since "1 23rd St" and "12 3rd St" are
+  different places. "Spacing" is the amount and kind of whitespace between words, and any whitespace
+  at the ends or beside punctuation.
 - Punctuation separates words, except that "&" is "and", "'s" joins its word, a dash or a slash
   between digits is kept, and single letters with full stops are joined, as README.md says.
 - A single letter is one of A to Z, in either case, that is a word by itself, unlike the B of "12B"
@@ -47,6 +44,9 @@ The sheet
   be the input or the checkpoint.
 
 The service
+- It speaks Nominatim's search API.
+- Throttling, a server error or a timeout isn't an answer, so that address is sent again.
+  Coordinates, "no match" and a rejection of the address are answers.
 - One request is in flight at a time, so a slow service is asked less often than `--rate` allows.
   Requests are evenly spaced, with a tenth added for delays on the way.
 - Throttling is a 429, or a 403 or 503 with Retry-After. It's retried without limit, after the
