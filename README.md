@@ -67,7 +67,7 @@ Only tested:
 
 - Normalizing twice, or changing case or spacing, makes no difference. That's tried on generated
   addresses, and the first two on every assigned Unicode character.
-- Letters with full stops normalize as the word without them does, and no other letters are joined.
+- Single letters with full stops normalize as the word without them does, within the limits above.
 - The rate, waits and retries, against a scripted service on a simulated clock.
 - Resuming after a kill, a power cut or a failing disk, and two runs at once.
 - Each answer is on the disk before its row is written, and before the next lookup.

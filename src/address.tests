@@ -53,6 +53,11 @@ test "other letters stay apart" {
   expect normalize(typed) == normal
 }
 
+test "an s after an opening quote joins the word before, since spacing can't tell it from King's" {
+  expect normalize(each("Lot 'S.W.'", "Lot's. W.'")) == "lots w"
+  expect normalize("Lot 'N.W.'") == "lot nw"
+}
+
 test "different places stay different" {
   (a, b) = each(
     ("1 23rd St", "12 3rd St"),
