@@ -72,6 +72,10 @@ pub fn Sheet.addresses(self) -> Set<Text> {
     if row.query is :address(normal) { result.has(normal) }
   }
 
+  claim every normal in result {
+    any row in @rows { row.query == :address(normal) }
+  }
+
   var addresses = Set<Text>()
   for row in @rows {
     if row.query is :address(normal) { addresses.add(normal) }
@@ -121,7 +125,21 @@ spec fn is_output_for(output: [Text], row: Row, width: Int, known: Map<Text, Ans
     and (every i, cell in row.cells {
       output[if i < width { i } else { i + 3 }] == cell
     })
-    and output[width..width + 3] == outcome_cells(row.outcome(known))
+    and shows_answer(output[width..width + 3], row.query, known)
+}
+
+// The three new cells have the coordinates of the row's own address, or else the reason for none.
+spec fn shows_answer(added: [Text], query: Query, known: Map<Text, Answer>) -> Bool {
+  match query {
+    :address(normal) => match known.get(normal) {
+      some(:found(place)) => added == ["{place.latitude}", "{place.longitude}", ""]
+      some(:no_match) => added == ["", "", "no_match"]
+      some(:rejected) => added == ["", "", "rejected"]
+      none => added == ["", "", "pending"]
+    }
+    :empty_address => added == ["", "", "empty_address"]
+    :extra_cells => added == ["", "", "extra_cells"]
+  }
 }
 
 pub fn Sheet.render(self, known: Map<Text, Answer>) -> Text {
