@@ -15,6 +15,7 @@ pub data Sheet {
   rows: List<Row>,
   separator: csv.Separator,
   has_byte_order_mark: Bool,  // Excel needs the mark to read UTF-8, so the output keeps it.
+  columns: List<Size>,        // where the parts of each address are
 }
 
 pub type Problem = no_header | no_such_column(Text) | repeated_column(Text)
@@ -33,8 +34,26 @@ Problem is Shown {
 
 // A row's address is its cells in the named columns, in the order that they're named.
 pub fn parse(text: Str, separator: csv.Separator, column_names: [Text]) -> Sheet {
+  // The header and the rows are the file's records, in order, with none left over.
+  claim if succeeds { result.is_read_from(text) and result.separator == separator }
+
+  // Each row's query comes from its own cells, in the columns that were named.
+  claim if succeeds {
+    result.columns.size == column_names.size and every i, name in column_names {
+      result.header.get(result.columns[i]) is some(heading)
+        and unicode.name_key(heading) == unicode.name_key(name)
+    }
+  }
+
+  claim if succeeds {
+    every row in result.rows {
+      row.query == query_of(row.cells, result.header.size, result.columns)
+    }
+  }
+
   // A spreadsheet saves an empty row as a blank line, and skipping it would shift all later rows.
-  var reader = csv.reader_with_blank_lines(text.trim_prefix(byte_order_mark), separator)
+  body = text.trim_prefix(byte_order_mark)
+  var reader = csv.reader_with_blank_lines(body, separator)
   if not reader.next() { fail Problem.no_header }
   header = reader.row
 
@@ -43,13 +62,37 @@ pub fn parse(text: Str, separator: csv.Separator, column_names: [Text]) -> Sheet
 
   var rows = List<Row>()
   while reader.next() {
+    invariant reader.is_exact() and reader.separator_byte() == separator
+    invariant reader.remaining() == csv.after_records(body, separator, true, rows.size + 1)
+    invariant every i, row in rows { is_record_at(body, separator, i + 1, row.cells) }
+
     rows.push(Row { cells: reader.row, query: query_of(reader.row, header.size, columns) })
   }
 
-  Sheet { header, rows, separator, has_byte_order_mark: text.starts_with(byte_order_mark) }
+  Sheet { header, rows, separator, has_byte_order_mark: text.starts_with(byte_order_mark), columns }
+}
+
+pub spec fn Sheet.is_read_from(self, text: [u8]) -> Bool {
+  body = csv.without_bom(text, true)
+  @has_byte_order_mark == text.starts_with("\u{feff}")
+    and is_record_at(body, @separator, 0, @header)
+    and (every i, row in @rows { is_record_at(body, @separator, i + 1, row.cells) })
+    and csv.after_records(body, @separator, true, @rows.size + 1) == ""
+}
+
+// Records are counted from 0, and a blank line is one of them.
+spec fn is_record_at(text: [u8], separator: u8, index: Int, cells: [Text]) -> Bool {
+  csv.is_next_row(cells, csv.after_records(text, separator, true, index), separator, true)
 }
 
 fn find_column(header: [Text], name: Str) -> Size {
+  // It's the only column with that name.
+  claim if succeeds {
+    result < header.size and every i, heading in header {
+      (unicode.name_key(heading) == unicode.name_key(name)) == (i == result)
+    }
+  }
+
   keys = header.map(heading => unicode.name_key(heading))
   key = unicode.name_key(name)
   if keys.count(other => other == key) > 1 { fail Problem.repeated_column(name) }
@@ -57,13 +100,33 @@ fn find_column(header: [Text], name: Str) -> Size {
 }
 
 fn query_of(cells: [Text], width: Size, columns: [Size]) -> Query {
+  claim (result is :extra_cells) == (cells.size > width)
+  claim if result is :empty_address { address.normalize(address_in(cells, columns)) == "" }
+  claim if result is :address(normal) {
+    normal != "" and normal == address.normalize(address_in(cells, columns))
+  }
+
   // A separator that wasn't quoted has probably split a cell, so part of the address may be
   // elsewhere. Looking up the rest could give a place in the wrong town.
   if cells.size > width { return :extra_cells }
 
-  parts = columns.filter(column => column < cells.size).map(column => copy cells[column])
-  normal = address.normalize(parts.join(", "))
+  normal = address.normalize(address_in(cells, columns))
   if normal.is_empty() { :empty_address } else { :address(normal) }
+}
+
+// A short row may lack some of the columns.
+fn address_in(cells: [Text], columns: [Size]) -> Text {
+  claim result == named_cells(cells, columns).join(", ")
+
+  columns.filter(column => column < cells.size).map(column => copy cells[column]).join(", ")
+}
+
+spec fn named_cells(cells: [Text], columns: [Size]) -> List<Text> {
+  claim result == columns.filter(column => column < cells.size).map(column => cells[column])
+
+  column = columns.last() else return []
+  named_cells(cells, columns[..columns.size - 1])
+    + if cells.get(column) is some(cell) { [cell] } else { [] }
 }
 
 // Returns each distinct address once, in the order that they first appear.
