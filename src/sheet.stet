@@ -175,24 +175,28 @@ fn Row.output_cells(self, width: Size, known: Map<Text, Answer>) -> List<Text> {
   cells
 }
 
-fn Sheet.output_rows(self, known: Map<Text, Answer>) -> List<List<Text>> {
+fn Sheet.output_table(self, known: Map<Text, Answer>) -> List<List<Text>> {
   // Every input row is in the output once, in its place, with its own cells and its own outcome.
-  claim result.size == @rows.size
-  claim every i, row in @rows { is_output_for(result[i], row, @header.size, known) }
+  claim result.size == @rows.size + 1
+  claim result[0] == @header + ["latitude", "longitude", "reason"]
+  claim every i, row in @rows { is_output_for(result[i + 1], row, @header.size, known) }
 
-  @rows.map(row => row.output_cells(@header.size, known))
+  var table: List<List<Text>> = [@header + ["latitude", "longitude", "reason"]]
+  for row in @rows { table.push(row.output_cells(@header.size, known)) }
+  table
 }
 
-spec fn is_output_for(output: [Text], row: Row, width: Int, known: Map<Text, Answer>) -> Bool {
+spec fn is_output_for(output: [List<u8>], row: Row, width: Int, known: Map<Text, Answer>) -> Bool {
   output.size == max(row.cells.size, width) + 3
     and (every i, cell in row.cells {
       output[if i < width { i } else { i + 3 }] == cell
     })
+    and (every i in row.cells.size..width { output[i] == "" })
     and shows_answer(output[width..width + 3], row.query, known)
 }
 
 // The three new cells have the coordinates of the row's own address, or else the reason for none.
-spec fn shows_answer(added: [Text], query: Query, known: Map<Text, Answer>) -> Bool {
+spec fn shows_answer(added: [List<u8>], query: Query, known: Map<Text, Answer>) -> Bool {
   match query {
     :address(normal) => match known.get(normal) {
       some(:found(place)) => added == ["{place.latitude}", "{place.longitude}", ""]
@@ -206,11 +210,33 @@ spec fn shows_answer(added: [Text], query: Query, known: Map<Text, Answer>) -> B
 }
 
 pub fn Sheet.render(self, known: Map<Text, Answer>) -> Text {
+  claim @is_written_as(result, known)
+
+  // No line of the file is blank, or is anything but a row.
+  claim csv.is_written_table(csv.without_bom(result, true), @output_table(known), @separator, false)
+
   // `for_people` would alter some of the user's cells, and the new ones can't be formulas.
   var writer = csv.Writer.for_programs(@separator)
-  writer.write_row(@header + ["latitude", "longitude", "reason"])
-  for cells in @output_rows(known) { writer.write_row(cells) }
+  table = @output_table(known)
+  for done, cells in table {
+    invariant not writer.escapes_formulas() and writer.separator_byte() == @separator
+    invariant csv.is_written_table(writer.pending_text(), table[..done], @separator, false)
 
+    spec before = writer.pending_text()
+    writer.write_row(cells)
+    proof csv.written_table_grows(writer.pending_text(), before, table, done, writer)
+  }
+
+  proof csv.written_table_reads_back(writer.pending_text(), table, @separator, false)
   mark = if @has_byte_order_mark { byte_order_mark } else { "" }
   "{mark}{writer.take_text()}"
+}
+
+// What a reader of CSV finds in the output.
+pub spec fn Sheet.is_written_as(self, text: [u8], known: Map<Text, Answer>) -> Bool {
+  table = csv.table_of(csv.without_bom(text, true), @separator)
+  text.starts_with("\u{feff}") == @has_byte_order_mark
+    and table.size == @rows.size + 1
+    and table[0] == @header + ["latitude", "longitude", "reason"]
+    and every i, row in @rows { is_output_for(table[i + 1], row, @header.size, known) }
 }
