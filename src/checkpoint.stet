@@ -1,5 +1,7 @@
 // The file that lets a later run resume. After its heading, it has a line for each event: a
 // checksum, a space, and the event in JSON. Lines are only added, and each is synced at once.
+part proofs/checkpoint
+
 import crc
 import io
 import json { Json }
@@ -30,11 +32,33 @@ pub data Progress {
   last_wait: Wait? = none,
 }
 
+// Each address has its latest answer among these events, and the wait is their latest too.
+pub spec fn Progress.sums_up(self, events: [Event]) -> Bool {
+  (every address: Text { @answers.get(address) == last_answer_in(events, address) })
+    and @last_wait == last_wait_in(events)
+}
+
+spec fn last_answer_in(events: [Event], address: Str) -> Answer? {
+  event = try events.last()
+  if event is :answered(answered) and answered.address == address { return answered.answer }
+  last_answer_in(events[..events.size - 1], address)
+}
+
+spec fn last_wait_in(events: [Event]) -> Wait? {
+  event = try events.last()
+  if event is :wait(wait) { wait } else { last_wait_in(events[..events.size - 1]) }
+}
+
 fn Progress.apply(edit self, take event: Event) {
   // No answer is ever forgotten.
   claim every address, _ in old @answers { @answers.has(address) }
   claim every address, _ in @answers { (old @answers).has(address) or (old event).answers(address) }
   claim if old event is :answered(answered) { @answers.get(answered.address) == answered.answer }
+  claim every address: Text {
+    (old event).answers(address) or @answers.get(address) == (old @answers).get(address)
+  }
+
+  claim @last_wait == if old event is :wait(wait) { some(wait) } else { old @last_wait }
 
   match event {
     :answered(answered) => @answers[answered.address] = answered.answer
@@ -87,25 +111,92 @@ Problem is Shown {
 fn checksum(payload: [u8]) -> Text { Int(crc.crc32(0, payload)).hex(8) }
 
 fn line_for(event: Event) -> Text {
+  claim result.ends_with("\n")
+  claim not result.bytes[..result.size - 1].has('\n')
+  claim stands_for(result.bytes[..result.size - 1], event)
+
   payload = json.encode(event)
   "{checksum(payload)} {payload}\n"
 }
 
 fn intact_payload(line: [u8]) -> [u8]? {
+  claim (result is not none) == is_intact(line)
+  claim if result is some(payload) { payload == payload_of(line) }
+
   (sum, some(payload)) = line.cut(' ') else return none
   if sum == checksum(payload).bytes { payload } else { none }
 }
 
+spec fn payload_of(line: [u8]) -> [u8] { line.cut(' ').1 else [] }
+
+spec fn is_intact(line: [u8]) -> Bool {
+  opaque
+  line.cut(' ') is (sum, some(payload)) and sum == Int(crc.crc32_of(0, payload)).hex(8).bytes
+}
+
+spec fn stands_for(line: [u8], event: Event) -> Bool {
+  opaque
+  text = json.unmarked(payload_of(line))
+  is_intact(line) and is_utf8(text) and json.means(text, event)
+}
+
+// The lines that have their line breaks, without those.
+spec fn whole_lines(text: [u8]) -> [[u8]] {
+  opaque
+  parts = text.parts('\n')
+  parts[..parts.size - 1]
+}
+
+// The file is the heading and then a whole line for each event, and nothing else.
+pub spec fn is_file_of(contents: [u8], events: [Event]) -> Bool {
+  contents.starts_with(heading)
+    and contents.last() == '\n'
+    and whole_lines(contents[heading.size..]).size == events.size
+    and every i, event in events { stands_for(whole_lines(contents[heading.size..])[i], event) }
+}
+
 // `end` is where the last intact line ends.
-data Replayed { progress: Progress, end: Size }
+data Replayed { progress: Progress, end: Size, events: ProofOnly<List<Event>> = proof_only([]) }
 
 // A crash can only tear the end of the file, which is left out. Damage before an intact line has
 // some other cause, and skipping it would quietly send its address again.
 fn replay(contents: [u8]) -> Replayed {
+  spec lines = whole_lines(contents.strip_prefix(heading) else [])
+
+  // What it keeps is a whole checkpoint, and it only drops lines that aren't intact.
+  claim if succeeds {
+    result.end <= contents.size
+      and is_file_of(contents[..result.end], result.events)
+      and result.progress.sums_up(result.events)
+  }
+
+  claim if succeeds {
+    result.events.size <= lines.size
+      and every i in result.events.size..lines.size { not is_intact(lines[i]) }
+  }
+
+  // No line is misread.
+  claim if succeeds { are_read_as(lines, result.events) }
+
+  claim if contents.starts_with(heading) and are_readable(lines) { succeeds }
+
   var rest = contents.strip_prefix(heading) else fail Problem.not_a_checkpoint
   var replayed = Replayed { progress: Progress {}, end: heading.size }
   var line_number = 1, first_damaged: Int? = none
   while rest.cut('\n') is (line, some(after)) {
+    invariant 1 <= line_number <= lines.size + 1 and whole_lines(rest) == lines[line_number - 1..]
+    invariant replayed.end <= contents.size - rest.size
+      and rest == contents[contents.size - rest.size..]
+    invariant replayed.events.size <= line_number - 1
+    invariant (first_damaged is none) == (replayed.events.size == line_number - 1)
+    invariant first_damaged is not none or replayed.end == contents.size - rest.size
+    invariant every i in replayed.events.size..line_number - 1 { not is_intact(lines[i]) }
+    invariant is_file_of(contents[..replayed.end], replayed.events)
+    invariant replayed.progress.sums_up(replayed.events)
+    invariant are_read_as(lines, replayed.events)
+
+    proof first_line(rest)
+    prove lines[line_number - 1] == line
     rest = after
     line_number += 1
     payload = intact_payload(line) else {
@@ -114,12 +205,43 @@ fn replay(contents: [u8]) -> Replayed {
     }
 
     if first_damaged is some(damaged) { fail Problem.damaged(damaged) }
-    event = json.decode<Event>(payload) catch _ { fail Problem.unknown_event(line_number) }
+    event = event_in(line, payload) else fail Problem.unknown_event(line_number)
+    proof file_grows(contents[..replayed.end], replayed.events, line, event)
+    prove contents[..contents.size - rest.size] == contents[..replayed.end] + line + "\n"
+    replayed.events = proof_only(replayed.events + [event])
     replayed.progress.apply(event)
     replayed.end = contents.size - rest.size
   }
 
+  proof first_line(rest)
   replayed
+}
+
+fn event_in(line: [u8], payload: [u8]) -> Event? {
+  proved require is_intact(line) and payload == payload_of(line)
+  claim if result is some(event) { stands_for(line, event) }
+  claim every event: Event {
+    if stands_for(line, event) { result == event }
+  }
+
+  json.decode<Event>(payload) catch _ { return none }
+}
+
+spec fn are_read_as(lines: [[u8]], events: [Event]) -> Bool {
+  events.size <= lines.size and every i, found in events {
+    every event: Event {
+      if stands_for(lines[i], event) { found == event }
+    }
+  }
+}
+
+// Each intact line stands for an event, and has no damage before it.
+spec fn are_readable(lines: [[u8]]) -> Bool {
+  every i, line in lines {
+    if is_intact(line) {
+      (any event: Event { stands_for(line, event) }) and every j in 0..i { is_intact(lines[j]) }
+    }
+  }
 }
 
 // ## The file
@@ -135,7 +257,7 @@ pub fn open(path: Path) -> Checkpoint {
   }
 
   var log = io.open_appender(path, wait: 0s)
-  Replayed { progress, end } = replay(log.file.read_all())
+  Replayed { progress, end, .. } = replay(log.file.read_all())
   log.cut_to(end)
   log.sync()  // The last run may have been killed before it synced its last line.
   Checkpoint { log, progress }
