@@ -3,6 +3,7 @@
 // Only one request is ever in flight. With more, one could be on its way while the service was
 // already asking for a wait.
 import backoff
+import io
 import rate_limit
 import system
 import tasks
@@ -26,6 +27,8 @@ pub data GaveUp { why: Text }
 
 // Looks up each address that has no recorded answer, and records the answers as they come.
 pub fn look_up_all(service: Geocoder, addresses: Set<Text>, rate: Rate, edit saved: Checkpoint) {
+  proved require saved.is_on_disk()
+  claim if not fails io.Error(_) { saved.is_on_disk() }
   claim never uses Geocoder.look_up except [settle]
 
   pending = saved.progress.pending(addresses)
@@ -46,6 +49,7 @@ pub fn look_up_all(service: Geocoder, addresses: Set<Text>, rate: Rate, edit sav
     for done, address in pending {
       // No address is listed twice, so answering one leaves the later ones unanswered.
       invariant every i in done..pending.size { not saved.progress.answers.has(pending[i]) }
+      invariant saved.is_on_disk()
 
       if done > 0 and done % lookups_per_report == 0 { Log.line("{done} of {pending.size} done") }
 
@@ -61,6 +65,9 @@ pub fn look_up_all(service: Geocoder, addresses: Set<Text>, rate: Rate, edit sav
 
 // Asks about one address until it's answered or has failed too often, and records which.
 fn settle(service: Geocoder, address: Str, edit saved: Checkpoint) -> Answer? {
+  proved require saved.is_on_disk()
+  claim if not fails io.Error(_) { saved.is_on_disk() }
+
   // An address is never sent once it has been answered, in an earlier run or in this one.
   proved require not saved.progress.answers.has(address)
   claim before Geocoder.look_up(_, sent) {
@@ -87,6 +94,7 @@ fn settle(service: Geocoder, address: Str, edit saved: Checkpoint) -> Answer? {
   var throttles = 0, failures = 0
   loop {
     invariant every other, _ in saved.progress.answers { (old saved.progress.answers).has(other) }
+    invariant saved.is_on_disk()
 
     rate_limit.wait_for_turn(Pace) catch _ { panic("nothing cancels the lookups") }
     reply = service.look_up(address)
@@ -129,6 +137,8 @@ fn wait_after(reply: Reply, throttles: Int) -> Duration? {
 }
 
 fn begin_wait(wait: Duration, edit saved: Checkpoint) {
+  proved require saved.is_on_disk()
+
   Pace.pause(wait)
   now = Clock.now()
   Log.line("the service asked for a wait, so pausing for {wait}")

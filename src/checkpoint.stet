@@ -136,6 +136,9 @@ spec fn is_intact(line: [u8]) -> Bool {
 
 spec fn stands_for(line: [u8], event: Event) -> Bool {
   opaque
+
+  claim if result { is_intact(line) }
+
   text = json.unmarked(payload_of(line))
   is_intact(line) and is_utf8(text) and json.means(text, event)
 }
@@ -247,38 +250,137 @@ spec fn are_readable(lines: [[u8]]) -> Bool {
 // ## The file
 
 // It holds the file's lock until it's dropped. `progress` only has what's safe on the disk.
-pub unique type Checkpoint { log: io.Appender, pub readonly progress: Progress }
+// `found` is what the file held when it was opened, and `events` is all that it has recorded.
+pub unique type Checkpoint {
+  log: io.Appender,
+  pub readonly progress: Progress,
+  found: ProofOnly<List<u8>>,
+  events: ProofOnly<List<Event>>,
+}
+  claim @progress.sums_up(@events)
+
+pub spec fn Checkpoint.contents(self) -> [u8] { @log.contents(@found) }
+
+// The file has exactly the recorded events, and is synced. Only a failed `record` can end that.
+pub spec fn Checkpoint.is_on_disk(self) -> Bool {
+  0 <= @log.size - @log.added.size <= @found.size
+    and is_file_of(@contents(), @events)
+    and @log.synced_size == @log.size
+}
 
 // Creates the file if it's missing. Fails with `busy` if another run has it open.
 pub fn open(path: Path) -> Checkpoint {
+  claim if succeeds {
+    result.is_on_disk() and result.log.file.name == path.display()
+  }
+
+  // It has what replaying the whole file gives, and cuts off only what that leaves out.
+  claim if succeeds {
+    any io.File.read_all(file, _) returned found {
+      file.name == path.display()
+        and identical(result.progress, replay(found).progress)
+        and result.contents() == found[..replay(found).end]
+    }
+  }
+
   // The heading appears all at once, so a file without it is someone else's and is left alone.
   if not io.exists(path) {
     io.save_new(path, heading) catch io.Error { reason: :exists, .. } {}
   }
 
   var log = io.open_appender(path, wait: 0s)
-  Replayed { progress, end, .. } = replay(log.file.read_all())
+  found = log.file.read_all()
+  Replayed { progress, end, events } = replay(found)
   log.cut_to(end)
   log.sync()  // The last run may have been killed before it synced its last line.
-  Checkpoint { log, progress }
+  Checkpoint { log, progress, found: proof_only(found), events }
 }
 
 pub fn Checkpoint.record(edit self, take event: Event) {
+  // Nothing is added after a failure, which may have left part of a line.
+  proved require @is_on_disk()
+
   // An event counts only once it's on the disk.
   claim if succeeds { @log.added == old @log.added + line_for(old event).bytes }
   claim if succeeds { @log.synced_size == @log.size }
+  claim if succeeds {
+    @is_on_disk() and (old self).contents().is_prefix_of(@contents())
+  }
+
   claim if fails { identical(@progress, old @progress) }
 
   claim if succeeds and old event is :answered(answered) {
     @progress.answers.get(answered.address) == answered.answer
   }
 
-  // No other address gets an answer.
+  claim if succeeds {
+    @progress.last_wait
+      == if old event is :wait(wait) { some(wait) } else { old @progress.last_wait }
+  }
+
+  // No other address gets an answer, or loses one.
   claim every address, _ in @progress.answers {
     (old @progress.answers).has(address) or (old event).answers(address)
   }
 
-  @log.add(line_for(event))
+  claim every address: Text {
+    (old event).answers(address)
+      or @progress.answers.get(address) == (old @progress.answers).get(address)
+  }
+
+  line = line_for(event)
+  spec before = @contents()
+  proof file_grows(before, @events, line.bytes[..line.size - 1], event)
+  prove before + line.bytes[..line.size - 1] + "\n" == before + line.bytes
+  @log.add(line)
   @log.sync()
+  prove @contents() == before + line.bytes
+  @events = proof_only(@events + [event])
   @progress.apply(event)
+}
+
+// ## Resuming
+
+// A later run gets back exactly the recorded answers and wait, even if a crash has added a torn
+// end.
+pub proof fn reads_back(saved: Checkpoint, found: [u8]) {
+  require saved.is_on_disk(), saved.contents().is_prefix_of(found)
+  require every line in whole_lines(found[saved.contents().size..]) { not is_intact(line) }
+
+  claim replay(found) succeeds
+  claim every address: Text {
+    replay(found).progress.answers.get(address) == saved.progress.answers.get(address)
+  }
+
+  claim replay(found).progress.last_wait == saved.progress.last_wait
+
+  lines_after(saved.contents(), found)
+  prove are_readable(whole_lines(found[heading.size..]))
+  if replay(found) returns later {
+    same_events(saved.contents(), saved.events, found, later.end, later.events)
+  }
+}
+
+// Whatever later runs or crashes add to the file, a run that can open it has every recorded answer.
+pub proof fn keeps_every_answer(saved: Checkpoint, found: [u8]) {
+  require saved.is_on_disk(), saved.contents().is_prefix_of(found)
+
+  claim if replay(found) returns later {
+    every address, _ in saved.progress.answers { later.progress.answers.has(address) }
+  }
+
+  claim if replay(found) returns later { saved.contents().size <= later.end }
+
+  lines_after(saved.contents(), found)
+  if replay(found) returns later {
+    prove saved.events.is_prefix_of(later.events)
+    prove every address, _ in saved.progress.answers { later.progress.answers.has(address) } by {
+      answer_stays(saved.events, later.events, address)
+    }
+
+    if later.end < saved.contents().size {
+      lines_after(found[..later.end], saved.contents())
+      has_a_line(saved.contents()[later.end..])
+    }
+  }
 }
