@@ -29,37 +29,70 @@ pub data GaveUp { why: Text }
 pub fn look_up_all(service: Geocoder, addresses: Set<Text>, rate: Rate, edit saved: Checkpoint) {
   proved require saved.is_on_disk()
   claim if not fails io.Error(_) { saved.is_on_disk() }
-  claim never uses Geocoder.look_up except [settle]
 
-  pending = saved.progress.pending(addresses)
-  Log.line("distinct addresses: {addresses.size}, to look up: {pending.size}")
+  // Every request goes through one limiter, and is covered by the claims below.
+  claim never uses Geocoder.look_up except [settle]
+  claim never uses settle except [settle_all]
+  claim settle_all.calls.size <= 1
 
   // The turns are evenly spaced, since the service throttles bursts.
   gap = 1s / rate
   with Pace = rate_limit.Limiter.new(rate_limit.WindowLimit { n: 1, per: gap }) {
-    // An earlier run may have been asked to wait, or have only just sent a request.
-    owed = saved.progress.remaining_wait(Clock.now())
-    if owed > 0s {
-      Log.line("waiting {owed} more, as the service asked an earlier run to")
+    settle_all(service, addresses, gap, edit saved)
+  }
+}
+
+fn settle_all(service: Geocoder, addresses: Set<Text>, gap: Duration, edit saved: Checkpoint) {
+  proved require saved.is_on_disk() and gap >= 0s
+  claim if not fails io.Error(_) { saved.is_on_disk() }
+
+  // Before any request, the limiter has been paused for what's left of an earlier run's wait, and
+  // for each wait that this run was asked for. The request's turn came after all of those pauses.
+  claim before Geocoder.look_up(_, _) {
+    any Clock.now() returned now { has_paused_for((old saved.progress).remaining_wait(now)) }
+  }
+
+  claim before Geocoder.look_up(_, _) { has_paused_for_every_reply() }
+  claim before Geocoder.look_up(_, _) {
+    after Pace.pause(_) returned _ { rate_limit.wait_for_turn returned _ }
+  }
+
+  pending = saved.progress.pending(addresses)
+  Log.line("distinct addresses: {addresses.size}, to look up: {pending.size}")
+
+  // An earlier run may have been asked to wait, or have only just sent a request.
+  owed = saved.progress.remaining_wait(Clock.now())
+  if owed > 0s {
+    Log.line("waiting {owed} more, as the service asked an earlier run to")
+  }
+
+  Pace.pause(owed + gap)
+
+  var misses = 0
+  for done, address in pending {
+    // No address is listed twice, so answering one leaves the later ones unanswered.
+    invariant every i in done..pending.size { not saved.progress.answers.has(pending[i]) }
+    invariant saved.is_on_disk()
+    invariant has_paused_for_every_reply()
+
+    if done > 0 and done % lookups_per_report == 0 { Log.line("{done} of {pending.size} done") }
+
+    // A run of rejections counts too, since a wrong URL can get one for every address.
+    answer = settle(service, address, edit saved)
+    misses = if answer is none or answer is some(:rejected) { misses + 1 } else { 0 }
+    if misses == max_misses_in_a_row {
+      fail GaveUp { why: "{misses} addresses in a row failed or were rejected" }
     }
+  }
+}
 
-    Pace.pause(owed + gap)
+spec fn has_paused_for(wait: Duration) -> Bool {
+  any Pace.pause(length) returned _ { length >= wait }
+}
 
-    var misses = 0
-    for done, address in pending {
-      // No address is listed twice, so answering one leaves the later ones unanswered.
-      invariant every i in done..pending.size { not saved.progress.answers.has(pending[i]) }
-      invariant saved.is_on_disk()
-
-      if done > 0 and done % lookups_per_report == 0 { Log.line("{done} of {pending.size} done") }
-
-      // A run of rejections counts too, since a wrong URL can get one for every address.
-      answer = settle(service, address, edit saved)
-      misses = if answer is none or answer is some(:rejected) { misses + 1 } else { 0 }
-      if misses == max_misses_in_a_row {
-        fail GaveUp { why: "{misses} addresses in a row failed or were rejected" }
-      }
-    }
+spec fn has_paused_for_every_reply() -> Bool {
+  after Geocoder.look_up(_, _) returned reply {
+    if reply.wait is some(asked) { has_paused_for(asked) }
   }
 }
 
@@ -91,8 +124,11 @@ fn settle(service: Geocoder, address: Str, edit saved: Checkpoint) -> Answer? {
     Geocoder.look_up.calls.size < rate_limit.wait_for_turn.calls.size
   }
 
+  claim has_paused_for_every_reply()
+
   var throttles = 0, failures = 0
   loop {
+    invariant has_paused_for_every_reply()
     invariant every other, _ in saved.progress.answers { (old saved.progress.answers).has(other) }
     invariant saved.is_on_disk()
 
