@@ -6,9 +6,8 @@ import backoff
 import io
 import rate_limit
 import system
-import tasks
 import ./answers { Answer }
-import ./checkpoint { Answered, Checkpoint, Failed, Wait }
+import ./checkpoint { Answered, Checkpoint, Failed, Progress, Wait }
 import ./geocoder { Geocoder, Reply }
 
 // Lookups a second. A microsecond is the shortest gap that can be timed.
@@ -57,6 +56,13 @@ fn settle_all(service: Geocoder, addresses: Set<Text>, gap: Duration, edit saved
     after Pace.pause(_) returned _ { rate_limit.wait_for_turn returned _ }
   }
 
+  // The next run finds the last reply's wait in the checkpoint, or this one has slept through it.
+  claim every_wait_outlives_the_run()
+  claim if not fails io.Error(_) { has_last_wait(saved.progress) }
+  claim if Geocoder.look_up never called {
+    saved.progress.last_wait == old saved.progress.last_wait
+  }
+
   pending = saved.progress.pending(addresses)
   Log.line("distinct addresses: {addresses.size}, to look up: {pending.size}")
 
@@ -74,6 +80,9 @@ fn settle_all(service: Geocoder, addresses: Set<Text>, gap: Duration, edit saved
     invariant every i in done..pending.size { not saved.progress.answers.has(pending[i]) }
     invariant saved.is_on_disk()
     invariant has_paused_for_every_reply()
+    invariant every_wait_outlives_the_run()
+    invariant has_last_wait(saved.progress)
+    invariant Geocoder.look_up called or saved.progress.last_wait == old saved.progress.last_wait
 
     if done > 0 and done % lookups_per_report == 0 { Log.line("{done} of {pending.size} done") }
 
@@ -93,6 +102,33 @@ spec fn has_paused_for(wait: Duration) -> Bool {
 spec fn has_paused_for_every_reply() -> Bool {
   after Geocoder.look_up(_, _) returned reply {
     if reply.wait is some(asked) { has_paused_for(asked) }
+  }
+}
+
+// The checkpoint has been given a wait that starts at the clock's time, and is at least this long.
+spec fn has_recorded(asked: Duration) -> Bool {
+  any Checkpoint.record(_, event) returned _ {
+    event is :wait(wait) and Clock.now returned (wait.from) and wait.until >= wait.from + asked
+  }
+}
+
+spec fn has_recorded_every_wait() -> Bool {
+  after Geocoder.look_up(_, _) returned reply {
+    if reply.wait is some(asked) { has_recorded(asked) }
+  }
+}
+
+spec fn every_wait_outlives_the_run() -> Bool {
+  after Geocoder.look_up(_, _) returned reply {
+    if reply.wait is some(asked) {
+      has_recorded(asked) or any Timer.sleep(length) returned _ { length >= asked }
+    }
+  }
+}
+
+spec fn has_last_wait(progress: Progress) -> Bool {
+  if last Geocoder.look_up returned reply and reply.wait is some(asked) {
+    progress.last_wait is some(wait) and wait.until >= wait.from + asked
   }
 }
 
@@ -125,10 +161,17 @@ fn settle(service: Geocoder, address: Str, edit saved: Checkpoint) -> Answer? {
   }
 
   claim has_paused_for_every_reply()
+  claim every_wait_outlives_the_run()
+  claim Geocoder.look_up called
+  claim if not fails io.Error(_) { has_last_wait(saved.progress) }
+
+  // A wait is recorded before its answer, so that a kill can't keep the answer and lose the wait.
+  claim before Checkpoint.record(_, event) { event is :wait(_) or has_recorded_every_wait() }
 
   var throttles = 0, failures = 0
   loop {
     invariant has_paused_for_every_reply()
+    invariant has_recorded_every_wait()
     invariant every other, _ in saved.progress.answers { (old saved.progress.answers).has(other) }
     invariant saved.is_on_disk()
 
@@ -136,7 +179,6 @@ fn settle(service: Geocoder, address: Str, edit saved: Checkpoint) -> Answer? {
     reply = service.look_up(address)
     if reply.verdict is :throttled { throttles += 1 }
 
-    // The wait is recorded first, so that a kill can't keep an answer and lose its wait.
     if wait_after(reply, throttles) is some(wait) { begin_wait(wait, edit saved) }
 
     match reply.verdict {
@@ -180,7 +222,7 @@ fn begin_wait(wait: Duration, edit saved: Checkpoint) {
   Log.line("the service asked for a wait, so pausing for {wait}")
   saved.record(:wait(Wait { from: now, until: now + wait })) catch e {
     // The next run won't know of this wait, so this one keeps the checkpoint's lock until it ends.
-    _ = tasks.sleep(wait)
+    _ = Timer.sleep(wait)
     fail e
   }
 }
