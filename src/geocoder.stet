@@ -20,6 +20,17 @@ pub data Reply { verdict: Verdict, wait: Duration? = none }
 
 // Sends one request.
 pub fn Geocoder.look_up(self, normal_address: Str) -> Reply {
+  // It's one request, which the client never repeats.
+  claim web.Client.send.calls.size == 1
+  claim before web.Client.send(_, _, request) { request.effect == :once }
+
+  // Whatever its status, a response's Retry-After is passed on.
+  claim after web.Client.send(_, _, _) returned sent {
+    if sent is :response(response) {
+      any Clock.now() returned now { result.wait == wait_asked_by(response, now) }
+    }
+  }
+
   // Without `once`, the client would resend on a closed connection, outside the rate limit.
   // `truncate_body` keeps the Retry-After of a reply whose body breaks off.
   request = web.Request { effect: :once, truncate_body: true }

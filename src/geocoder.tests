@@ -65,3 +65,14 @@ test "an answer can ask for a wait too" {
   expect reply_to(200, "[]", [("retry-after", "3")])
     == Reply { verdict: :answered(:no_match), wait: 3s }
 }
+
+type Status = u16 where 200 <= it <= 599
+
+test "any reply's wait is read in full, up to a century" (status: Status, seconds: u64) {
+  wait = reply_to(status, "[]", [("retry-after", "{seconds}")]).wait
+  expect wait == Duration.from_seconds(Int(min(seconds, 3_155_760_000)))
+}
+
+test "a wait too long for any number type is a century" {
+  expect reply_to(429, headers: [("retry-after", "9".repeat(40))]).wait == 24h * 36_525
+}
