@@ -15,6 +15,10 @@ import ./checkpoint { Checkpoint }
 import ./geocoder { Geocoder }
 import ./sheet { Sheet }
 
+// There's no way to the service but the batch, and no way to change a file but these.
+claim never uses network except [batch.look_up_all]
+claim never uses files except [files.read, checkpoint.open, Checkpoint.record, save_output]
+
 // Adds coordinates to a CSV of addresses, from the service at GEOCODER_URL.
 data Options {
   input: cli.File,
@@ -45,6 +49,12 @@ fn configured_geocoder() -> Geocoder {
 }
 
 fn read_sheet(options: Options) -> Sheet {
+  claim if succeeds {
+    any io.read_text(path, _) returned text {
+      path == options.input.path() and result.is_read_from(text)
+    }
+  }
+
   text = io.read_text(options.input.path()) catch e { fail Failure.cannot_start("{e}") }
   columns: List<Text> = if options.columns.is_empty() { ["address"] } else { options.columns }
   sheet.parse(text, options.separator.symbol, columns) catch e {
@@ -79,7 +89,33 @@ fn open_checkpoint(options: Options) -> Checkpoint {
   saved
 }
 
+fn save_output(path: Path, input: Sheet, saved: Checkpoint) {
+  // The output shows only answers that are safe in the checkpoint.
+  proved require saved.is_on_disk()
+  claim before io.save(to, contents, _) {
+    to == path and input.is_written_as(contents, saved.progress.answers)
+  }
+
+  claim if succeeds { io.save returned _ }
+
+  io.save(path, input.render(saved.progress.answers)) catch e {
+    fail Failure.cannot_save("can't save the output: {e}")
+  }
+}
+
 fn run(options: Options) {
+  // The sheet that was read is the one that's looked up and written.
+  claim before batch.look_up_all(_, addresses, rate, _) {
+    rate == options.rate and last read_sheet returned input and addresses == input.addresses()
+  }
+
+  claim before save_output(path, written, _) {
+    path == options.output.path() and last read_sheet returned input and written == input
+  }
+
+  claim batch.look_up_all.calls.size <= 1
+  claim if succeeds or fails Failure.unfinished(_) { save_output returned _ }
+
   service = configured_geocoder() catch e { fail Failure.cannot_start("{e}") }
   input = read_sheet(options)
   refuse_overwriting(options.output.path(), options.input.path(), "input")
@@ -93,9 +129,7 @@ fn run(options: Options) {
     }
   }
 
-  io.save(options.output.path(), input.render(saved.progress.answers)) catch e {
-    fail Failure.cannot_save("can't save the output: {e}")
-  }
+  save_output(options.output.path(), input, saved)
 
   located = input.rows.count(row => row.outcome(saved.progress.answers) is :located(_))
   Log.line("rows written: {input.rows.size}, with coordinates: {located}")
