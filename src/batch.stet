@@ -32,6 +32,8 @@ pub fn look_up_all(service: Geocoder, addresses: Set<Text>, rate: Rate, edit sav
   // Every request goes through one limiter, and is covered by the claims below.
   claim never uses Geocoder.look_up except [settle]
   claim never uses settle except [settle_all]
+  claim never uses Checkpoint.record except [settle]
+  claim never uses files except [Checkpoint.record]
   claim settle_all.calls.size <= 1
 
   // The turns are evenly spaced, since the service throttles bursts.
@@ -44,6 +46,26 @@ pub fn look_up_all(service: Geocoder, addresses: Set<Text>, rate: Rate, edit sav
 fn settle_all(service: Geocoder, addresses: Set<Text>, gap: Duration, edit saved: Checkpoint) {
   proved require saved.is_on_disk() and gap >= 0s
   claim if not fails io.Error(_) { saved.is_on_disk() }
+
+  // Only the given addresses are sent, and none that an earlier run or this one has had answered.
+  claim before Geocoder.look_up(_, sent) {
+    addresses.has(sent) and not (old saved.progress.answers).has(sent)
+  }
+
+  claim before Geocoder.look_up(_, sent) {
+    every Geocoder.look_up(_, earlier) returned reply {
+      earlier != sent or reply.verdict is not :answered(_)
+    }
+  }
+
+  // No address is passed over, and no earlier answer is changed.
+  claim if succeeds {
+    every address in addresses {
+      (old saved.progress.answers).has(address) or Geocoder.look_up(normal_address: address) called
+    }
+  }
+
+  claim keeps_answers(old saved.progress, saved.progress)
 
   // Before any request, the limiter has been paused for what's left of an earlier run's wait, and
   // for each wait that this run was asked for. The request's turn came after all of those pauses.
@@ -79,6 +101,9 @@ fn settle_all(service: Geocoder, addresses: Set<Text>, gap: Duration, edit saved
     // No address is listed twice, so answering one leaves the later ones unanswered.
     invariant every i in done..pending.size { not saved.progress.answers.has(pending[i]) }
     invariant saved.is_on_disk()
+    invariant keeps_answers(old saved.progress, saved.progress)
+    invariant every Geocoder.look_up(_, earlier) returned _ { pending[..done].has(earlier) }
+    invariant every i in 0..done { Geocoder.look_up(normal_address: pending[i]) called }
     invariant has_paused_for_every_reply()
     invariant every_wait_outlives_the_run()
     invariant has_last_wait(saved.progress)
@@ -93,6 +118,10 @@ fn settle_all(service: Geocoder, addresses: Set<Text>, gap: Duration, edit saved
       fail GaveUp { why: "{misses} addresses in a row failed or were rejected" }
     }
   }
+}
+
+spec fn keeps_answers(earlier: Progress, later: Progress) -> Bool {
+  every address, answer in earlier.answers { later.answers.get(address) == answer }
 }
 
 spec fn has_paused_for(wait: Duration) -> Bool {
@@ -155,6 +184,17 @@ fn settle(service: Geocoder, address: Str, edit saved: Checkpoint) -> Answer? {
     other == address or (old saved.progress.answers).has(other)
   }
 
+  claim keeps_answers(old saved.progress, saved.progress)
+
+  // No answer is made up.
+  claim before Checkpoint.record(_, event) {
+    if event is :answered(answered) {
+      last Geocoder.look_up(_, sent) returned reply
+        and sent == answered.address
+        and reply.verdict == :answered(answered.answer)
+    }
+  }
+
   // Each request takes a turn of its own.
   claim before Geocoder.look_up(_, _) {
     Geocoder.look_up.calls.size < rate_limit.wait_for_turn.calls.size
@@ -162,7 +202,8 @@ fn settle(service: Geocoder, address: Str, edit saved: Checkpoint) -> Answer? {
 
   claim has_paused_for_every_reply()
   claim every_wait_outlives_the_run()
-  claim Geocoder.look_up called
+  claim Geocoder.look_up(normal_address: address) called
+  claim every Geocoder.look_up(_, sent) returned _ { sent == address }
   claim if not fails io.Error(_) { has_last_wait(saved.progress) }
 
   // A wait is recorded before its answer, so that a kill can't keep the answer and lose the wait.
@@ -172,6 +213,7 @@ fn settle(service: Geocoder, address: Str, edit saved: Checkpoint) -> Answer? {
   loop {
     invariant has_paused_for_every_reply()
     invariant has_recorded_every_wait()
+    invariant keeps_answers(old saved.progress, saved.progress)
     invariant every other, _ in saved.progress.answers { (old saved.progress.answers).has(other) }
     invariant saved.is_on_disk()
 

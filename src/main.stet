@@ -17,7 +17,7 @@ import ./sheet { Sheet }
 
 // There's no way to the service but the batch, and no way to change a file but these.
 claim never uses network except [batch.look_up_all]
-claim never uses files except [files.read, checkpoint.open, Checkpoint.record, save_output]
+claim never uses files except [files.read, checkpoint.open, batch.look_up_all, save_output]
 
 // Adds coordinates to a CSV of addresses, from the service at GEOCODER_URL.
 data Options {
