@@ -27,6 +27,8 @@ Addresses
   at the ends or beside punctuation.
 - Punctuation separates words, except that "&" is "and", "'s" joins its word, a dash or a slash
   between digits is kept, and single letters with full stops are joined, as README.md says.
+- Symbols count as punctuation. An accent or other mark that isn't on a letter or a number, such as
+  the stroke of "≠", is dropped.
 - A single letter is one of A to Z, in either case, that is a word by itself, unlike the B of "12B"
   or the s of "King's". By rule 2, that takes in what differs from one only in case, such as the
   Turkish İ, and leaves out the S of "Lot 'S.W.'", which differs from "Lot's. W.'" only in spacing.

@@ -26,12 +26,21 @@ fn fold_case(text: Str) -> Text {
     }
   }
 
-  var folded = ""
+  var folded = "", previous: Char = ' '
   for c in unicode.nfd(visible).chars {
-    if not (c == dot_above and folded.ends_with("i")) { folded.push_char(c) }
+    if is_stray_mark(previous, c) { continue }
+    folded.push_char(c)
+    previous = c
   }
 
   folded
+}
+
+// A mark that isn't on a word, such as the stroke of "≠", would join the next word or not by the
+// spacing after it. The dot of İ is dropped too.
+fn is_stray_mark(previous: Char, c: Char) -> Bool {
+  unicode.category(c).label[0] == 'M'
+    and (not is_word_char(previous) or (previous == 'i' and c == dot_above))
 }
 
 // ## Spacing and punctuation

@@ -157,6 +157,24 @@ test "spacing makes no difference" (choices: List<u8>, gap: Gap) {
   expect normalize("{gap.text}{spaced}{gap.text}") == normalize(text)
 }
 
+test "a symbol's own mark doesn't become a word" {
+  expect normalize(each("1≠2", "1 ≠ 2", "1=\u{338}2", "1 #\u{fe0f}\u{20e3}2", "1 \u{301} 2"))
+    == "1 2"
+}
+
+test "spacing makes no difference beside any symbol or whitespace of Unicode" {
+  set_time_limit(120s)
+  for code in 0..0x11_0000 {
+    c = Char.of(u32(code)) else continue
+    if unicode.category(c) is :unassigned | :private_use { continue }
+    if unicode.is_default_ignorable(c) or unicode.category(c).label[0] is 'L' | 'M' | 'N' {
+      continue
+    }
+
+    expect normalize("é{c}s 1{c}2") == normalize("é {c} s 1 {c} 2")
+  }
+}
+
 test "no digit is lost, added or moved" (choices: List<u8>) {
   text = text_of(choices)
   expect normalize(text).bytes.filter(b => b.is_digit()) == text.bytes.filter(b => b.is_digit())
