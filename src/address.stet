@@ -2,6 +2,8 @@
 //
 // The checkpoint files each answer under its normalized address. So after a change to these rules,
 // any address whose normalized form is different will be looked up again.
+part proofs/address
+
 import unicode
 
 // Returns the address as lower-case words with one space between them, without punctuation and with
@@ -12,6 +14,17 @@ pub fn normalize(address: Str) -> Text {
   unicode.nfc(abbreviate_all(words_of(fold_case(address))).join(" "))
 }
 
+// Addresses that differ only in case normalize the same. The first condition is how Unicode defines
+// that, in any script. It doesn't pair the Turkish ı and İ with I and i, so those are only tested.
+pub proof fn case_is_ignored(a: Str, b: Str) {
+  claim if unicode.fold_full(a) == unicode.fold_full(b) { normalize(a) == normalize(b) }
+  claim if is_ascii(a) and a.lower_ascii() == b.lower_ascii() { normalize(a) == normalize(b) }
+}
+
+pub spec fn is_ascii(text: [u8]) -> Bool {
+  every byte in text { byte < 128 }
+}
+
 // ## Case
 
 const dot_above: Char = '\u{307}'
@@ -19,8 +32,19 @@ const dot_above: Char = '\u{307}'
 // Removes differences of case, invisible characters, and the two ways to type an accent. Turkish
 // pairs ı with I and i with İ, so all four become i.
 fn fold_case(text: Str) -> Text {
+  claim if is_ascii(text) { result == text.lower_ascii() }
+
+  proof if is_ascii(text) { ascii_folds_to_lower(text) }
+  settle_marks(unicode.fold_full(text))
+}
+
+fn settle_marks(caseless: Str) -> Text {
+  claim if is_ascii(caseless) { result == caseless }
+
   var visible = ""
-  for c in unicode.fold_full(text).chars {
+  for c in caseless.chars {
+    invariant if is_ascii(caseless) { visible.bytes + _rest.bytes == caseless.bytes }
+
     if not unicode.is_default_ignorable(c) {
       visible.push_char(if c == 'ı' { 'i' } else { c })
     }
@@ -28,6 +52,8 @@ fn fold_case(text: Str) -> Text {
 
   var folded = "", previous: Char = ' '
   for c in unicode.nfd(visible).chars {
+    invariant if is_ascii(caseless) { folded.bytes + _rest.bytes == caseless.bytes }
+
     if is_stray_mark(previous, c) { continue }
     folded.push_char(c)
     previous = c
