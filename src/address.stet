@@ -11,8 +11,10 @@ import unicode
 pub fn normalize(address: Str) -> Text {
   tested claim normalize(result) == result
 
-  unicode.nfc(abbreviate_all(words_of(fold_case(address))).join(" "))
+  unicode.nfc(respell(fold_case(address)))
 }
+
+fn respell(folded: Str) -> Text { abbreviate_all(words_of(tokens_of(folded))).join(" ") }
 
 // Addresses that differ only in case normalize the same. The first condition is how Unicode defines
 // that, in any script. It doesn't pair the Turkish ı and İ with I and i, so those are only tested.
@@ -20,6 +22,45 @@ pub proof fn case_is_ignored(a: Str, b: Str) {
   claim if unicode.fold_full(a) == unicode.fold_full(b) { normalize(a) == normalize(b) }
   claim if is_ascii(a) and a.lower_ascii() == b.lower_ascii() { normalize(a) == normalize(b) }
 }
+
+// In an ASCII address, whitespace can be added or removed anywhere but inside a word or a number.
+pub proof fn spacing_is_ignored(tight: Str, spaced: Str, at: Size, gap: Str) {
+  require is_ascii(spaced), at <= tight.size, every byte in gap.bytes { byte is ' ' | '\t'..='\r' }
+  require spaced.bytes == tight.bytes[..at] + gap.bytes + tight.bytes[at..]
+  require not (is_letter_or_digit(tight.get(at - 1)) and is_letter_or_digit(tight.get(at)))
+  claim normalize(spaced) == normalize(tight)
+
+  ascii_gap_folds(tight, spaced, at, gap)
+  gap_leaves_pieces(
+    utf8_chars(tight.bytes[..at].lower_ascii()),
+    utf8_chars(gap),
+    utf8_chars(tight.bytes[at..].lower_ascii()),
+  )
+  same_tokens(tokens_of(fold_case(spaced)), tokens_of(fold_case(tight)))
+}
+
+// That's so in any script, if it's the only difference once case and accents have been settled.
+// That settling them leaves such a difference as it was is only tested.
+pub proof fn spacing_is_ignored_once_folded(
+  tight: Str,
+  spaced: Str,
+  before: [Int],
+  gap: [Int],
+  after: [Int],
+) {
+  require is_gap(gap), not is_inside_word(before, after)
+  claim if utf8_chars(fold_case(tight)) == before + after
+      and utf8_chars(fold_case(spaced)) == before + gap + after {
+    normalize(spaced) == normalize(tight)
+  }
+
+  gap_leaves_pieces(before, gap, after)
+  if pieces_of(tokens_of(fold_case(spaced))) == pieces_of(tokens_of(fold_case(tight))) {
+    same_tokens(tokens_of(fold_case(spaced)), tokens_of(fold_case(tight)))
+  }
+}
+
+spec fn is_letter_or_digit(byte: u8?) -> Bool { byte is some('a'..='z' | 'A'..='Z' | '0'..='9') }
 
 pub spec fn is_ascii(text: [u8]) -> Bool {
   every byte in text { byte < 128 }
@@ -78,8 +119,12 @@ fn is_word_char(c: Char) -> Bool { unicode.category(c).label[0] is 'L' | 'M' | '
 
 // Whitespace only ends a word, so nothing after this step can depend on it.
 fn tokens_of(text: Str) -> List<Token> {
+  claim pieces_of(result) == scan([], utf8_chars(text))
+
   var tokens = List<Token>(), word = ""
   for c in text.chars {
+    invariant pieces_of(tokens) + scan(word, utf8_chars(_rest)) == scan([], utf8_chars(text))
+
     if is_word_char(c) {
       word.push_char(c)
       continue
@@ -117,8 +162,7 @@ fn dotted_word(tokens: [Token]) -> Text? {
   if letters.size >= 2 { letters } else { none }
 }
 
-fn words_of(text: Str) -> List<Text> {
-  tokens = tokens_of(text)
+fn words_of(tokens: [Token]) -> List<Text> {
   var words = List<Text>(), symbols_since_word = List<Char>(), at = 0
   while at < tokens.size {
     match tokens[at] {

@@ -13,3 +13,173 @@ proof fn ascii_folds_to_lower(text: [u8]) {
     prove text.lower_ascii() == [text[0].lower_ascii()] + text[1..].lower_ascii()
   }
 }
+
+// ## Tokens
+// A proof reads a text as a list of code points, and a Piece is its version of a Token.
+
+spec type Piece = word(List<u8>) | symbol(Int)
+
+spec fn piece_of(token: Token) -> Piece {
+  match token {
+    :word(word) => :word(word.bytes)
+    :symbol(c) => :symbol(Int(c))
+  }
+}
+
+spec fn pieces_of(tokens: [Token]) -> List<Piece> { tokens.map(token => piece_of(token)) }
+
+spec fn char_of(code: Int) -> Char? { Char.of(try u32.of(code)) }
+
+spec fn is_word_code(code: Int) -> Bool {
+  opaque
+
+  claim if result { 0 <= code < 0x11_0000 }
+
+  char_of(code) is some(c) and is_word_char(c)
+}
+
+spec fn is_space_code(code: Int) -> Bool { char_of(code) is some(c) and c.is_space() }
+
+// The pieces of the rest of a text, if this much of a word has been read.
+spec fn scan(word: [u8], rest: [Int]) -> List<Piece> {
+  decreases rest.size
+
+  code = rest.first() else return ended(word)
+  if is_word_code(code) { return scan(word + utf8_of(code), rest[1..]) }
+  ended(word) + between_words(code) + scan([], rest[1..])
+}
+
+spec fn ended(word: [u8]) -> List<Piece> {
+  if word.is_empty() { [] } else { [:word(word)] }
+}
+
+spec fn between_words(code: Int) -> List<Piece> {
+  if code == '&' { [:word("and")] } else if is_space_code(code) { [] } else { [:symbol(code)] }
+}
+
+proof fn same_tokens(a: [Token], b: [Token]) {
+  require pieces_of(a) == pieces_of(b)
+  claim a == b
+
+  prove a.size == b.size
+  prove every i in 0..a.size { piece_of(a[i]) == piece_of(b[i]) }
+}
+
+proof fn scan_splits(word: [u8], before: [Int], code: Int, after: [Int]) {
+  require not is_word_code(code)
+  claim scan(word, before + [code] + after)
+    == scan(word, before) + between_words(code) + scan([], after)
+  decreases before.size
+
+  if before.first() is some(first) {
+    prove (before + [code] + after)[1..] == before[1..] + [code] + after
+    scan_splits(
+      if is_word_code(first) { word + utf8_of(first) } else { [] },
+      before[1..],
+      code,
+      after,
+    )
+  }
+}
+
+// ## Spacing
+
+spec fn is_gap(codes: [Int]) -> Bool {
+  every code in codes { is_space_code(code) }
+}
+
+spec fn is_inside_word(before: [Int], after: [Int]) -> Bool {
+  before.last() is some(left)
+    and is_word_code(left)
+    and after.first() is some(right)
+    and is_word_code(right)
+}
+
+proof fn space_is_not_a_word(code: Int) {
+  require is_space_code(code)
+  claim not is_word_code(code)
+}
+
+proof fn ascii_word_codes(code: Int) {
+  require 0 <= code < 128
+  claim is_word_code(code) == is_letter_or_digit(u8(code))
+}
+
+proof fn leading_gap(gap: [Int], after: [Int]) {
+  require is_gap(gap)
+  claim scan([], gap + after) == scan([], after)
+
+  if gap.first() is some(first) {
+    space_is_not_a_word(first)
+    prove (gap + after)[1..] == gap[1..] + after
+    leading_gap(gap[1..], after)
+  }
+}
+
+proof fn scan_parts(before: [Int], after: [Int]) {
+  require not is_inside_word(before, after)
+  claim scan([], before + after) == scan([], before) + scan([], after)
+
+  if before.last() is some(left) and after.first() is some(right) {
+    if is_word_code(left) {
+      prove before + after == before + [right] + after[1..]
+      scan_splits([], before, right, after[1..])
+    } else {
+      spec start = before[..before.size - 1]
+      prove before == start + [left] + []
+      prove before + after == start + [left] + after
+      scan_splits([], start, left, after)
+      scan_splits([], start, left, [])
+    }
+  }
+}
+
+proof fn gap_leaves_pieces(before: [Int], gap: [Int], after: [Int]) {
+  require is_gap(gap), not is_inside_word(before, after)
+  claim scan([], before + gap + after) == scan([], before + after)
+
+  if gap.first() is some(first) {
+    space_is_not_a_word(first)
+    scan_parts(before, after)
+    scan_parts(before, gap + after)
+    prove before + gap + after == before + (gap + after)
+    leading_gap(gap, after)
+  }
+}
+
+proof fn ascii_codes(text: [u8]) {
+  require is_ascii(text)
+  claim utf8_chars(text).size == text.size
+  claim every i, byte in text { utf8_chars(text)[i] == byte }
+
+  if not text.is_empty() { ascii_codes(text[1..]) }
+}
+
+proof fn ascii_gap_folds(tight: [u8], spaced: [u8], at: Int, gap: [u8]) {
+  require is_ascii(spaced), 0 <= at <= tight.size, every byte in gap { byte is ' ' | '\t'..='\r' }
+  require spaced == tight[..at] + gap + tight[at..]
+  require not (is_letter_or_digit(tight.get(at - 1)) and is_letter_or_digit(tight.get(at)))
+
+  spec before = tight[..at].lower_ascii()
+  spec after = tight[at..].lower_ascii()
+  claim is_ascii(tight)
+  claim utf8_chars(tight.lower_ascii()) == utf8_chars(before) + utf8_chars(after)
+  claim utf8_chars(spaced.lower_ascii()) == utf8_chars(before) + utf8_chars(gap) + utf8_chars(after)
+  claim is_gap(utf8_chars(gap)) and not is_inside_word(utf8_chars(before), utf8_chars(after))
+
+  prove every i in 0..tight.size {
+    tight[i] == spaced[if i < at { i } else { i + gap.size }]
+  }
+
+  prove is_ascii(tight)
+  prove tight.lower_ascii() == before + after
+  prove spaced.lower_ascii() == before + gap + after
+  ascii_codes(before)
+  ascii_codes(gap)
+  ascii_codes(after)
+  utf8_chars_join(before, after)
+  utf8_chars_join(before, gap)
+  utf8_chars_join(before + gap, after)
+  if before.last() is some(byte) { ascii_word_codes(byte) }
+  if after.first() is some(byte) { ascii_word_codes(byte) }
+}
