@@ -238,11 +238,21 @@ table other_abbreviation(word: Str) -> Str? {
   else        => none
 }
 
-fn abbreviate(word: Str) -> Str { street_type(word) else other_abbreviation(word) else word }
+fn abbreviate(word: Str) -> Str {
+  claim result == word or is_lower_word(result)
+
+  street_type(word) else other_abbreviation(word) else word
+}
 
 // Beside a street type, a compass point may be the street's name, so it's left in full: a city can
 // have both a North Street and an N Street.
 fn abbreviate_all(words: [Text]) -> List<Text> {
+  // No word is lost or added, and a second pass would find nothing to shorten.
+  claim result.size == words.size
+  claim every i, word in result { word == words[i] or is_lower_word(word) }
+  claim are_abbreviated(result)
+  claim if are_abbreviated(words) { result == words }
+
   short = words.map(word => "{abbreviate(word)}")
   List.filled_by(short.size, i => {
     may_be_name = is_street_type_at(short, i - 1) or is_street_type_at(short, i + 1)
@@ -252,4 +262,17 @@ fn abbreviate_all(words: [Text]) -> List<Text> {
 
 fn is_street_type_at(words: [Text], index: Int) -> Bool {
   words.get(index) is some(word) and street_type(word) is not none
+}
+
+spec fn are_abbreviated(words: [Text]) -> Bool {
+  every i, word in words {
+    abbreviate(word) == word
+      and (compass_letter(word) is none
+        or is_street_type_at(words, i - 1)
+        or is_street_type_at(words, i + 1))
+  }
+}
+
+spec fn is_lower_word(word: [u8]) -> Bool {
+  word.size > 0 and every byte in word { byte is 'a'..='z' }
 }
