@@ -14,7 +14,18 @@ pub fn normalize(address: Str) -> Text {
   unicode.nfc(respell(fold_case(address)))
 }
 
-fn respell(folded: Str) -> Text { abbreviate_all(words_of(tokens_of(folded))).join(" ") }
+fn respell(folded: Str) -> Text { short_words_of(folded).join(" ") }
+
+fn short_words_of(folded: Str) -> List<Text> {
+  claim every word in result { is_word(word) }
+  claim if is_plain(folded) {
+    every word in result { is_plain(word) }
+  }
+
+  claim are_abbreviated(result)
+
+  abbreviate_all(words_of(tokens_of(folded)))
+}
 
 // Addresses that differ only in case normalize the same. The first condition is how Unicode defines
 // that, in any script. It doesn't pair the Turkish ı and İ with I and i, so those are only tested.
@@ -120,12 +131,19 @@ fn is_word_char(c: Char) -> Bool { unicode.category(c).label[0] is 'L' | 'M' | '
 // Whitespace only ends a word, so nothing after this step can depend on it.
 fn tokens_of(text: Str) -> List<Token> {
   claim pieces_of(result) == scan([], utf8_chars(text))
+  claim has_runs(result)
+  claim if is_plain(text) { has_plain_words(result) }
 
   var tokens = List<Token>(), word = ""
   for c in text.chars {
     invariant pieces_of(tokens) + scan(word, utf8_chars(_rest)) == scan([], utf8_chars(text))
+    invariant has_runs(tokens) and (word.is_empty() or is_run(word))
+    invariant if is_plain(text) {
+      is_plain(_rest) and is_plain(word) and has_plain_words(tokens)
+    }
 
     if is_word_char(c) {
+      proof run_grows(word, Int(c))
       word.push_char(c)
       continue
     }
@@ -141,6 +159,14 @@ fn tokens_of(text: Str) -> List<Token> {
 // Returns the one word that two words make when this symbol is between them, or none if the symbol
 // just separates them. "3/12" and "3-12" are different houses, and "King's" isn't "King S".
 fn joined(left: Str, symbol: Char, right: Str) -> Text? {
+  claim if result is some(whole) and is_word(left) and is_run(right) { is_word(whole) } by {
+    word_takes_s(left)
+    word_takes_link(left, '/', right)
+    word_takes_link(left, '-', right)
+  }
+
+  claim if result is some(whole) and is_plain(left) and is_plain(right) { is_plain(whole) }
+
   if symbol is '\'' | '’' and right == "s" { return "{left}s" }
 
   is_between_digits = left.bytes.last() is some('0'..='9') and right.get(0) is some('0'..='9')
@@ -152,8 +178,15 @@ fn joined(left: Str, symbol: Char, right: Str) -> Text? {
 // If the tokens begin with two or more letters that each have a full stop, as in "P.O.", returns
 // those letters as one word.
 fn dotted_word(tokens: [Token]) -> Text? {
+  claim if result is some(letters) { is_lower_word(letters) and tokens.get(1) == :symbol('.') }
+
   var letters = ""
   for pair in tokens.chunks(2) {
+    invariant letters.is_empty() or (is_lower_word(letters) and tokens.get(1) == :symbol('.'))
+    invariant if letters.is_empty() and _rest.remaining().first() is some(first) {
+      first == tokens.first_items(2)
+    }
+
     [:word(word), :symbol('.')] = pair else break
     if word.bytes is not ['a'..='z'] { break }
     letters.add(word)
@@ -163,8 +196,19 @@ fn dotted_word(tokens: [Token]) -> Text? {
 }
 
 fn words_of(tokens: [Token]) -> List<Text> {
+  proved require has_runs(tokens)
+  claim every word in result { is_word(word) }
+  claim if has_plain_words(tokens) {
+    every word in result { is_plain(word) }
+  }
+
   var words = List<Text>(), symbols_since_word = List<Char>(), at = 0
   while at < tokens.size {
+    invariant every word in words { is_word(word) }
+    invariant if has_plain_words(tokens) {
+      every word in words { is_plain(word) }
+    }
+
     match tokens[at] {
       :symbol(symbol) => {
         symbols_since_word.push(symbol)

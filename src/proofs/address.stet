@@ -183,3 +183,94 @@ proof fn ascii_gap_folds(tight: [u8], spaced: [u8], at: Int, gap: [u8]) {
   if before.last() is some(byte) { ascii_word_codes(byte) }
   if after.first() is some(byte) { ascii_word_codes(byte) }
 }
+
+// ## The words of a normalized address
+
+// ASCII, with no capitals.
+spec fn is_plain(text: [u8]) -> Bool {
+  every byte in text { byte < 128 and byte is not 'A'..='Z' }
+}
+
+// One or more letters, marks and numbers.
+spec fn is_run(text: [u8]) -> Bool {
+  opaque
+
+  text.size > 0 and is_utf8(text) and every code in utf8_chars(text) { is_word_code(code) }
+}
+
+// Runs that are linked by a dash or a slash between digits, as in "3/12-14b".
+spec fn is_word(text: [u8]) -> Bool {
+  decreases text.size
+
+  is_run(text) or any at in 1..text.size - 1 {
+    is_link_at(text, at) and is_word(text[..at]) and is_run(text[at + 1..])
+  }
+}
+
+spec fn is_link_at(text: [u8], at: Int) -> Bool {
+  text.get(at) is some(link) and is_link(text.get(at - 1), link, text.get(at + 1))
+}
+
+spec fn is_link(left: u8?, code: Int, right: u8?) -> Bool {
+  (code == '/' or code == '-') and left is some('0'..='9') and right is some('0'..='9')
+}
+
+spec fn has_runs(tokens: [Token]) -> Bool {
+  every token in tokens {
+    if token is :word(word) { is_run(word) }
+  }
+}
+
+spec fn has_plain_words(tokens: [Token]) -> Bool {
+  every token in tokens {
+    if token is :word(word) { is_plain(word) }
+  }
+}
+
+proof fn run_grows(run: [u8], code: Int) {
+  require run.is_empty() or is_run(run), is_word_code(code)
+  claim is_run(run + utf8_of(code))
+
+  prove char_of(code) is not none
+
+  utf8_push(run, code)
+}
+
+proof fn lower_word_is_run(word: [u8]) {
+  about is_lower_word(word)
+  claim if is_lower_word(word) { is_run(word) and is_word(word) and is_plain(word) }
+
+  if is_lower_word(word) {
+    ascii_codes(word)
+    prove every i in 0..word.size { is_word_code(utf8_chars(word)[i]) } by {
+      ascii_word_codes(word[i])
+    }
+  }
+}
+
+proof fn word_takes_s(word: [u8]) {
+  claim if is_word(word) { is_word(word + "s") }
+
+  ascii_word_codes('s')
+  if is_run(word) { run_grows(word, 's') }
+  prove every at in 1..word.size - 1 {
+    if is_link_at(word, at) and is_word(word[..at]) and is_run(word[at + 1..]) {
+      is_word(word + "s")
+    }
+  } by {
+    run_grows(word[at + 1..], 's')
+    prove word == word[..at] + [word[at]] + word[at + 1..]
+    prove word + "s" == word[..at] + [word[at]] + (word[at + 1..] + "s")
+    word_takes_link(word[..at], word[at], word[at + 1..] + "s")
+  }
+}
+
+proof fn word_takes_link(left: [u8], link: u8, right: [u8]) {
+  claim if is_word(left) and is_run(right) and is_link(left.last(), link, right.first()) {
+    is_word(left + [link] + right)
+  }
+
+  spec whole = left + [link] + right
+  prove whole[..left.size] == left and whole[left.size + 1..] == right
+  prove if is_link(left.last(), link, right.first()) { is_link_at(whole, left.size) }
+}
