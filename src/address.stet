@@ -27,6 +27,30 @@ fn short_words_of(folded: Str) -> List<Text> {
   abbreviate_all(words_of(tokens_of(folded)))
 }
 
+// Normalizing an ASCII address again changes nothing.
+pub proof fn normalizing_again_changes_nothing(address: Str) {
+  require is_ascii(address)
+  claim normalize(normalize(address)) == normalize(address)
+
+  plain_words_join(short_words_of(fold_case(address)))
+  prove normalize(address) == respell(fold_case(address))
+  prove fold_case(normalize(address)) == respell(fold_case(address))
+  normalizing_again_changes_nothing_once_folded(address)
+}
+
+// That's so in any script, if folding the normalized address only undoes its last step, which put
+// the accents back on their letters. That it does is only tested.
+pub proof fn normalizing_again_changes_nothing_once_folded(address: Str) {
+  claim if fold_case(normalize(address)) == respell(fold_case(address)) {
+    normalize(normalize(address)) == normalize(address)
+  }
+
+  spec words = short_words_of(fold_case(address))
+  words_read_back(words)
+  prove words_of(tokens_of(respell(fold_case(address)))) == words
+  prove short_words_of(respell(fold_case(address))) == words
+}
+
 // Addresses that differ only in case normalize the same. The first condition is how Unicode defines
 // that, in any script. It doesn't pair the Turkish ı and İ with I and i, so those are only tested.
 pub proof fn case_is_ignored(a: Str, b: Str) {
@@ -166,6 +190,9 @@ fn joined(left: Str, symbol: Char, right: Str) -> Text? {
   }
 
   claim if result is some(whole) and is_plain(left) and is_plain(right) { is_plain(whole) }
+  claim if is_link(left.bytes.last(), Int(symbol), right.bytes.first()) {
+    result is some(whole) and whole.bytes == left.bytes + [u8(Int(symbol))] + right.bytes
+  }
 
   if symbol is '\'' | '’' and right == "s" { return "{left}s" }
 
@@ -197,6 +224,8 @@ fn dotted_word(tokens: [Token]) -> Text? {
 
 fn words_of(tokens: [Token]) -> List<Text> {
   proved require has_runs(tokens)
+  spec pieces = pieces_of(tokens)
+  claim if are_linked(pieces) { result == glued(pieces) }
   claim every word in result { is_word(word) }
   claim if has_plain_words(tokens) {
     every word in result { is_plain(word) }
@@ -205,10 +234,20 @@ fn words_of(tokens: [Token]) -> List<Text> {
   var words = List<Text>(), symbols_since_word = List<Char>(), at = 0
   while at < tokens.size {
     invariant every word in words { is_word(word) }
+    invariant if are_linked(pieces) { words == glued(pieces[..at]) }
+    invariant if are_linked(pieces) {
+      if tokens.get(at - 1) is some(:symbol(symbol)) {
+        symbols_since_word == [symbol]
+      } else {
+        symbols_since_word.is_empty()
+      }
+    }
+
     invariant if has_plain_words(tokens) {
       every word in words { is_plain(word) }
     }
 
+    proof glued_step(pieces, at)
     match tokens[at] {
       :symbol(symbol) => {
         symbols_since_word.push(symbol)

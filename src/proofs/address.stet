@@ -274,3 +274,165 @@ proof fn word_takes_link(left: [u8], link: u8, right: [u8]) {
   prove whole[..left.size] == left and whole[left.size + 1..] == right
   prove if is_link(left.last(), link, right.first()) { is_link_at(whole, left.size) }
 }
+
+// ## Reading a normalized address again
+
+// Each symbol is a link between two numbers.
+spec fn are_linked(pieces: [Piece]) -> Bool {
+  every i, piece in pieces {
+    if piece is :symbol(code) {
+      pieces.get(i - 1) is some(:word(left))
+        and pieces.get(i + 1) is some(:word(right))
+        and is_link(left.last(), code, right.first())
+    }
+  }
+}
+
+// The words that linked pieces make.
+spec fn glued(pieces: [Piece]) -> List<List<u8>> {
+  piece = pieces.last() else return []
+  words = glued(pieces[..pieces.size - 1])
+  :word(word) = piece else return words
+  if pieces.get(pieces.size - 2) is some(:symbol(code))
+      and u8.of(code) is some(link)
+      and words.last() is some(left) {
+    words[..words.size - 1] + [left + [link] + word]
+  } else {
+    words + [word]
+  }
+}
+
+proof fn glued_step(pieces: [Piece], at: Int) {
+  require 0 <= at < pieces.size
+
+  spec words = glued(pieces[..at])
+  claim if are_linked(pieces) {
+    match (pieces.get(at - 1), pieces[at]) {
+      (_, :symbol(_)) => glued(pieces[..at + 1]) == words
+      (some(:symbol(code)), :word(word)) => words.last() is some(left)
+        and is_link(left.last(), code, word.first())
+        and glued(pieces[..at + 1]) == words[..words.size - 1] + [left + [u8(code)] + word]
+      (_, :word(word)) => glued(pieces[..at + 1]) == words + [word]
+    }
+  }
+
+  prove pieces[..at + 1][..at] == pieces[..at]
+  if at >= 2 {
+    prove pieces[..at][..at - 1] == pieces[..at - 1]
+    glued_ends_alike(pieces[..at - 1])
+  }
+}
+
+proof fn glued_ends_alike(pieces: [Piece]) {
+  claim if pieces.last() is some(:word(word)) and word.size > 0 {
+    glued(pieces).last() is some(whole) and whole.last() == word.last()
+  }
+}
+
+proof fn scan_of_word_codes(word: [u8], text: [u8]) {
+  require is_utf8(text), every code in utf8_chars(text) { is_word_code(code) }
+  claim scan(word, utf8_chars(text)) == ended(word + text)
+
+  scan_of_codes(word, utf8_chars(text))
+  codes_spell(text)
+}
+
+spec fn spelled(codes: [Int]) -> List<u8> {
+  code = codes.first() else return []
+  (if 0 <= code < 0x11_0000 { utf8_of(code) } else { [] }) + spelled(codes[1..])
+}
+
+proof fn scan_of_codes(word: [u8], codes: [Int]) {
+  require every code in codes { is_word_code(code) }
+  claim scan(word, codes) == ended(word + spelled(codes))
+  decreases codes.size
+
+  if codes.first() is some(code) { scan_of_codes(word + utf8_of(code), codes[1..]) }
+}
+
+proof fn codes_spell(text: [u8]) {
+  require is_utf8(text)
+  claim spelled(utf8_chars(text)) == text
+}
+
+// After any linked pieces, a word's own pieces are linked too, and make just that word.
+spec fn reads_as_one(word: [u8], earlier: [Piece]) -> Bool {
+  pieces = earlier + scan([], utf8_chars(word))
+  is_utf8(word)
+    and are_linked(pieces)
+    and glued(pieces) == glued(earlier) + [word]
+    and pieces.last() is some(:word(run))
+    and run.last() == word.last()
+}
+
+proof fn word_reads_back(word: [u8], earlier: [Piece]) {
+  require is_word(word), are_linked(earlier)
+  claim reads_as_one(word, earlier)
+  decreases word.size
+
+  if is_run(word) {
+    scan_of_word_codes([], word)
+    prove (earlier + [:word(word)])[..earlier.size] == earlier
+  } else {
+    prove every at in 1..word.size - 1 {
+      if is_link_at(word, at) and is_word(word[..at]) and is_run(word[at + 1..]) {
+        reads_as_one(word, earlier)
+      }
+    } by {
+      word_reads_back(word[..at], earlier)
+      prove word == word[..at] + [word[at]] + word[at + 1..]
+      link_reads_back(word[..at], word[at], word[at + 1..], earlier)
+    }
+  }
+}
+
+proof fn link_reads_back(left: [u8], link: u8, run: [u8], earlier: [Piece]) {
+  require reads_as_one(left, earlier), is_run(run), is_link(left.last(), link, run.first())
+  claim reads_as_one(left + [link] + run, earlier)
+
+  spec start = earlier + scan([], utf8_chars(left))
+  spec pieces = start + [:symbol(Int(link))] + [:word(run)]
+  ascii_word_codes(link)
+  scan_around(left, link, run)
+  scan_of_word_codes([], run)
+  prove earlier + scan([], utf8_chars(left + [link] + run)) == pieces
+  prove are_linked(pieces)
+  prove pieces[..start.size] == start
+  glued_step(pieces, start.size)
+  glued_step(pieces, start.size + 1)
+  prove pieces[..start.size + 2] == pieces
+}
+
+proof fn scan_around(left: [u8], byte: u8, right: [u8]) {
+  require is_utf8(left), is_utf8(right), byte < 128, not is_word_code(byte)
+  claim is_utf8(left + [byte] + right)
+  claim scan([], utf8_chars(left + [byte] + right))
+    == scan([], utf8_chars(left)) + between_words(byte) + scan([], utf8_chars(right))
+
+  utf8_push(left, byte)
+  utf8_chars_join(left + [byte], right)
+  scan_splits([], utf8_chars(left), byte, utf8_chars(right))
+}
+
+proof fn words_read_back(words: [Text]) {
+  require every word in words { is_word(word) }
+
+  spec pieces = scan([], utf8_chars(words.join(" ")))
+  claim is_utf8(words.join(" ")) and are_linked(pieces) and glued(pieces) == words
+
+  if words.last() is some(word) {
+    spec start = words[..words.size - 1]
+    words_read_back(start)
+    word_reads_back(word, scan([], utf8_chars(start.join(" "))))
+    if not start.is_empty() {
+      ascii_word_codes(' ')
+      prove words.join(" ") == start.join(" ") + [' '] + word.bytes
+      scan_around(start.join(" "), ' ', word)
+    }
+  }
+}
+
+proof fn plain_words_join(words: [Text]) {
+  require every word in words { is_plain(word) }
+  claim is_plain(words.join(" "))
+}
