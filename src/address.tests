@@ -138,6 +138,28 @@ test "that holds for every character of Unicode" {
   }
 }
 
+// The proofs leave out how case and accents interact outside ASCII.
+test "that holds for Latin, Greek and Cyrillic letters under two marks" {
+  set_time_limit(120s)
+  marks: List<Str> = [
+    "",
+    "\u{301}",
+    "\u{307}",
+    "\u{308}",
+    "\u{30c}",
+    "\u{323}",
+    "\u{345}",
+    "\u{ad}",
+  ]
+  for code in 0..0x2200 {
+    letter = "{Char.of(u32(code)) else continue}"
+    if unicode.nfd(letter) == letter and unicode.upper(letter) == unicode.lower(letter) { continue }
+    for first in marks {
+      for second in marks { expect_settled("{letter}{first}{second}") }
+    }
+  }
+}
+
 table Gap  | text: Str {
   space    | " "
   several  | "   "
@@ -155,6 +177,15 @@ test "spacing makes no difference" (choices: List<u8>, gap: Gap) {
   }
 
   expect normalize("{gap.text}{spaced}{gap.text}") == normalize(text)
+}
+
+test "whitespace is ignored at the ends and between words, in any script" (
+  a: Text,
+  b: Text,
+  gap: Gap,
+) {
+  expect normalize("{gap.text}{a}{gap.text}{b}{gap.text}") == normalize("{a} {b}")
+  expect normalize("{a}{gap.text},{gap.text}{b}") == normalize("{a},{b}")
 }
 
 test "a symbol's own mark doesn't become a word" {
