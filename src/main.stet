@@ -49,6 +49,7 @@ fn configured_geocoder() -> Geocoder {
 }
 
 fn read_sheet(options: Options) -> Sheet {
+  claim if succeeds { last sheet.parse returned parsed and parsed == result }
   claim if succeeds {
     any io.read_text(path, _) returned text {
       path == options.input.path() and result.is_read_from(text)
