@@ -147,15 +147,14 @@ table Move         | status: Int | wait_seconds: Int {
   refuse           | 401         | 0
 }
 
+fn Move.response(self) -> List<Step> {
+  respond(@status, if @wait_seconds > 0 { "retry-after: {@wait_seconds}" } else { "x-test: 1" })
+}
+
 test "whatever the service does, it's never asked too soon or after it has answered" (
   moves: List<Move>,
 ) {
-  script = moves.map(
-    move => respond(
-      move.status,
-      if move.wait_seconds > 0 { "retry-after: {move.wait_seconds}" } else { "x-test: 1" },
-    )
-  )
+  script = moves.map(move => move.response())
   run = run_batch(numbered(4), script)
 
   var answered = List<Text>(), earliest_ms = 0
@@ -168,4 +167,26 @@ test "whatever the service does, it's never asked too soon or after it has answe
   }
 
   expect run.answered == answered
+}
+
+// The proofs stop at the limiter's calls, so this times the requests themselves. A new run begins
+// as soon as the one before has ended, and has one more address.
+test "that holds from each run to the next" (moves: List<Move>) {
+  script = moves.map(move => move.response())
+  var sent = 0, answered = List<Text>(), owed_ms = 0
+  for count in 1..=4 {
+    var earliest_ms = owed_ms
+    run = run_batch(numbered(count), script[min(sent, script.size)..])
+    for arrival in run.arrivals {
+      expect not answered.has(arrival.address) and arrival.at_ms >= earliest_ms
+
+      move = moves.get(sent) else Move.answer
+      sent += 1
+      if move.status is 200 | 400 { answered.push(arrival.address) }
+      owed_ms = max(100, move.wait_seconds * 1000)
+      earliest_ms = arrival.at_ms + owed_ms
+    }
+
+    expect run.answered == answered
+  }
 }
