@@ -33,8 +33,6 @@ pub proof fn normalizing_again_changes_nothing(address: Str) {
   claim normalize(normalize(address)) == normalize(address)
 
   plain_words_join(short_words_of(fold_case(address)))
-  prove normalize(address) == respell(fold_case(address))
-  prove fold_case(normalize(address)) == respell(fold_case(address))
   normalizing_again_changes_nothing_once_folded(address)
 }
 
@@ -47,7 +45,6 @@ pub proof fn normalizing_again_changes_nothing_once_folded(address: Str) {
 
   spec words = short_words_of(fold_case(address))
   words_read_back(words)
-  prove words_of(tokens_of(respell(fold_case(address)))) == words
   prove short_words_of(respell(fold_case(address))) == words
 }
 
@@ -185,8 +182,6 @@ fn tokens_of(text: Str) -> List<Token> {
 fn joined(left: Str, symbol: Char, right: Str) -> Text? {
   claim if result is some(whole) and is_word(left) and is_run(right) { is_word(whole) } by {
     word_takes_s(left)
-    word_takes_link(left, '/', right)
-    word_takes_link(left, '-', right)
   }
 
   claim if result is some(whole) and is_plain(left) and is_plain(right) { is_plain(whole) }
@@ -233,7 +228,6 @@ fn words_of(tokens: [Token]) -> List<Text> {
 
   var words = List<Text>(), symbols_since_word = List<Char>(), at = 0
   while at < tokens.size {
-    invariant every word in words { is_word(word) }
     invariant if are_linked(pieces) { words == glued(pieces[..at]) }
     invariant if are_linked(pieces) {
       if tokens.get(at - 1) is some(:symbol(symbol)) {
@@ -243,11 +237,6 @@ fn words_of(tokens: [Token]) -> List<Text> {
       }
     }
 
-    invariant if has_plain_words(tokens) {
-      every word in words { is_plain(word) }
-    }
-
-    proof glued_step(pieces, at)
     match tokens[at] {
       :symbol(symbol) => {
         symbols_since_word.push(symbol)

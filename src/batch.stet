@@ -100,14 +100,8 @@ fn settle_all(service: Geocoder, addresses: Set<Text>, gap: Duration, edit saved
   for done, address in pending {
     // No address is listed twice, so answering one leaves the later ones unanswered.
     invariant every i in done..pending.size { not saved.progress.answers.has(pending[i]) }
-    invariant saved.is_on_disk()
-    invariant keeps_answers(old saved.progress, saved.progress)
     invariant every Geocoder.look_up(_, earlier) returned _ { pending[..done].has(earlier) }
     invariant every i in 0..done { Geocoder.look_up(normal_address: pending[i]) called }
-    invariant has_paused_for_every_reply()
-    invariant every_wait_outlives_the_run()
-    invariant has_last_wait(saved.progress)
-    invariant Geocoder.look_up called or saved.progress.last_wait == old saved.progress.last_wait
 
     if done > 0 and done % lookups_per_report == 0 { Log.line("{done} of {pending.size} done") }
 

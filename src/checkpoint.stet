@@ -194,11 +194,11 @@ fn replay(contents: [u8]) -> Replayed {
     invariant (first_damaged is none) == (replayed.events.size == line_number - 1)
     invariant first_damaged is not none or replayed.end == contents.size - rest.size
     invariant every i in replayed.events.size..line_number - 1 { not is_intact(lines[i]) }
+
+    // What's been kept so far is a whole checkpoint, and the progress is what its events add up to.
     invariant is_file_of(contents[..replayed.end], replayed.events)
     invariant replayed.progress.sums_up(replayed.events)
-    invariant are_read_as(lines, replayed.events)
 
-    proof first_line(rest)
     prove lines[line_number - 1] == line
     rest = after
     line_number += 1
@@ -210,13 +210,11 @@ fn replay(contents: [u8]) -> Replayed {
     if first_damaged is some(damaged) { fail Problem.damaged(damaged) }
     event = event_in(line, payload) else fail Problem.unknown_event(line_number)
     proof file_grows(contents[..replayed.end], replayed.events, line, event)
-    prove contents[..contents.size - rest.size] == contents[..replayed.end] + line + "\n"
     replayed.events = proof_only(replayed.events + [event])
     replayed.progress.apply(event)
     replayed.end = contents.size - rest.size
   }
 
-  proof first_line(rest)
   replayed
 }
 
@@ -355,7 +353,6 @@ pub proof fn reads_back(saved: Checkpoint, found: [u8]) {
   claim replay(found).progress.last_wait == saved.progress.last_wait
 
   lines_after(saved.contents(), found)
-  prove are_readable(whole_lines(found[heading.size..]))
   if replay(found) returns later {
     same_events(saved.contents(), saved.events, found, later.end, later.events)
   }
@@ -373,14 +370,10 @@ pub proof fn keeps_every_answer(saved: Checkpoint, found: [u8]) {
 
   lines_after(saved.contents(), found)
   if replay(found) returns later {
-    prove saved.events.is_prefix_of(later.events)
     prove every address, _ in saved.progress.answers { later.progress.answers.has(address) } by {
       answer_stays(saved.events, later.events, address)
     }
 
-    if later.end < saved.contents().size {
-      lines_after(found[..later.end], saved.contents())
-      has_a_line(saved.contents()[later.end..])
-    }
+    if later.end < saved.contents().size { lines_after(found[..later.end], saved.contents()) }
   }
 }

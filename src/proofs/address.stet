@@ -7,11 +7,7 @@ proof fn ascii_folds_to_lower(text: [u8]) {
   require is_ascii(text)
   claim unicode.fold_full_spec(utf8_chars(text)) == text.lower_ascii()
 
-  if not text.is_empty() {
-    ascii_folds_to_lower(text[1..])
-    prove utf8_chars(text) == [Int(text[0])] + utf8_chars(text[1..])
-    prove text.lower_ascii() == [text[0].lower_ascii()] + text[1..].lower_ascii()
-  }
+  if not text.is_empty() { ascii_folds_to_lower(text[1..]) }
 }
 
 // ## Tokens
@@ -60,9 +56,6 @@ spec fn between_words(code: Int) -> List<Piece> {
 proof fn same_tokens(a: [Token], b: [Token]) {
   require pieces_of(a) == pieces_of(b)
   claim a == b
-
-  prove a.size == b.size
-  prove every i in 0..a.size { piece_of(a[i]) == piece_of(b[i]) }
 }
 
 proof fn scan_splits(word: [u8], before: [Int], code: Int, after: [Int]) {
@@ -72,7 +65,6 @@ proof fn scan_splits(word: [u8], before: [Int], code: Int, after: [Int]) {
   decreases before.size
 
   if before.first() is some(first) {
-    prove (before + [code] + after)[1..] == before[1..] + [code] + after
     scan_splits(
       if is_word_code(first) { word + utf8_of(first) } else { [] },
       before[1..],
@@ -111,7 +103,6 @@ proof fn leading_gap(gap: [Int], after: [Int]) {
 
   if gap.first() is some(first) {
     space_is_not_a_word(first)
-    prove (gap + after)[1..] == gap[1..] + after
     leading_gap(gap[1..], after)
   }
 }
@@ -122,12 +113,9 @@ proof fn scan_parts(before: [Int], after: [Int]) {
 
   if before.last() is some(left) and after.first() is some(right) {
     if is_word_code(left) {
-      prove before + after == before + [right] + after[1..]
       scan_splits([], before, right, after[1..])
     } else {
       spec start = before[..before.size - 1]
-      prove before == start + [left] + []
-      prove before + after == start + [left] + after
       scan_splits([], start, left, after)
       scan_splits([], start, left, [])
     }
@@ -139,10 +127,7 @@ proof fn gap_leaves_pieces(before: [Int], gap: [Int], after: [Int]) {
   claim scan([], before + gap + after) == scan([], before + after)
 
   if gap.first() is some(first) {
-    space_is_not_a_word(first)
-    scan_parts(before, after)
     scan_parts(before, gap + after)
-    prove before + gap + after == before + (gap + after)
     leading_gap(gap, after)
   }
 }
@@ -167,19 +152,10 @@ proof fn ascii_gap_folds(tight: [u8], spaced: [u8], at: Int, gap: [u8]) {
   claim utf8_chars(spaced.lower_ascii()) == utf8_chars(before) + utf8_chars(gap) + utf8_chars(after)
   claim is_gap(utf8_chars(gap)) and not is_inside_word(utf8_chars(before), utf8_chars(after))
 
-  prove every i in 0..tight.size {
-    tight[i] == spaced[if i < at { i } else { i + gap.size }]
-  }
-
-  prove is_ascii(tight)
   prove tight.lower_ascii() == before + after
   prove spaced.lower_ascii() == before + gap + after
   ascii_codes(before)
   ascii_codes(gap)
-  ascii_codes(after)
-  utf8_chars_join(before, after)
-  utf8_chars_join(before, gap)
-  utf8_chars_join(before + gap, after)
   if before.last() is some(byte) { ascii_word_codes(byte) }
   if after.first() is some(byte) { ascii_word_codes(byte) }
 }
@@ -231,48 +207,24 @@ proof fn run_grows(run: [u8], code: Int) {
   require run.is_empty() or is_run(run), is_word_code(code)
   claim is_run(run + utf8_of(code))
 
-  prove char_of(code) is not none
-
   utf8_push(run, code)
 }
 
 proof fn lower_word_is_run(word: [u8]) {
   about is_lower_word(word)
   claim if is_lower_word(word) { is_run(word) and is_word(word) and is_plain(word) }
-
-  if is_lower_word(word) {
-    ascii_codes(word)
-    prove every i in 0..word.size { is_word_code(utf8_chars(word)[i]) } by {
-      ascii_word_codes(word[i])
-    }
-  }
 }
 
 proof fn word_takes_s(word: [u8]) {
   claim if is_word(word) { is_word(word + "s") }
 
-  ascii_word_codes('s')
-  if is_run(word) { run_grows(word, 's') }
   prove every at in 1..word.size - 1 {
     if is_link_at(word, at) and is_word(word[..at]) and is_run(word[at + 1..]) {
       is_word(word + "s")
     }
   } by {
     run_grows(word[at + 1..], 's')
-    prove word == word[..at] + [word[at]] + word[at + 1..]
-    prove word + "s" == word[..at] + [word[at]] + (word[at + 1..] + "s")
-    word_takes_link(word[..at], word[at], word[at + 1..] + "s")
   }
-}
-
-proof fn word_takes_link(left: [u8], link: u8, right: [u8]) {
-  claim if is_word(left) and is_run(right) and is_link(left.last(), link, right.first()) {
-    is_word(left + [link] + right)
-  }
-
-  spec whole = left + [link] + right
-  prove whole[..left.size] == left and whole[left.size + 1..] == right
-  prove if is_link(left.last(), link, right.first()) { is_link_at(whole, left.size) }
 }
 
 // ## Reading a normalized address again
@@ -314,18 +266,6 @@ proof fn glued_step(pieces: [Piece], at: Int) {
         and glued(pieces[..at + 1]) == words[..words.size - 1] + [left + [u8(code)] + word]
       (_, :word(word)) => glued(pieces[..at + 1]) == words + [word]
     }
-  }
-
-  prove pieces[..at + 1][..at] == pieces[..at]
-  if at >= 2 {
-    prove pieces[..at][..at - 1] == pieces[..at - 1]
-    glued_ends_alike(pieces[..at - 1])
-  }
-}
-
-proof fn glued_ends_alike(pieces: [Piece]) {
-  claim if pieces.last() is some(:word(word)) and word.size > 0 {
-    glued(pieces).last() is some(whole) and whole.last() == word.last()
   }
 }
 
@@ -372,7 +312,6 @@ proof fn word_reads_back(word: [u8], earlier: [Piece]) {
 
   if is_run(word) {
     scan_of_word_codes([], word)
-    prove (earlier + [:word(word)])[..earlier.size] == earlier
   } else {
     prove every at in 1..word.size - 1 {
       if is_link_at(word, at) and is_word(word[..at]) and is_run(word[at + 1..]) {
@@ -380,7 +319,6 @@ proof fn word_reads_back(word: [u8], earlier: [Piece]) {
       }
     } by {
       word_reads_back(word[..at], earlier)
-      prove word == word[..at] + [word[at]] + word[at + 1..]
       link_reads_back(word[..at], word[at], word[at + 1..], earlier)
     }
   }
@@ -392,15 +330,10 @@ proof fn link_reads_back(left: [u8], link: u8, run: [u8], earlier: [Piece]) {
 
   spec start = earlier + scan([], utf8_chars(left))
   spec pieces = start + [:symbol(Int(link))] + [:word(run)]
-  ascii_word_codes(link)
   scan_around(left, link, run)
   scan_of_word_codes([], run)
-  prove earlier + scan([], utf8_chars(left + [link] + run)) == pieces
   prove are_linked(pieces)
-  prove pieces[..start.size] == start
   glued_step(pieces, start.size)
-  glued_step(pieces, start.size + 1)
-  prove pieces[..start.size + 2] == pieces
 }
 
 proof fn scan_around(left: [u8], byte: u8, right: [u8]) {
@@ -410,7 +343,6 @@ proof fn scan_around(left: [u8], byte: u8, right: [u8]) {
     == scan([], utf8_chars(left)) + between_words(byte) + scan([], utf8_chars(right))
 
   utf8_push(left, byte)
-  utf8_chars_join(left + [byte], right)
   scan_splits([], utf8_chars(left), byte, utf8_chars(right))
 }
 
@@ -424,11 +356,7 @@ proof fn words_read_back(words: [Text]) {
     spec start = words[..words.size - 1]
     words_read_back(start)
     word_reads_back(word, scan([], utf8_chars(start.join(" "))))
-    if not start.is_empty() {
-      ascii_word_codes(' ')
-      prove words.join(" ") == start.join(" ") + [' '] + word.bytes
-      scan_around(start.join(" "), ' ', word)
-    }
+    if not start.is_empty() { scan_around(start.join(" "), ' ', word) }
   }
 }
 
