@@ -17,6 +17,7 @@ pub fn normalize(address: Str) -> Text {
 fn respell(folded: Str) -> Text { short_words_of(folded).join(" ") }
 
 fn short_words_of(folded: Str) -> List<Text> {
+  // These are why a second pass finds nothing to change.
   claim every word in result { is_word(word) }
   claim if is_plain(folded) {
     every word in result { is_plain(word) }
@@ -25,77 +26,6 @@ fn short_words_of(folded: Str) -> List<Text> {
   claim are_abbreviated(result)
 
   abbreviate_all(words_of(tokens_of(folded)))
-}
-
-// Normalizing an ASCII address again changes nothing.
-pub proof fn normalizing_again_changes_nothing(address: Str) {
-  require is_ascii(address)
-  claim normalize(normalize(address)) == normalize(address)
-
-  plain_words_join(short_words_of(fold_case(address)))
-  normalizing_again_changes_nothing_once_folded(address)
-}
-
-// That's so in any script, if folding the normalized address only undoes its last step, which put
-// the accents back on their letters. That it does is only tested.
-pub proof fn normalizing_again_changes_nothing_once_folded(address: Str) {
-  claim if fold_case(normalize(address)) == respell(fold_case(address)) {
-    normalize(normalize(address)) == normalize(address)
-  }
-
-  spec words = short_words_of(fold_case(address))
-  words_read_back(words)
-  prove short_words_of(respell(fold_case(address))) == words
-}
-
-// Addresses that differ only in case normalize the same. The first condition is how Unicode defines
-// that, in any script. It doesn't pair the Turkish ı and İ with I and i, so those are only tested.
-pub proof fn case_is_ignored(a: Str, b: Str) {
-  claim if unicode.fold_full(a) == unicode.fold_full(b) { normalize(a) == normalize(b) }
-  claim if is_ascii(a) and a.lower_ascii() == b.lower_ascii() { normalize(a) == normalize(b) }
-}
-
-// In an ASCII address, whitespace can be added or removed anywhere but inside a word or a number.
-pub proof fn spacing_is_ignored(tight: Str, spaced: Str, at: Size, gap: Str) {
-  require is_ascii(spaced), at <= tight.size, every byte in gap.bytes { byte is ' ' | '\t'..='\r' }
-  require spaced.bytes == tight.bytes[..at] + gap.bytes + tight.bytes[at..]
-  require not (is_letter_or_digit(tight.get(at - 1)) and is_letter_or_digit(tight.get(at)))
-  claim normalize(spaced) == normalize(tight)
-
-  ascii_gap_folds(tight, spaced, at, gap)
-  gap_leaves_pieces(
-    utf8_chars(tight.bytes[..at].lower_ascii()),
-    utf8_chars(gap),
-    utf8_chars(tight.bytes[at..].lower_ascii()),
-  )
-  same_tokens(tokens_of(fold_case(spaced)), tokens_of(fold_case(tight)))
-}
-
-// That's so in any script, if it's the only difference once case and accents have been settled.
-// That settling them leaves such a difference as it was is only tested.
-pub proof fn spacing_is_ignored_once_folded(
-  tight: Str,
-  spaced: Str,
-  before: [Int],
-  gap: [Int],
-  after: [Int],
-) {
-  require is_gap(gap), not is_inside_word(before, after)
-  claim if utf8_chars(fold_case(tight)) == before + after
-      and utf8_chars(fold_case(spaced)) == before + gap + after {
-    normalize(spaced) == normalize(tight)
-  }
-
-  gap_leaves_pieces(before, gap, after)
-  if pieces_of(tokens_of(fold_case(spaced))) == pieces_of(tokens_of(fold_case(tight))) {
-    same_tokens(tokens_of(fold_case(spaced)), tokens_of(fold_case(tight)))
-  }
-}
-
-spec fn is_letter_or_digit(byte: u8?) -> Bool { byte is some('a'..='z' | 'A'..='Z' | '0'..='9') }
-
-pub spec fn is_ascii(text: [u8]) -> Bool {
-  every byte in text { byte < 128 }
 }
 
 // ## Case
@@ -111,6 +41,7 @@ fn fold_case(text: Str) -> Text {
   settle_marks(unicode.fold_full(text))
 }
 
+// Gives each accent a character of its own, and drops what can't be seen or belongs to no word.
 fn settle_marks(caseless: Str) -> Text {
   claim if is_ascii(caseless) { result == caseless }
 
@@ -219,6 +150,8 @@ fn dotted_word(tokens: [Token]) -> Text? {
 
 fn words_of(tokens: [Token]) -> List<Text> {
   proved require has_runs(tokens)
+
+  // A normalized address has no symbols but links between digits, and those are all kept.
   spec pieces = pieces_of(tokens)
   claim if are_linked(pieces) { result == glued(pieces) }
   claim every word in result { is_word(word) }
@@ -347,4 +280,77 @@ spec fn are_abbreviated(words: [Text]) -> Bool {
 
 spec fn is_lower_word(word: [u8]) -> Bool {
   word.size > 0 and every byte in word { byte is 'a'..='z' }
+}
+
+// ## The spec's rules
+
+// Normalizing an ASCII address again changes nothing.
+pub proof fn normalizing_again_changes_nothing(address: Str) {
+  require is_ascii(address)
+  claim normalize(normalize(address)) == normalize(address)
+
+  plain_words_join(short_words_of(fold_case(address)))
+  normalizing_again_changes_nothing_once_folded(address)
+}
+
+// That's so in any script, if folding the normalized address only undoes its last step, which put
+// the accents back on their letters. That it does is only tested.
+pub proof fn normalizing_again_changes_nothing_once_folded(address: Str) {
+  claim if fold_case(normalize(address)) == respell(fold_case(address)) {
+    normalize(normalize(address)) == normalize(address)
+  }
+
+  spec words = short_words_of(fold_case(address))
+  words_read_back(words)
+  prove short_words_of(respell(fold_case(address))) == words
+}
+
+// Addresses that differ only in case normalize the same. The first condition is how Unicode defines
+// that, in any script. It doesn't pair the Turkish ı and İ with I and i, so those are only tested.
+pub proof fn case_is_ignored(a: Str, b: Str) {
+  claim if unicode.fold_full(a) == unicode.fold_full(b) { normalize(a) == normalize(b) }
+  claim if is_ascii(a) and a.lower_ascii() == b.lower_ascii() { normalize(a) == normalize(b) }
+}
+
+// In an ASCII address, whitespace can be added or removed anywhere but inside a word or a number.
+pub proof fn spacing_is_ignored(tight: Str, spaced: Str, at: Size, gap: Str) {
+  require is_ascii(spaced), at <= tight.size, every byte in gap.bytes { byte is ' ' | '\t'..='\r' }
+  require spaced.bytes == tight.bytes[..at] + gap.bytes + tight.bytes[at..]
+  require not (is_letter_or_digit(tight.get(at - 1)) and is_letter_or_digit(tight.get(at)))
+  claim normalize(spaced) == normalize(tight)
+
+  ascii_gap_folds(tight, spaced, at, gap)
+  gap_leaves_pieces(
+    utf8_chars(tight.bytes[..at].lower_ascii()),
+    utf8_chars(gap),
+    utf8_chars(tight.bytes[at..].lower_ascii()),
+  )
+  same_tokens(tokens_of(fold_case(spaced)), tokens_of(fold_case(tight)))
+}
+
+// That's so in any script, if it's the only difference once case and accents have been settled.
+// That settling them leaves such a difference as it was is only tested.
+pub proof fn spacing_is_ignored_once_folded(
+  tight: Str,
+  spaced: Str,
+  before: [Int],
+  gap: [Int],
+  after: [Int],
+) {
+  require is_gap(gap), not is_inside_word(before, after)
+  claim if utf8_chars(fold_case(tight)) == before + after
+      and utf8_chars(fold_case(spaced)) == before + gap + after {
+    normalize(spaced) == normalize(tight)
+  }
+
+  gap_leaves_pieces(before, gap, after)
+  if pieces_of(tokens_of(fold_case(spaced))) == pieces_of(tokens_of(fold_case(tight))) {
+    same_tokens(tokens_of(fold_case(spaced)), tokens_of(fold_case(tight)))
+  }
+}
+
+spec fn is_letter_or_digit(byte: u8?) -> Bool { byte is some('a'..='z' | 'A'..='Z' | '0'..='9') }
+
+pub spec fn is_ascii(text: [u8]) -> Bool {
+  every byte in text { byte < 128 }
 }

@@ -114,47 +114,6 @@ fn settle_all(service: Geocoder, addresses: Set<Text>, gap: Duration, edit saved
   }
 }
 
-spec fn keeps_answers(earlier: Progress, later: Progress) -> Bool {
-  every address, answer in earlier.answers { later.answers.get(address) == answer }
-}
-
-spec fn has_paused_for(wait: Duration) -> Bool {
-  any Pace.pause(length) returned _ { length >= wait }
-}
-
-spec fn has_paused_for_every_reply() -> Bool {
-  after Geocoder.look_up(_, _) returned reply {
-    if reply.wait is some(asked) { has_paused_for(asked) }
-  }
-}
-
-// The checkpoint has been given a wait that starts at the clock's time, and is at least this long.
-spec fn has_recorded(asked: Duration) -> Bool {
-  any Checkpoint.record(_, event) returned _ {
-    event is :wait(wait) and Clock.now returned (wait.from) and wait.until >= wait.from + asked
-  }
-}
-
-spec fn has_recorded_every_wait() -> Bool {
-  after Geocoder.look_up(_, _) returned reply {
-    if reply.wait is some(asked) { has_recorded(asked) }
-  }
-}
-
-spec fn every_wait_outlives_the_run() -> Bool {
-  after Geocoder.look_up(_, _) returned reply {
-    if reply.wait is some(asked) {
-      has_recorded(asked) or any Timer.sleep(length) returned _ { length >= asked }
-    }
-  }
-}
-
-spec fn has_last_wait(progress: Progress) -> Bool {
-  if last Geocoder.look_up returned reply and reply.wait is some(asked) {
-    progress.last_wait is some(wait) and wait.until >= wait.from + asked
-  }
-}
-
 // Asks about one address until it's answered or has failed too often, and records which.
 fn settle(service: Geocoder, address: Str, edit saved: Checkpoint) -> Answer? {
   proved require saved.is_on_disk()
@@ -194,6 +153,7 @@ fn settle(service: Geocoder, address: Str, edit saved: Checkpoint) -> Answer? {
     Geocoder.look_up.calls.size < rate_limit.wait_for_turn.calls.size
   }
 
+  // These are this address's share of what `settle_all` claims.
   claim has_paused_for_every_reply()
   claim every_wait_outlives_the_run()
   claim Geocoder.look_up(normal_address: address) called
@@ -260,5 +220,48 @@ fn begin_wait(wait: Duration, edit saved: Checkpoint) {
     // The next run won't know of this wait, so this one keeps the checkpoint's lock until it ends.
     _ = Timer.sleep(wait)
     fail e
+  }
+}
+
+// ## Terms for the claims
+
+spec fn keeps_answers(earlier: Progress, later: Progress) -> Bool {
+  every address, answer in earlier.answers { later.answers.get(address) == answer }
+}
+
+spec fn has_paused_for(wait: Duration) -> Bool {
+  any Pace.pause(length) returned _ { length >= wait }
+}
+
+spec fn has_paused_for_every_reply() -> Bool {
+  after Geocoder.look_up(_, _) returned reply {
+    if reply.wait is some(asked) { has_paused_for(asked) }
+  }
+}
+
+// The checkpoint has been given a wait that starts at the clock's time, and is at least this long.
+spec fn has_recorded(asked: Duration) -> Bool {
+  any Checkpoint.record(_, event) returned _ {
+    event is :wait(wait) and Clock.now returned (wait.from) and wait.until >= wait.from + asked
+  }
+}
+
+spec fn has_recorded_every_wait() -> Bool {
+  after Geocoder.look_up(_, _) returned reply {
+    if reply.wait is some(asked) { has_recorded(asked) }
+  }
+}
+
+spec fn every_wait_outlives_the_run() -> Bool {
+  after Geocoder.look_up(_, _) returned reply {
+    if reply.wait is some(asked) {
+      has_recorded(asked) or any Timer.sleep(length) returned _ { length >= asked }
+    }
+  }
+}
+
+spec fn has_last_wait(progress: Progress) -> Bool {
+  if last Geocoder.look_up returned reply and reply.wait is some(asked) {
+    progress.last_wait is some(wait) and wait.until >= wait.from + asked
   }
 }

@@ -134,6 +134,7 @@ spec fn is_intact(line: [u8]) -> Bool {
   line.cut(' ') is (sum, some(payload)) and sum == Int(crc.crc32_of(0, payload)).hex(8).bytes
 }
 
+// Whether the line has the right checksum, and JSON that means this event.
 spec fn stands_for(line: [u8], event: Event) -> Bool {
   opaque
 
@@ -178,9 +179,8 @@ fn replay(contents: [u8]) -> Replayed {
       and every i in result.events.size..lines.size { not is_intact(lines[i]) }
   }
 
-  // No line is misread.
+  // No line is misread, and a sound file isn't refused.
   claim if succeeds { are_read_as(lines, result.events) }
-
   claim if contents.starts_with(heading) and are_readable(lines) { succeeds }
 
   var rest = contents.strip_prefix(heading) else fail Problem.not_a_checkpoint
