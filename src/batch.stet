@@ -34,7 +34,8 @@ pub fn look_up_all(service: Geocoder, addresses: Set<Text>, rate: Rate, edit sav
   claim never uses settle except [settle_all]
   claim never uses Checkpoint.record except [settle]
   claim never uses files except [Checkpoint.record]
-  claim settle_all.calls.size <= 1
+  claim settle_all.calls.size == 1
+  claim before settle_all(_, given, _, _) { given == addresses }
 
   // The turns are evenly spaced, since the service throttles bursts.
   gap = 1s / rate
