@@ -79,6 +79,18 @@ test "a wait is kept even if the reply's body breaks off" {
   expect run.gaps() == [90]
 }
 
+test "a wait is kept whatever the status, if the body breaks off or stalls" {
+  head = "HTTP/1.1 {each(200, 429, 500, 503)} X\r\nretry-after: 90\r\ncontent-length: 100\r\n\r\n[]"
+
+  // A stalled body first takes up the request's 30 s.
+  (ending, gap) = each((hang_up(), 90), (List<Step>(), 120))
+  run = run_batch(["a"], [[test_peers.send(latency_ms, head)] + ending])
+  expect run.sent() == ["a", "a"]
+  expect gap * 1000 - 10
+    <= run.arrivals[1].at_ms - run.arrivals[0].at_ms
+    <= gap * 1000 + 2 * latency_ms + 10
+}
+
 test "a wait that came with a run's last answer holds up the next run" {
   _ = run_batch(["a"], [respond(200, "retry-after: 300")])
   run = run_batch(["a", "b"])

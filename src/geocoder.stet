@@ -6,10 +6,12 @@ import ./answers { Answer, Coordinates, Degrees, Latitude, Longitude }
 
 pub type Geocoder { api: web.Client }
 
+const time_limit = 30s
+
 // Nominatim's usage policy asks each client to name itself.
 pub fn at(url: Url, take auth: web.Auth? = none) -> Geocoder {
   headers: List<(Text, Text)> = [("user-agent", "batch-geocode/1")]
-  Geocoder { api: web.Client { site: web.site(url), auth, headers, timeout: 30s } }
+  Geocoder { api: web.Client { site: web.site(url), auth, headers, timeout: time_limit } }
 }
 
 // `failed` may go better next time. `refused` won't, until the user mends a setting.
@@ -20,21 +22,16 @@ pub data Reply { verdict: Verdict, wait: Duration? = none }
 
 // Sends one request.
 pub fn Geocoder.look_up(self, normal_address: Str) -> Reply {
-  // It's one request, which the client never repeats.
-  claim web.Client.send.calls.size == 1
-  claim before web.Client.send(_, _, request) { request.effect == :once }
+  claim Geocoder.search.calls.size == 1
 
   // Whatever its status, a response's Retry-After is passed on.
-  claim after web.Client.send(_, _, _) returned sent {
+  claim after Geocoder.search(_, _) returned sent {
     if sent is :response(response) {
       any Clock.now() returned now { result.wait == wait_asked_by(response, now) }
     }
   }
 
-  // Without `once`, the client would resend on a closed connection, outside the rate limit.
-  // `truncate_body` keeps the Retry-After of a reply whose body breaks off.
-  request = web.Request { effect: :once, truncate_body: true }
-  sent = @api.send("/search?format=json&limit=1&q={normal_address}", request)
+  sent = @search(normal_address)
   match sent {
     :response(response) => {
       wait = wait_asked_by(response, Clock.now())
@@ -44,6 +41,33 @@ pub fn Geocoder.look_up(self, normal_address: Str) -> Reply {
     :not_sent(cause) if cause.is_lasting() => Reply { verdict: :refused(sent.describe()) }
     else => Reply { verdict: :failed(sent.describe()) }
   }
+}
+
+// A reply whose body breaks off may still ask for a wait, so it's returned with an empty body.
+// `truncate_body` does that for an error, but `send` would drop the headers of a 200.
+fn Geocoder.search(self, normal_address: Str) -> web.SendResult {
+  // It's one request, which the client never repeats.
+  claim web.Client.open.calls.size == 1
+  claim before web.Client.open(_, _, request, _) { request.effect == :once }
+
+  // Without `once`, the client would resend on a closed connection, outside the rate limit.
+  request = web.Request { effect: :once, truncate_body: true }
+  var call = @api.open(
+    "/search?format=json&limit=1&q={normal_address}",
+    request,
+    time_limit,
+  ) catch sent {
+    return sent
+  }
+
+  body = whole_body(edit call) catch _ { [] }
+  :response(web.Response { ..call.response, body })
+}
+
+fn whole_body(edit call: web.Call) -> List<u8> {
+  var body = List<u8>(), piece = List<u8>()
+  while call.next(edit piece) { body.extend(piece) }
+  body
 }
 
 // A century is as good as forever, and its end is a date that can be saved.
