@@ -52,25 +52,75 @@ couldn't start, or 3 if it couldn't save the checkpoint or the output.
 
 ## What's proved, and what's tested
 
+The proofs rely on Stet's libraries keeping their own claims, and most cover only calls that return.
+
+### Normalizing
+
 Proved:
 
-- An address isn't looked up if the checkpoint, as it was read, has its answer, or if this run has
-  had its answer. Reading the checkpoint back is only tested.
-- Each answer is recorded under the address that was sent, and is written and synced before it
-  counts. Reading the service's reply is only tested.
-- The rows that go to the CSV writer are the input's rows, once each and in order, with their cells
-  unchanged. Reading and writing CSV, and choosing a row's coordinates or reason, are only tested.
-- Each lookup first waits for a turn from the rate limiter, and the pause that's chosen is never
-  shorter than the one that was read from the reply. That nothing is sent during it is only tested.
+- Case makes no difference, in any script, going by Unicode's case folding.
+- For an ASCII address, normalizing again changes nothing, and whitespace can be added or removed
+  anywhere but inside a word or a number.
+- In other scripts, those two are proved of the steps that handle spacing, punctuation and
+  abbreviations, but not of the step that settles case and accents.
 
 Only tested:
 
-- Normalizing twice, or changing case or spacing, makes no difference. That's tried on generated
-  addresses, and the first two on every assigned Unicode character.
+- Those two rules from end to end outside ASCII, and the Turkish ı and İ. They're tried on generated
+  addresses and on every assigned Unicode character, or for spacing, every symbol and space.
+- That different places stay different, and which words are shortened.
 - Single letters with full stops normalize as the word without them does, within the limits above.
-- The rate, waits and retries, against a scripted service on a simulated clock.
+
+### Not sending an address twice
+
+Proved:
+
+- A run sends only the sheet's addresses, and none that the checkpoint has an answer for or that the
+  run has had answered. Each lookup asks the HTTP client for one request, with no retries.
+- Each answer is recorded under the address that was sent, and is written and synced before it
+  counts. No answer is recorded unless the service has just given it, and none is replaced.
+- A later run reads back exactly the recorded answers and the last wait, even after a torn end.
+  Whatever else has been added to the file, a run that opens it has every recorded answer.
+
+Those take it that the disk keeps what was synced, and that nothing else changes the file.
+
+Only tested:
+
+- Putting the address in the URL, and reading an answer out of the service's reply.
 - Resuming after a kill, a power cut or a failing disk, and two runs at once.
-- Each answer is on the disk before its row is written, and before the next lookup.
+- Each answer is on the disk before the next lookup.
+
+### Waiting
+
+Proved:
+
+- After each reply that asks for a wait, the rate limiter is paused for at least that long. Each
+  lookup takes a turn of its own from the limiter, after every such pause.
+- The wait is recorded before that reply's answer, with an end that's at least that long after the
+  reply came. If it can't be recorded, the run sleeps for that long before it exits.
+- Before a run's first lookup, the limiter is paused for what's left of the last recorded wait, by
+  the machine's date.
+
+Only tested, against a scripted service:
+
+- That the limiter gives no turn during a pause, and keeps to `--rate`.
+- Reading the length of a wait from Retry-After, and the pauses and limits for retries.
+
+### Rows
+
+Proved:
+
+- The rows are the input file's CSV records, with none left out. Each row's address is its own cells
+  in the named columns, normalized.
+- The saved output, read as CSV, is the header and then every row, once and in order, with its cells
+  unchanged.
+- Each row has the checkpoint's coordinates for its own address, or else the reason that it has
+  none. So the output shows no answer that isn't on the disk.
+
+Only tested:
+
+- That valid CSV is accepted, that the options choose the columns and the separator, and the exit
+  codes.
 - The built program on 500,000 rows, killed halfway and resumed.
 
 Coordinates are checked at run time to be on the globe. The whole sheet is held in memory: 500,000
