@@ -26,13 +26,19 @@ fn Run.gaps(self) -> List<Int> {
   List.filled_by(@arrivals.size - 1, i => (@arrivals[i + 1].at_ms - @arrivals[i].at_ms) / 1000)
 }
 
+fn Run.gap_ms(self, request: Size) -> Int {
+  @arrivals[request].at_ms - @arrivals[request - 1].at_ms
+}
+
 // Runs a batch at ten lookups a second. Once the script runs out, the service answers "no match".
-fn run_batch(addresses: [Text], script: [List<Step>] = []) -> Run {
+// `dials_ms` says how long each of the first connections takes to make.
+fn run_batch(addresses: [Text], script: [List<Step>] = [], dials_ms: [Int] = []) -> Run {
   service = geocoder.at("http://geocoder:80")
+  dials = (dials_ms + [0]).map(ms => fake_net.ConnectOutcome.delay(ms))
   var arrivals = List<Arrival>()
   outcome = with_peers(
     24h,
-    [test_peers.Server { port: 80 }],
+    [test_peers.Server { port: 80, dials }],
     [],
     (event, received) => {
       request = test_peers.read_http_message(edit received) else return []
@@ -53,6 +59,18 @@ fn run_batch(addresses: [Text], script: [List<Step>] = []) -> Run {
   why = outcome.result else panic("the batch ends")
   answered = checkpoint.open("saved").progress.answers.keys()
   Run { arrivals, answered, gave_up: if why.is_empty() { none } else { why } }
+}
+
+// ## The rate
+
+test "the time that it takes to connect doesn't come out of the next gap" {
+  run = run_batch(["a", "b", "c"], dials_ms: [300])
+  expect 100 <= run.gap_ms(1) <= 115 and 100 <= run.gap_ms(2) <= 115
+}
+
+test "nor does it if an address's last try gets no reply" {
+  run = run_batch(["a", "b"], List.filled(5, hang_up()), [0, 0, 0, 0, 300])
+  expect run.sent()[5] == "b" and run.gap_ms(5) >= 100
 }
 
 // ## Throttling
