@@ -220,3 +220,25 @@ test "that holds from each run to the next" (moves: List<Move>) {
     expect run.answered == answered
   }
 }
+
+// What happens to the connection that a request comes on.
+type Link = kept | closed_after_reply | closed_without_reply
+
+fn Link.steps(self, move: Move) -> List<Step> {
+  match self {
+    :kept => move.response()
+    :closed_after_reply => respond(move.status, "connection: close")
+    :closed_without_reply => hang_up()
+  }
+}
+
+type DialMs = Int where 0 <= it <= 1000
+
+test "however long connections take, requests reach the service at least a gap apart" (
+  replies: List<(Link, Move)>,
+  dials_ms: List<DialMs>,
+) {
+  script = replies.map(((link, move)) => link.steps(move))
+  run = run_batch(numbered(4), script, dials_ms.map(ms => Int(ms)))
+  for request in 1..run.arrivals.size { expect run.gap_ms(request) >= 100 }
+}
