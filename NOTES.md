@@ -50,7 +50,8 @@ The service
 - Throttling, a server error or a timeout isn't an answer, so that address is sent again.
   Coordinates, "no match" and a rejection of the address are answers.
 - One request is in flight at a time, so a slow service is asked less often than `--rate` allows.
-  Requests are evenly spaced, with a tenth added for delays on the way.
+  Requests are evenly spaced, with a tenth added for delays on the way. Each gap counts from when
+  the request left, so the time that it took to connect is no part of it.
 - Throttling is a 429, or a 403 or 503 with Retry-After. It's retried without limit, after the
   longer of Retry-After and a pause that doubles from 1 s to 1 min. Retry-After is obeyed on any
   other reply too, even if its body breaks off. It can't be read if the headers themselves do.

@@ -103,7 +103,8 @@ Proved:
 
 Only tested, against a scripted service:
 
-- That the limiter gives no turn during a pause, and keeps to `--rate`.
+- That the limiter gives no turn during a pause, and that requests keep to `--rate`, however long it
+  takes to connect.
 - Reading the length of a wait from Retry-After, and the pauses and limits for retries.
 
 ### Rows

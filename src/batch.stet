@@ -37,9 +37,10 @@ pub fn look_up_all(service: Geocoder, addresses: Set<Text>, rate: Rate, edit sav
   claim settle_all.calls.size == 1
   claim before settle_all(_, given, _, _) { given == addresses }
 
-  // The turns are evenly spaced, since the service throttles bursts.
-  gap = 1s / rate
-  with Pace = rate_limit.Limiter.new(rate_limit.WindowLimit { n: 1, per: gap }) {
+  // The turns are evenly spaced, since the service throttles bursts. The extra tenth allows for
+  // delays on the way.
+  gap = 1100ms / rate
+  with Pace = rate_limit.Limiter.new(rate_limit.WindowLimit { n: 1, per: gap }, margin: 0s) {
     settle_all(service, addresses, gap, edit saved)
   }
 }
@@ -107,7 +108,7 @@ fn settle_all(service: Geocoder, addresses: Set<Text>, gap: Duration, edit saved
     if done > 0 and done % lookups_per_report == 0 { Log.line("{done} of {pending.size} done") }
 
     // A run of rejections counts too, since a wrong URL can get one for every address.
-    answer = settle(service, address, edit saved)
+    answer = settle(service, address, gap, edit saved)
     misses = if answer is none or answer is some(:rejected) { misses + 1 } else { 0 }
     if misses == max_misses_in_a_row {
       fail GaveUp { why: "{misses} addresses in a row failed or were rejected" }
@@ -116,7 +117,7 @@ fn settle_all(service: Geocoder, addresses: Set<Text>, gap: Duration, edit saved
 }
 
 // Asks about one address until it's answered or has failed too often, and records which.
-fn settle(service: Geocoder, address: Str, edit saved: Checkpoint) -> Answer? {
+fn settle(service: Geocoder, address: Str, gap: Duration, edit saved: Checkpoint) -> Answer? {
   proved require saved.is_on_disk()
   claim if not fails io.Error(_) { saved.is_on_disk() }
 
@@ -174,8 +175,11 @@ fn settle(service: Geocoder, address: Str, edit saved: Checkpoint) -> Answer? {
 
     rate_limit.wait_for_turn(Pace) catch _ { panic("nothing cancels the lookups") }
     reply = service.look_up(address)
-    if reply.verdict is :throttled { throttles += 1 }
 
+    // The limiter counts from the turn, but the request left only once there was a connection.
+    Pace.pause(max(gap - reply.round_trip, 0s))
+
+    if reply.verdict is :throttled { throttles += 1 }
     if wait_after(reply, throttles) is some(wait) { begin_wait(wait, edit saved) }
 
     match reply.verdict {

@@ -17,8 +17,9 @@ pub fn at(url: Url, take auth: web.Auth? = none) -> Geocoder {
 // `failed` may go better next time. `refused` won't, until the user mends a setting.
 pub type Verdict = answered(Answer) | throttled | failed(Text) | refused(Text)
 
-// A reply of any kind can ask for a wait.
-pub data Reply { verdict: Verdict, wait: Duration? = none }
+// A reply of any kind can ask for a wait. `round_trip` is how long it took to start coming once the
+// request was sent, or 0s if that isn't known.
+pub data Reply { verdict: Verdict, wait: Duration? = none, round_trip: Duration = 0s }
 
 // Sends one request.
 pub fn Geocoder.look_up(self, normal_address: Str) -> Reply {
@@ -35,7 +36,8 @@ pub fn Geocoder.look_up(self, normal_address: Str) -> Reply {
   match sent {
     :response(response) => {
       wait = wait_asked_by(response, Clock.now())
-      Reply { verdict: verdict_of(response, wait is not none), wait }
+      verdict = verdict_of(response, wait is not none)
+      Reply { verdict, wait, round_trip: response.timing.first_byte }
     }
     :too_large(429, _) | :truncated(429, _) => Reply { verdict: :throttled }
     :not_sent(cause) if cause.is_lasting() => Reply { verdict: :refused(sent.describe()) }
