@@ -72,6 +72,21 @@ test "different places stay different" {
   expect normalize(a) != normalize(b)
 }
 
+test "houses stay different in other scripts' digits, dashes and slashes" {
+  (a, b) = each(
+    ("٣/١٢ شارع النيل", "٣-١٢ شارع النيل"),
+    ("３\u{ff0f}１２ Smith St", "３\u{ff0d}１２ Smith St"),
+    ("3\u{ff0f}12 Smith St", "3\u{2212}12 Smith St"),
+    ("12 1\u{2044}2 Elm St", "12, 1, 2 Elm St"),
+  )
+  expect normalize(a) != normalize(b)
+}
+
+test "a Japanese block number keeps its dashes" {
+  expect normalize(each("丸の内１\u{ff0d}９\u{ff0d}１", "丸の内１\u{2212}９\u{2212}１"))
+    == "丸の内１-９-１"
+}
+
 // The pieces that the rules treat specially, so that generated addresses often combine them.
 const pieces: List<Text> = [
   "12",
