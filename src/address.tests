@@ -91,6 +91,7 @@ test "a Japanese block number keeps its dashes" {
 const pieces: List<Text> = [
   "12",
   "3",
+  "٣",
   "s",
   "i",
   "İ",
@@ -118,6 +119,8 @@ const pieces: List<Text> = [
   "-",
   "–",
   "/",
+  "\u{ff0f}",
+  "\u{2212}",
   "&",
   ",",
   ".",
@@ -187,7 +190,7 @@ table Gap  | text: Str {
 test "spacing makes no difference" (choices: List<u8>, gap: Gap) {
   text = text_of(choices)
   var spaced = text.replace(" ", gap.text)
-  for symbol in ["'", "’", "-", "–", "/", "&", ",", "."] {
+  for symbol in ["'", "’", "-", "–", "\u{2212}", "/", "\u{ff0f}", "&", ",", "."] {
     spaced = spaced.replace(symbol, "{gap.text}{symbol}{gap.text}")
   }
 
@@ -218,6 +221,27 @@ test "spacing makes no difference beside any symbol or whitespace of Unicode" {
     }
 
     expect normalize("é{c}s 1{c}2") == normalize("é {c} s 1 {c} 2")
+  }
+}
+
+fn chars_where(is_wanted: fn(Char) -> Bool) -> List<Char> {
+  var found = List<Char>()
+  for code in 0..0x11_0000 {
+    if Char.of(u32(code)) is some(c) and is_wanted(c) { found.push(c) }
+  }
+
+  found
+}
+
+test "any dash or slash is kept between any script's digits, and only there" {
+  set_time_limit(120s)
+  dashes = chars_where(c => unicode.category(c) is :dash_punctuation) + ['\u{2212}']
+  links = dashes.map(c => (c, '-')) + "/\u{ff0f}\u{2044}\u{2215}".char_list().map(c => (c, '/'))
+  for digit in chars_where(c => unicode.category(c) is :decimal_number) {
+    for (typed, kept) in links {
+      expect normalize("x{digit}{typed}{digit}x{typed}{digit}{typed}x")
+        == "x{digit}{kept}{digit}x {digit} x"
+    }
   }
 }
 
