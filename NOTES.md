@@ -27,6 +27,8 @@ Addresses
   at the ends or beside punctuation.
 - Punctuation separates words, except that "&" is "and", "'s" joins its word, a dash or a slash
   between digits is kept, and single letters with full stops are joined, as README.md says.
+- Those digits can be in any script, and are sent as they were typed. Any dash or minus sign between
+  them is sent as "-", and any slash, full-width or a fraction's, as "/".
 - Symbols count as punctuation. An accent or other mark that isn't on a letter or a number, such as
   the stroke of "≠", is dropped.
 - A single letter is one of A to Z, in either case, that is a word by itself, unlike the B of "12B"

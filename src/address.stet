@@ -116,17 +116,39 @@ fn joined(left: Str, symbol: Char, right: Str) -> Text? {
   }
 
   claim if result is some(whole) and is_plain(left) and is_plain(right) { is_plain(whole) }
-  claim if is_link(left.bytes.last(), Int(symbol), right.bytes.first()) {
+  claim if is_link(left, Int(symbol), right) {
     result is some(whole) and whole.bytes == left.bytes + [u8(Int(symbol))] + right.bytes
   }
 
   if symbol is '\'' | '’' and right == "s" { return "{left}s" }
 
-  is_between_digits = left.bytes.last() is some('0'..='9') and right.get(0) is some('0'..='9')
-  if not is_between_digits { return none }
-  if symbol == '/' { return "{left}/{right}" }
-  if unicode.category(symbol) is :dash_punctuation { "{left}-{right}" } else { none }
+  if not (ends_with_digit(left) and starts_with_digit(right)) { return none }
+  if is_slash(symbol) { return "{left}/{right}" }
+  if is_dash(symbol) { "{left}-{right}" } else { none }
 }
+
+fn starts_with_digit(word: Str) -> Bool {
+  claim result == is_digit_code(utf8_chars(word).first())
+
+  var rest = word
+  rest.next_char() is some(c) and unicode.is_digit(c)
+}
+
+fn ends_with_digit(word: Str) -> Bool {
+  claim result == is_digit_code(utf8_chars(word).last())
+
+  var rest = word
+  last = rest.next_back() else return false
+  proof utf8_chars_cut(word, rest.size)
+  prove utf8_chars(word.bytes[rest.size..]) == [Int(last)]
+  unicode.is_digit(last)
+}
+
+// The others are the fraction, division and full-width slashes.
+fn is_slash(c: Char) -> Bool { c is '/' | '\u{2044}' | '\u{2215}' | '\u{ff0f}' }
+
+// Japanese addresses often have the minus sign, which Unicode files as a symbol.
+fn is_dash(c: Char) -> Bool { unicode.category(c) is :dash_punctuation or c == '\u{2212}' }
 
 // If the tokens begin with two or more letters that each have a full stop, as in "P.O.", returns
 // those letters as one word.
@@ -170,6 +192,7 @@ fn words_of(tokens: [Token]) -> List<Text> {
       }
     }
 
+    proof glued_step(pieces, at)
     match tokens[at] {
       :symbol(symbol) => {
         symbols_since_word.push(symbol)

@@ -184,11 +184,21 @@ spec fn is_word(text: [u8]) -> Bool {
 }
 
 spec fn is_link_at(text: [u8], at: Int) -> Bool {
-  text.get(at) is some(link) and is_link(text.get(at - 1), link, text.get(at + 1))
+  text.get(at) is some(link) and is_link(text[..at], link, text[at + 1..])
 }
 
-spec fn is_link(left: u8?, code: Int, right: u8?) -> Bool {
-  (code == '/' or code == '-') and left is some('0'..='9') and right is some('0'..='9')
+spec fn is_link(left: [u8], code: Int, right: [u8]) -> Bool {
+  (code == '/' or code == '-')
+    and is_digit_code(utf8_chars(left).last())
+    and is_digit_code(utf8_chars(right).first())
+}
+
+spec fn is_digit_code(code: Int?) -> Bool {
+  opaque
+
+  claim if result { code is not none }
+
+  code is some(number) and char_of(number) is some(c) and unicode.is_digit(c)
 }
 
 spec fn has_runs(tokens: [Token]) -> Bool {
@@ -232,10 +242,11 @@ proof fn word_takes_s(word: [u8]) {
 // Each symbol is a link between two numbers.
 spec fn are_linked(pieces: [Piece]) -> Bool {
   every i, piece in pieces {
-    if piece is :symbol(code) {
-      pieces.get(i - 1) is some(:word(left))
+    match piece {
+      :word(word) => is_utf8(word)
+      :symbol(code) => pieces.get(i - 1) is some(:word(left))
         and pieces.get(i + 1) is some(:word(right))
-        and is_link(left.last(), code, right.first())
+        and is_link(left, code, right)
     }
   }
 }
@@ -254,6 +265,26 @@ spec fn glued(pieces: [Piece]) -> List<List<u8>> {
   }
 }
 
+// A glued word ends with the same character as its last piece.
+proof fn glued_end(pieces: [Piece], at: Int) {
+  require are_linked(pieces), 0 <= at < pieces.size
+  claim if pieces[at] is :word(word) {
+    glued(pieces[..at + 1]).last() is some(whole)
+      and is_utf8(whole)
+      and utf8_chars(whole).last() == utf8_chars(word).last()
+  }
+
+  if pieces[at] is :word(word) and pieces.get(at - 1) is some(:symbol(code)) {
+    glued_end(pieces, at - 2)
+    prove glued(pieces[..at]) == glued(pieces[..at - 1])
+    if glued(pieces[..at]).last() is some(left) {
+      utf8_push(left, code)
+      utf8_chars_join(left + [u8(code)], word)
+      utf8_join(left + [u8(code)], word)
+    }
+  }
+}
+
 proof fn glued_step(pieces: [Piece], at: Int) {
   require 0 <= at < pieces.size
 
@@ -262,11 +293,13 @@ proof fn glued_step(pieces: [Piece], at: Int) {
     match (pieces.get(at - 1), pieces[at]) {
       (_, :symbol(_)) => glued(pieces[..at + 1]) == words
       (some(:symbol(code)), :word(word)) => words.last() is some(left)
-        and is_link(left.last(), code, word.first())
+        and is_link(left, code, word)
         and glued(pieces[..at + 1]) == words[..words.size - 1] + [left + [u8(code)] + word]
       (_, :word(word)) => glued(pieces[..at + 1]) == words + [word]
     }
   }
+
+  if are_linked(pieces) and at >= 2 { glued_end(pieces, at - 2) }
 }
 
 proof fn scan_of_word_codes(word: [u8], text: [u8]) {
@@ -302,7 +335,7 @@ spec fn reads_as_one(word: [u8], earlier: [Piece]) -> Bool {
     and are_linked(pieces)
     and glued(pieces) == glued(earlier) + [word]
     and pieces.last() is some(:word(run))
-    and run.last() == word.last()
+    and utf8_chars(run).last() == utf8_chars(word).last()
 }
 
 proof fn word_reads_back(word: [u8], earlier: [Piece]) {
@@ -325,7 +358,7 @@ proof fn word_reads_back(word: [u8], earlier: [Piece]) {
 }
 
 proof fn link_reads_back(left: [u8], link: u8, run: [u8], earlier: [Piece]) {
-  require reads_as_one(left, earlier), is_run(run), is_link(left.last(), link, run.first())
+  require reads_as_one(left, earlier), is_run(run), is_link(left, link, run)
   claim reads_as_one(left + [link] + run, earlier)
 
   spec start = earlier + scan([], utf8_chars(left))
