@@ -67,6 +67,13 @@ test "damage before the end is refused, and deleting that line mends it" {
   expect saved_addresses() == ["a", "c"]
 }
 
+test "several damaged lines at the end aren't taken for a torn one" {
+  damaged = file_with(["a", "b1", "b2", "b3"]).replace(`"b`, `"x`)
+  io.save("saved", damaged)
+  expect saved_addresses() fails Problem.damaged(3)
+  expect io.read_text("saved") == damaged
+}
+
 test "an intact line that isn't understood is refused" {
   io.save("saved", "{heading}{checksum("[]")} []\n")
   expect saved_addresses() fails Problem.unknown_event(2)
