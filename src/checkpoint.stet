@@ -179,6 +179,9 @@ fn replay(contents: [u8]) -> Replayed {
       and every i in result.events.size..lines.size { not is_intact(lines[i]) }
   }
 
+  // Each line was synced before the next was added, so a crash can't have cost more than one.
+  claim if succeeds { result.events.size >= lines.size - 1 }
+
   // No line is misread, and a sound file isn't refused.
   claim if succeeds { are_read_as(lines, result.events) }
   claim if contents.starts_with(heading) and are_readable(lines) { succeeds }
