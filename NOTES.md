@@ -73,4 +73,5 @@ The checkpoint
 - A reply that's in flight or not yet recorded at a kill is lost, with any wait that it asked for. A
   run whose disk can't record a wait sits it out before it exits.
 - Between runs, a wait is timed by the machine's date, so setting that forward shortens it.
-- A torn end is dropped. A damaged line elsewhere stops the run, and deleting that line mends it.
+- A torn or damaged last line is dropped. Any other damaged line stops the run, and deleting that
+  line mends it.

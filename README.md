@@ -79,8 +79,9 @@ Proved:
   run has had answered. Each lookup asks the HTTP client for one request, with no retries.
 - Each answer is recorded under the address that was sent, and is written and synced before it
   counts. No answer is recorded unless the service has just given it, and none is replaced.
-- A later run reads back exactly the recorded answers and the last wait, even after a torn end.
-  Whatever else has been added to the file, a run that opens it has every recorded answer.
+- A later run reads back exactly the recorded answers and the last wait, even after a torn last
+  line. Whatever else has been added to the file, a run that opens it has every recorded answer.
+- Opening a damaged checkpoint drops at most its last whole line, and any part of one after that.
 
 Those take it that the disk keeps what was synced, and that nothing else changes the file.
 

@@ -162,8 +162,8 @@ pub spec fn is_file_of(contents: [u8], events: [Event]) -> Bool {
 // `end` is where the last intact line ends.
 data Replayed { progress: Progress, end: Size, events: ProofOnly<List<Event>> = proof_only([]) }
 
-// A crash can only tear the end of the file, which is left out. Damage before an intact line has
-// some other cause, and skipping it would quietly send its address again.
+// A crash can only tear the last line, which is left out. Damage before that has some other cause,
+// and skipping it would quietly send its address again.
 fn replay(contents: [u8]) -> Replayed {
   spec lines = whole_lines(contents.strip_prefix(heading) else [])
 
@@ -188,15 +188,11 @@ fn replay(contents: [u8]) -> Replayed {
 
   var rest = contents.strip_prefix(heading) else fail Problem.not_a_checkpoint
   var replayed = Replayed { progress: Progress {}, end: heading.size }
-  var line_number = 1, first_damaged: Int? = none
+  var line_number = 1
   while rest.cut('\n') is (line, some(after)) {
     invariant 1 <= line_number <= lines.size + 1 and whole_lines(rest) == lines[line_number - 1..]
-    invariant replayed.end <= contents.size - rest.size
-      and rest == contents[contents.size - rest.size..]
-    invariant replayed.events.size <= line_number - 1
-    invariant (first_damaged is none) == (replayed.events.size == line_number - 1)
-    invariant first_damaged is not none or replayed.end == contents.size - rest.size
-    invariant every i in replayed.events.size..line_number - 1 { not is_intact(lines[i]) }
+    invariant replayed.end == contents.size - rest.size and rest == contents[replayed.end..]
+    invariant replayed.events.size == line_number - 1
 
     // What's been kept so far is a whole checkpoint, and the progress is what its events add up to.
     invariant is_file_of(contents[..replayed.end], replayed.events)
@@ -206,11 +202,10 @@ fn replay(contents: [u8]) -> Replayed {
     rest = after
     line_number += 1
     payload = intact_payload(line) else {
-      first_damaged = first_damaged else line_number
-      continue
+      if rest.has('\n') { fail Problem.damaged(line_number) }
+      break
     }
 
-    if first_damaged is some(damaged) { fail Problem.damaged(damaged) }
     event = event_in(line, payload) else fail Problem.unknown_event(line_number)
     proof file_grows(contents[..replayed.end], replayed.events, line, event)
     replayed.events = proof_only(replayed.events + [event])
@@ -239,11 +234,13 @@ spec fn are_read_as(lines: [[u8]], events: [Event]) -> Bool {
   }
 }
 
-// Each intact line stands for an event, and has no damage before it.
+// Each line stands for an event, except that the last may be damaged.
 spec fn are_readable(lines: [[u8]]) -> Bool {
   every i, line in lines {
     if is_intact(line) {
-      (any event: Event { stands_for(line, event) }) and every j in 0..i { is_intact(lines[j]) }
+      any event: Event { stands_for(line, event) }
+    } else {
+      i == lines.size - 1
     }
   }
 }
@@ -343,10 +340,13 @@ pub fn Checkpoint.record(edit self, take event: Event) {
 // ## Resuming
 
 // A later run gets back exactly the recorded answers and wait, even if a crash has added a torn
-// end.
+// line.
 pub proof fn reads_back(saved: Checkpoint, found: [u8]) {
   require saved.is_on_disk(), saved.contents().is_prefix_of(found)
-  require every line in whole_lines(found[saved.contents().size..]) { not is_intact(line) }
+
+  spec torn = whole_lines(found[saved.contents().size..])
+
+  require torn.size <= 1, every line in torn { not is_intact(line) }
 
   claim replay(found) succeeds
   claim every address: Text {
