@@ -109,6 +109,11 @@ test "a wait is kept whatever the status, if the body breaks off or stalls" {
     <= gap * 1000 + 2 * latency_ms + 10
 }
 
+test "a reply that asks for two waits gets the longer one" {
+  header = each("retry-after: 1\r\nretry-after: 120", "retry-after: 120, 120")
+  expect run_batch(["a"], [respond(429, header)]).gaps() == [120]
+}
+
 test "a wait that came with a run's last answer holds up the next run" {
   _ = run_batch(["a"], [respond(200, "retry-after: 300")])
   run = run_batch(["a", "b"])
