@@ -76,3 +76,21 @@ test "any reply's wait is read in full, up to a century" (status: Status, second
 test "a wait too long for any number type is a century" {
   expect reply_to(429, headers: [("retry-after", "9".repeat(40))]).wait == 24h * 36_525
 }
+
+test "the wait is the longest that's asked for, in any order or form" (
+  asked: List<(u16, Bool)>,
+  are_joined: Bool,
+) {
+  now = Moment.from_seconds(1_000_000_000)
+  waits = asked.map(((seconds, _)) => Duration.from_seconds(seconds))
+  values = asked.map(((seconds, is_date)) => {
+    if is_date { time.format_http(now + Duration.from_seconds(seconds)) } else { "{seconds}" }
+  })
+
+  lines: List<Text> = if are_joined { [values.join(", ")] } else { values }
+
+  date = time.format_http(now)
+  var headers: List<(Str, Str)> = [("date", date)]
+  for line in lines { headers.push(("retry-after", line)) }
+  expect reply_to(429, headers: headers).wait == waits.max()
+}
