@@ -57,6 +57,7 @@ The service
 - Throttling is a 429, or a 403 or 503 with Retry-After. It's retried without limit, after the
   longer of Retry-After and a pause that doubles from 1 s to 1 min. Retry-After is obeyed on any
   other reply too, even if its body breaks off. It can't be read if the headers themselves do.
+- If a reply has several Retry-After values, the longest counts.
 - 400, 414 and 422 reject the address.
 - Any other 5xx, a 408, an unreadable reply, a lost connection or 30 s with no reply is a failure.
   An address gets five tries in a run, 2, 4, 8 and 16 s apart.

@@ -75,10 +75,16 @@ fn whole_body(edit call: web.Call) -> List<u8> {
 // A century is as good as forever, and its end is a date that can be saved.
 const longest_wait = 24h * 36_525
 
-// A date in Retry-After is by the service's clock, which may be behind this machine's.
+// Returns the longest wait in Retry-After, since a gateway may have added its own.
 fn wait_asked_by(response: web.Response, now: Moment) -> Duration? {
+  // A date is by the service's clock, which may be behind this machine's.
   service_now = time.parse_http(response.header("date") else "", now) else now
-  response.retry_after(service_now, limit: longest_wait)
+
+  // Several values may be joined by commas, but a date has one too, so each pair of parts is tried.
+  parts = response.headers.all("retry-after").join(",").split(',').map(part => "{part}")
+  pairs = List.filled_by(parts.size, i => parts[i..].first_items(2).join(","))
+  values = parts + pairs
+  values.filter_map(value => time.parse_retry_after(value.trim(), service_now, longest_wait)).max()
 }
 
 fn verdict_of(response: web.Response, asks_for_wait: Bool) -> Verdict {

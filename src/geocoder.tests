@@ -54,10 +54,12 @@ test "throttling comes with the whole wait that was asked for" {
 }
 
 test "a wait until a date is measured by the service's clock" {
-  headers: [(Str, Str)] = [
-    ("date", "Sun, 06 Nov 1994 08:49:37 GMT"),
-    ("retry-after", "Sun, 06 Nov 1994 08:51:37 GMT"),
-  ]
+  until = each(
+    "Sun, 06 Nov 1994 08:51:37 GMT",
+    "Sunday, 06-Nov-94 08:51:37 GMT",
+    "Sun Nov  6 08:51:37 1994",
+  )
+  headers: [(Str, Str)] = [("date", "Sun, 06 Nov 1994 08:49:37 GMT"), ("retry-after", until)]
   expect reply_to(429, headers: headers).wait == 2m
 }
 
