@@ -170,6 +170,15 @@ test "a refusal ends the run at once" {
   expect run.sent() == ["a"]
 }
 
+fn break_off(status: Int) -> List<Step> {
+  [test_peers.send(latency_ms, "HTTP/1.1 {status} X\r\ncontent-length: 100\r\n\r\n[")] + hang_up()
+}
+
+test "a redirect ends the run at once, even if its body breaks off" {
+  run = run_batch(["a", "b"], [break_off(302)])
+  expect run.sent() == ["a"] and run.gave_up == "it replied with status 302"
+}
+
 // ## Any mix of replies
 
 table Move         | status: Int | wait_seconds: Int {
