@@ -179,6 +179,16 @@ test "a redirect ends the run at once, even if its body breaks off" {
   expect run.sent() == ["a"] and run.gave_up == "it replied with status 302"
 }
 
+test "a status other than 200 means the same whether or not its body arrives" {
+  set_time_limit(120s)
+  status = each(201..600)
+  whole = run_batch(["a"], [respond(status)])
+  io.remove("saved")
+  broken = run_batch(["a"], [break_off(status)])
+  expect (broken.gaps(), broken.answered, broken.gave_up)
+    == (whole.gaps(), whole.answered, whole.gave_up)
+}
+
 // ## Any mix of replies
 
 table Move         | status: Int | wait_seconds: Int {
