@@ -56,7 +56,8 @@ The service
   the request left, so the time that it took to connect is no part of it.
 - Throttling is a 429, or a 403 or 503 with Retry-After. It's retried without limit, after the
   longer of Retry-After and a pause that doubles from 1 s to 1 min. Retry-After is obeyed on any
-  other reply too, even if its body breaks off. It can't be read if the headers themselves do.
+  other reply too, even if its body breaks off. It can't be read if the headers themselves do, or
+  if it's a redirect whose body does.
 - If a reply has several Retry-After values, the longest counts.
 - 400, 414 and 422 reject the address.
 - Any other 5xx, a 408, an unreadable reply, a lost connection or 30 s with no reply is a failure.

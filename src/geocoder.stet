@@ -36,17 +36,20 @@ pub fn Geocoder.look_up(self, normal_address: Str) -> Reply {
   match sent {
     :response(response) => {
       wait = wait_asked_by(response, Clock.now())
-      verdict = verdict_of(response, wait is not none)
+      verdict = verdict_of(response.status, response.body, wait is not none)
       Reply { verdict, wait, round_trip: response.timing.first_byte }
     }
-    :too_large(429, _) | :truncated(429, _) => Reply { verdict: :throttled }
+    // The client has kept nothing but the status.
+    :too_large(status, _) | :truncated(status, _) => Reply {
+      verdict: verdict_of(status, [], false),
+    }
     :not_sent(cause) if cause.is_lasting() => Reply { verdict: :refused(sent.describe()) }
     else => Reply { verdict: :failed(sent.describe()) }
   }
 }
 
 // A reply whose body breaks off may still ask for a wait, so it's returned with an empty body.
-// `truncate_body` does that for an error, but `send` would drop the headers of a 200.
+// `truncate_body` does that for a 4xx or 5xx, but `send` would drop the headers of a 200.
 fn Geocoder.search(self, normal_address: Str) -> web.SendResult {
   // It's one request, which the client never repeats.
   claim web.Client.open.calls.size == 1
@@ -87,15 +90,15 @@ fn wait_asked_by(response: web.Response, now: Moment) -> Duration? {
   values.filter_map(value => time.parse_retry_after(value.trim(), service_now, longest_wait)).max()
 }
 
-fn verdict_of(response: web.Response, asks_for_wait: Bool) -> Verdict {
-  match response.status {
-    200 => :answered(answer_in(response.body) else return :failed("its reply can't be read"))
+fn verdict_of(status: u16, body: [u8], asks_for_wait: Bool) -> Verdict {
+  match status {
+    200 => :answered(answer_in(body) else return :failed("its reply can't be read"))
     400 | 414 | 422 => :answered(:rejected)
     429 => :throttled
     403 | 503 if asks_for_wait => :throttled
-    408 | 500..=599 => :failed("it replied with status {response.status}")
+    408 | 500..=599 => :failed("it replied with status {status}")
     // That includes 404, which means a wrong URL. Taking it for "no match" would spoil every row.
-    else => :refused("it replied with status {response.status}")
+    else => :refused("it replied with status {status}")
   }
 }
 
