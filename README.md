@@ -76,7 +76,8 @@ Only tested:
 Proved:
 
 - A run sends only the sheet's addresses, and none that the checkpoint has an answer for or that the
-  run has had answered. Each lookup asks the HTTP client for one request, with no retries.
+  run has had answered. Each lookup asks the HTTP client for one request, with no retries or
+  redirects.
 - Each answer is recorded under the address that was sent, and is written and synced before it
   counts. No answer is recorded unless the service has just given it, and none is replaced.
 - A later run reads back exactly the recorded answers and the last wait, even after a torn last

@@ -51,9 +51,11 @@ pub fn Geocoder.look_up(self, normal_address: Str) -> Reply {
 // A reply whose body breaks off may still ask for a wait, so it's returned with an empty body.
 // `truncate_body` does that for a 4xx or 5xx, but `send` would drop the headers of a 200.
 fn Geocoder.search(self, normal_address: Str) -> web.SendResult {
-  // It's one request, which the client never repeats.
+  // It's one request, which the client never repeats or follows to another address.
   claim web.Client.open.calls.size == 1
-  claim before web.Client.open(_, _, request, _) { request.effect == :once }
+  claim before web.Client.open(_, _, request, _) {
+    request.effect == :once and request.max_redirects == 0
+  }
 
   // Without `once`, the client would resend on a closed connection, outside the rate limit.
   request = web.Request { effect: :once, truncate_body: true }
