@@ -20,6 +20,18 @@ test "the first place is the answer" {
   expect reply_to(200, body) == Reply { verdict: :answered(:found(place)) }
 }
 
+test "a place with all of Nominatim's fields is read" {
+  body = [
+    `[{"place_id":258421730,"licence":"Data © OpenStreetMap contributors, ODbL 1.0.",`,
+    `"osm_type":"relation","osm_id":1879842,"lat":"51.50344021","lon":"-0.12770820958562096",`,
+    `"class":"office","type":"government","place_rank":30,"importance":9.99999999995449e-06,`,
+    `"addresstype":"office","name":"10 Downing Street","display_name":"10, Downing Street, London",`,
+    `"boundingbox":["51.5033074","51.5036913","-0.1277991","-0.1273088"]}]`,
+  ].join("")
+  place = Coordinates { latitude: 51.5034402, longitude: -0.1277082 }
+  expect reply_to(200, body) == Reply { verdict: :answered(:found(place)) }
+}
+
 test "no match and a rejection are answers too" {
   expect reply_to(200, "[]").verdict == :answered(:no_match)
   expect reply_to(each(400, 414, 422)).verdict == :answered(:rejected)
