@@ -140,7 +140,6 @@ fn ends_with_digit(word: Str) -> Bool {
   var rest = word
   last = rest.next_back() else return false
   proof utf8_chars_cut(word, rest.size)
-  prove utf8_chars(word.bytes[rest.size..]) == [Int(last)]
   unicode.is_digit(last)
 }
 
@@ -325,7 +324,6 @@ pub proof fn normalizing_again_changes_nothing_once_folded(address: Str) {
 
   spec words = short_words_of(fold_case(address))
   words_read_back(words)
-  prove short_words_of(respell(fold_case(address))) == words
 }
 
 // Addresses that differ only in case normalize the same. The first condition is how Unicode defines

@@ -194,8 +194,10 @@ fn replay(contents: [u8]) -> Replayed {
     invariant replayed.end == contents.size - rest.size and rest == contents[replayed.end..]
     invariant replayed.events.size == line_number - 1
 
-    // What's been kept so far is a whole checkpoint, and the progress is what its events add up to.
+    // What's been kept so far is a whole checkpoint.
     invariant is_file_of(contents[..replayed.end], replayed.events)
+
+    // The progress is what its events add up to.
     invariant replayed.progress.sums_up(replayed.events)
 
     prove lines[line_number - 1] == line

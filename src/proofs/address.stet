@@ -276,12 +276,7 @@ proof fn glued_end(pieces: [Piece], at: Int) {
 
   if pieces[at] is :word(word) and pieces.get(at - 1) is some(:symbol(code)) {
     glued_end(pieces, at - 2)
-    prove glued(pieces[..at]) == glued(pieces[..at - 1])
-    if glued(pieces[..at]).last() is some(left) {
-      utf8_push(left, code)
-      utf8_chars_join(left + [u8(code)], word)
-      utf8_join(left + [u8(code)], word)
-    }
+    if glued(pieces[..at]).last() is some(left) { utf8_join(left + [u8(code)], word) }
   }
 }
 
@@ -365,7 +360,6 @@ proof fn link_reads_back(left: [u8], link: u8, run: [u8], earlier: [Piece]) {
   spec pieces = start + [:symbol(Int(link))] + [:word(run)]
   scan_around(left, link, run)
   scan_of_word_codes([], run)
-  prove are_linked(pieces)
   glued_step(pieces, start.size)
 }
 
