@@ -2,7 +2,22 @@
 
 ## Open questions about the spec
 
-None.
+1. **Should a rejection be final when the settings may be at fault?** If the service answers a bad
+   key with 400, up to ten good addresses in each run are recorded as `rejected`, and stay so once
+   the key is mended. A sheet with no more than ten exits with 0. They could be left pending until
+   the service has accepted some address, but then a rejected address could be sent twice.
+2. **How long should it pause when a wait may have been lost?** That happens if a reply's headers
+   break off, if a redirect's body does, or if a run is killed while a reply's body is stalled. Today
+   the next request can follow in a second or two. A fixed pause, say a minute, would cover most
+   waits, but would also follow most kills.
+3. **Should waits and the rate belong to the service, and not to a checkpoint?** A run with another
+   checkpoint sends during a wait, as does one after the checkpoint is deleted or the machine's date
+   is set forward. Sharing them would take a second file, outside the working folder.
+4. **Should a checkpoint be refused if GEOCODER_URL has changed?** Today the old service's answers,
+   `no_match` among them, are used without a warning. Refusing would also refuse a mirror.
+5. **Should a decimal point be kept?** "Km 1.5" is sent as "km 1 5", and shares that answer.
+6. **What if the input already has a latitude, longitude or reason column,** as an earlier output
+   does? Today the output has both, under the same name. It could be refused, or filled in.
 
 ## Rules that must always hold
 
@@ -31,6 +46,8 @@ Addresses
   them is sent as "-", and any slash, full-width or a fraction's, as "/".
 - Symbols count as punctuation. An accent or other mark that isn't on a letter or a number, such as
   the stroke of "≠", is dropped.
+- An accent can be typed with its letter or after it, except on a Greek letter with an iota
+  subscript, where the two can be different lookups.
 - A single letter is one of A to Z, in either case, that is a word by itself, unlike the B of "12B"
   or the s of "King's". By rule 2, that takes in what differs from one only in case, such as the
   Turkish İ, and leaves out the S of "Lot 'S.W.'", which differs from "Lot's. W.'" only in spacing.

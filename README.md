@@ -103,6 +103,8 @@ Proved:
 - Before a run's first lookup, the limiter is paused for what's left of the last recorded wait, by
   the machine's date.
 
+Those cover a wait that was read. NOTES.md lists the broken replies whose wait is lost.
+
 Only tested, against a scripted service:
 
 - That the limiter gives no turn during a pause, and that requests keep to `--rate`, however long it
