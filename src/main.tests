@@ -146,6 +146,91 @@ test "the service's URL is required" {
   })
 }
 
+// ## A 400 that may be the key's fault
+
+fn write_addresses(addresses: [Text]) { write_file("in", "address\n{addresses.join("\n")}\n") }
+
+// The output's last column, which is empty for a row that has coordinates.
+fn reasons() -> List<Text> {
+  output = read_file("out") else panic("the run wrote an output")
+  output.lines()[1..].map(line => "{line.cut_last(',').1 else line}")
+}
+
+fn replies_with(statuses: [u16]) -> List<FakeResponse> {
+  statuses.map(status => FakeResponse { status, body: "[]" })
+}
+
+const key_advice = "the service took no address, so check GEOCODER_URL and the key"
+
+test "addresses that were sent with a bad key are located once it's mended" {
+  with_tool(() => {
+    write_addresses(["1 Main St", "2 Oak Ave", "3 Elm Rd"])
+    Peers.upcoming = replies_with([400, 400, 400])
+    first = run_command("in out")
+    expect reasons() == ["pending", "pending", "pending"] and addresses_sent().size == 3
+    expect first.exit_code == 1 and first.stderr.contains(key_advice)
+
+    expect run_command("in out").exit_code == 0
+    expect reasons() == ["", "", ""] and addresses_sent().size == 6
+  })
+}
+
+test "once the service takes an address, a 400 or 422 before or after it is final" {
+  with_tool(() => {
+    write_addresses(["1 Main St", "2 Oak Ave", "3 Elm Rd", "4 Ash Ln"])
+    Peers.upcoming = [FakeResponse { status: 400, headers: [("retry-after", "2")] }]
+      + replies_with([422, 200, 400])
+    for _ in 0..2 {
+      run = run_command("in out")
+      expect run.exit_code == 0 and not run.stderr.contains(key_advice)
+      expect reasons() == ["rejected", "rejected", "no_match", "rejected"]
+      expect addresses_sent().size == 4
+    }
+
+    expect Peers.lookups[1].at - Peers.lookups[0].at >= 2s
+  })
+}
+
+test "ten bad addresses at the top of a sheet are rejected by the second run" {
+  with_tool(() => {
+    addresses = List.filled_by(12, i => "{i + 1} main st")
+    write_addresses(addresses)
+    Peers.upcoming = replies_with([400; 10])
+    first = run_command("in out")
+    expect reasons() == List<Text>.filled(12, "pending") and addresses_sent() == addresses[..10]
+    expect first.exit_code == 1 and first.stderr.contains(key_advice)
+
+    Peers.upcoming =
+      List.filled(2, FakeResponse { body: `[{"lat": "1", "lon": "2"}]` }) + replies_with([400; 10])
+    for _ in 0..2 {
+      expect run_command("in out").exit_code == 0
+      expect reasons() == List<Text>.filled(10, "rejected") + ["", ""]
+      expect addresses_sent()[10..] == addresses[10..] + addresses[..10]
+    }
+  })
+}
+
+const checkpoint_with_rejection: Text = [
+  "geocode checkpoint 1",
+  `4ebd6298 {"event":"answered","address":"1 main st","answer":{"found":{"latitude":1.5000000,"longitude":-2.0000000}}}`,
+  `87fa3fb7 {"event":"answered","address":"2 oak ave","answer":"rejected"}`,
+  "",
+].join("\n")
+
+test "a 414 and an old rejection are final, but neither they nor old coordinates make a 400 so" {
+  with_tool(() => {
+    write_file("geocode.checkpoint", checkpoint_with_rejection)
+    write_addresses(["1 Main St", "2 Oak Ave", "3 Elm Rd", "4 Ash Ln"])
+    Peers.upcoming = replies_with([414, 400, 400])
+    for _ in 0..2 {
+      run = run_command("in out")
+      expect reasons() == ["", "rejected", "rejected", "pending"] and run.exit_code == 1
+    }
+
+    expect addresses_sent() == ["3 elm rd", "4 ash ln", "4 ash ln"]
+  })
+}
+
 // ## The order of writes
 
 // Whether this address's answer has been written, and a sync has succeeded since.
