@@ -194,7 +194,9 @@ test "a status other than 200 means the same whether or not its body arrives" {
 table Move         | status: Int | wait_seconds: Int {
   answer           | 200         | 0
   answer_then_wait | 200         | 3
-  reject           | 400         | 0
+  bad_request      | 400         | 0
+  unprocessable    | 422         | 4
+  too_long         | 414         | 0
   throttle         | 429         | 20
   overload         | 503         | 5
   break_down       | 500         | 0
@@ -205,22 +207,35 @@ fn Move.response(self) -> List<Step> {
   respond(@status, if @wait_seconds > 0 { "retry-after: {@wait_seconds}" } else { "x-test: 1" })
 }
 
+// The addresses that one run has been given a reason not to send again, with their statuses.
+data Settled { statuses: Map<Text, Int> = Map() }
+
+fn Settled.note(edit self, address: Str, move: Move) {
+  if move.status is 200 | 400 | 414 | 422 { @statuses[address] = move.status }
+}
+
+// A 400 or 422 is an answer only if the same run has had a 200.
+fn Settled.answered(self) -> List<Text> {
+  has_success = @statuses.values().has(200)
+  @statuses.keys().filter(address => has_success or @statuses[address] == 414)
+}
+
 test "whatever the service does, it's never asked too soon or after it has answered" (
   moves: List<Move>,
 ) {
   script = moves.map(move => move.response())
   run = run_batch(numbered(4), script)
 
-  var answered = List<Text>(), earliest_ms = 0
+  var settled = Settled {}, earliest_ms = 0
   for i, arrival in run.arrivals {
-    expect not answered.has(arrival.address) and arrival.at_ms >= earliest_ms
+    expect not settled.statuses.has(arrival.address) and arrival.at_ms >= earliest_ms
 
     move = moves.get(i) else Move.answer
-    if move.status is 200 | 400 { answered.push(arrival.address) }
+    settled.note(arrival.address, move)
     earliest_ms = arrival.at_ms + max(100, latency_ms + move.wait_seconds * 1000)
   }
 
-  expect run.answered == answered
+  expect run.answered.sorted() == settled.answered().sorted()
 }
 
 // The proofs stop at the limiter's calls, so this times the requests themselves. A new run begins
@@ -229,19 +244,21 @@ test "that holds from each run to the next" (moves: List<Move>) {
   script = moves.map(move => move.response())
   var sent = 0, answered = List<Text>(), owed_ms = 0
   for count in 1..=4 {
-    var earliest_ms = owed_ms
+    var settled = Settled {}, earliest_ms = owed_ms
     run = run_batch(numbered(count), script[min(sent, script.size)..])
     for arrival in run.arrivals {
-      expect not answered.has(arrival.address) and arrival.at_ms >= earliest_ms
+      expect not answered.has(arrival.address) and not settled.statuses.has(arrival.address)
+      expect arrival.at_ms >= earliest_ms
 
       move = moves.get(sent) else Move.answer
       sent += 1
-      if move.status is 200 | 400 { answered.push(arrival.address) }
+      settled.note(arrival.address, move)
       owed_ms = max(100, move.wait_seconds * 1000)
       earliest_ms = arrival.at_ms + owed_ms
     }
 
-    expect run.answered == answered
+    answered.append(settled.answered())
+    expect run.answered.sorted() == answered.sorted()
   }
 }
 

@@ -32,6 +32,13 @@ pub fn Geocoder.look_up(self, normal_address: Str) -> Reply {
     }
   }
 
+  // No other status says that the address is to blame, so no other is an answer by itself.
+  claim after Geocoder.search(_, _) returned sent {
+    if result.verdict is :answered(answer) {
+      sent.status() == if answer is :rejected { 414 } else { 200 }
+    }
+  }
+
   sent = @search(normal_address)
   match sent {
     :response(response) => {
