@@ -2,21 +2,17 @@
 
 ## Open questions about the spec
 
-1. **Should a rejection be final when the settings may be at fault?** If the service answers a bad
-   key with 400, up to ten good addresses in each run are recorded as `rejected`, and stay so once
-   the key is mended. A sheet with no more than ten exits with 0. They could be left pending until
-   the service has accepted some address, but then a rejected address could be sent twice.
-2. **How long should it pause when a wait may have been lost?** That happens if a reply's headers
+1. **How long should it pause when a wait may have been lost?** That happens if a reply's headers
    break off, if a redirect's body does, or if a run is killed while a reply's body is stalled. Today
    the next request can follow in a second or two. A fixed pause, say a minute, would cover most
    waits, but would also follow most kills.
-3. **Should waits and the rate belong to the service, and not to a checkpoint?** A run with another
+2. **Should waits and the rate belong to the service, and not to a checkpoint?** A run with another
    checkpoint sends during a wait, as does one after the checkpoint is deleted or the machine's date
    is set forward. Sharing them would take a second file, outside the working folder.
-4. **Should a checkpoint be refused if GEOCODER_URL has changed?** Today the old service's answers,
+3. **Should a checkpoint be refused if GEOCODER_URL has changed?** Today the old service's answers,
    `no_match` among them, are used without a warning. Refusing would also refuse a mirror.
-5. **Should a decimal point be kept?** "Km 1.5" is sent as "km 1 5", and shares that answer.
-6. **What if the input already has a latitude, longitude or reason column,** as an earlier output
+4. **Should a decimal point be kept?** "Km 1.5" is sent as "km 1 5", and shares that answer.
+5. **What if the input already has a latitude, longitude or reason column,** as an earlier output
    does? Today the output has both, under the same name. It could be refused, or filled in.
 
 ## Rules that must always hold
@@ -31,6 +27,7 @@
 6. An answer is safe in the checkpoint before any output shows it, and before the next lookup.
 7. An address whose letters are joined across full stops ("P.O. Box") shares its lookup with the one
    that has them typed as a single word ("PO Box").
+8. A run in which the service gives no coordinates and no "no match" never makes a 400 or 422 final.
 
 ## Other rules that a user would notice
 
@@ -76,12 +73,15 @@ The service
   other reply too, even if its body breaks off. It can't be read if the headers themselves do, or
   if it's a redirect whose body does.
 - If a reply has several Retry-After values, the longest counts.
-- 400, 414 and 422 reject the address.
+- A 414 rejects the address at once. A 400 or 422 does so as README.md says, and until then that
+  address isn't sent again in the same run. If a run is killed after its first coordinates or "no
+  match" but before it has recorded those rejections, the addresses stay pending.
 - Any other 5xx, a 408, an unreadable reply, a lost connection or 30 s with no reply is a failure.
   An address gets five tries in a run, 2, 4, 8 and 16 s apart.
-- A run gives up after ten addresses in a row fail or are rejected, and at once at any other status
-  (such as 401, 404 or a redirect) or an untrusted certificate. It still writes every row.
-- Addresses that failed in earlier runs are looked up last.
+- A run gives up after ten addresses in a row fail or get a 400, 414 or 422, and at once at any
+  other status (such as 401, 404 or a redirect) or an untrusted certificate. It still writes every
+  row.
+- Addresses that failed in earlier runs, or were left pending by a 400 or 422, are looked up last.
 
 The checkpoint
 - Answers are filed by address alone. So the input can be edited between runs, and several inputs

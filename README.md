@@ -45,10 +45,19 @@ Two or more single letters in a row, each followed by a full stop, are read as o
 | `rejected` | The service wouldn't take it as a query |
 | `empty_address` | The address has no words |
 | `extra_cells` | The row has more cells than the header, so its address may have been split |
-| `pending` | The service failed, or the run gave up first. The next run tries again |
+| `pending` | The service failed or took no address, or the run gave up first. The next run tries again |
 
 It exits with 0 if no row is pending, and 1 if some are. It writes no output, and exits with 2 if it
 couldn't start, or 3 if it couldn't save the checkpoint or the output.
+
+A 400 or 422 can be the key's fault. So it only makes an address `rejected` once the service has
+taken some address in the same run, by giving it coordinates or no match. If it takes none, those
+addresses are `pending`, and the run says to check GEOCODER_URL and the key.
+
+## Limits
+
+- A key that goes bad partway through a run can still cost ten addresses, which stay `rejected`.
+- A bad address stays `pending` while there's no good one to send in the same run.
 
 ## What's proved, and what's tested
 
@@ -76,10 +85,12 @@ Only tested:
 Proved:
 
 - A run sends only the sheet's addresses, and none that the checkpoint has an answer for or that the
-  run has had answered. Each lookup asks the HTTP client for one request, with no retries or
-  redirects.
+  run has had answered or got a 400 or 422 for. Each lookup asks the HTTP client for one request,
+  with no retries or redirects.
 - Each answer is recorded under the address that was sent, and is written and synced before it
-  counts. No answer is recorded unless the service has just given it, and none is replaced.
+  counts. No answer is recorded unless the service gave it in that run, and none is replaced.
+- A run never makes a 400 or 422 final before the service has given it coordinates or no match. If
+  it has, every such address is `rejected` by the end of the run, unless the disk fails.
 - A later run reads back exactly the recorded answers and the last wait, even after a torn last
   line. Whatever else has been added to the file, a run that opens it has every recorded answer.
 - Opening a damaged checkpoint drops at most its last whole line, and any part of one after that.
@@ -89,6 +100,8 @@ Those take it that the disk keeps what was synced, and that nothing else changes
 Only tested:
 
 - Putting the address in the URL, and reading an answer out of the service's reply.
+- That a 414 is a rejection at once, that a 400 or 422 isn't taken for a failure, the advice about
+  the key, and the order of the next run's lookups.
 - Resuming after a kill, a power cut or a failing disk, and two runs at once.
 - Each answer is on the disk before the next lookup.
 

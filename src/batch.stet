@@ -6,9 +6,8 @@ import backoff
 import io
 import rate_limit
 import system
-import ./answers { Answer }
 import ./checkpoint { Answered, Checkpoint, Failed, Progress, Wait }
-import ./geocoder { Geocoder, Reply }
+import ./geocoder { Geocoder, Reply, Verdict }
 
 // Lookups a second. A microsecond is the shortest gap that can be timed.
 pub type Rate = Int where 1 <= it <= 1_000_000
@@ -32,7 +31,7 @@ pub fn look_up_all(service: Geocoder, addresses: Set<Text>, rate: Rate, edit sav
   // Every request goes through one limiter, and is covered by the claims below.
   claim never uses Geocoder.look_up except [settle]
   claim never uses settle except [settle_all]
-  claim never uses Checkpoint.record except [settle]
+  claim never uses Checkpoint.record except [settle_all]
   claim never uses files except [Checkpoint.record]
   claim settle_all.calls.size == 1
   claim before settle_all(_, given, _, _) { given == addresses }
@@ -54,9 +53,33 @@ fn settle_all(service: Geocoder, addresses: Set<Text>, gap: Duration, edit saved
     addresses.has(sent) and not (old saved.progress.answers).has(sent)
   }
 
+  // Nor is an address sent again in a run where it got a 400 or 422.
   claim before Geocoder.look_up(_, sent) {
     every Geocoder.look_up(_, earlier) returned reply {
-      earlier != sent or reply.verdict is not :answered(_)
+      earlier != sent or reply.verdict is not (:answered(_) | :bad_request)
+    }
+  }
+
+  // No answer is made up. A 400 or 422 is only made final once this run has had an address taken.
+  claim before Checkpoint.record(_, event) {
+    if event is :answered(answered) {
+      has_replied(answered.address, :answered(answered.answer))
+        or (answered.answer is :rejected
+          and has_replied(answered.address, :bad_request)
+          and has_taken_an_address())
+    }
+  }
+
+  // In such a run every 400 or 422 ends up final, and in any other it's left pending.
+  claim if not fails io.Error(_) {
+    every Geocoder.look_up(_, sent) returned reply {
+      if reply.verdict is :bad_request {
+        if has_taken_an_address() {
+          saved.progress.answers.get(sent) is some(:rejected)
+        } else {
+          not saved.progress.answers.has(sent)
+        }
+      }
     }
   }
 
@@ -82,6 +105,7 @@ fn settle_all(service: Geocoder, addresses: Set<Text>, gap: Duration, edit saved
 
   // The next run finds the last reply's wait in the checkpoint, or this one has slept through it.
   claim every_wait_outlives_the_run()
+  claim before Checkpoint.record(_, event) { event is :wait(_) or has_recorded_every_wait() }
   claim if not fails io.Error(_) { has_last_wait(saved.progress) }
   claim if Geocoder.look_up never called {
     saved.progress.last_wait == old saved.progress.last_wait
@@ -98,26 +122,99 @@ fn settle_all(service: Geocoder, addresses: Set<Text>, gap: Duration, edit saved
 
   Pace.pause(owed + gap)
 
-  var misses = 0
+  // A bad key can get a 400 or 422 for a good address. So those addresses are `held` until the
+  // service takes one in this run, which shows that the settings work.
+  var held = List<Text>(), do_settings_work = false
+  var misses = 0, gave_up: GaveUp? = none
   for done, address in pending {
     // No address is listed twice, so answering one leaves the later ones unanswered.
     invariant every i in done..pending.size { not saved.progress.answers.has(pending[i]) }
     invariant every Geocoder.look_up(_, earlier) returned _ { pending[..done].has(earlier) }
     invariant every i in 0..done { Geocoder.look_up(normal_address: pending[i]) called }
+    invariant saved.is_on_disk() and keeps_answers(old saved.progress, saved.progress)
+    invariant has_paused_for_every_reply()
+
+    // Each address that got a 400 or 422 is held until the settings work, and then is rejected.
+    invariant do_settings_work == has_taken_an_address()
+    invariant not do_settings_work or held.is_empty()
+    invariant every other in held { pending[..done].has(other) }
+    invariant every other in held { not saved.progress.answers.has(other) }
+    invariant every other in held { has_replied(other, :bad_request) }
+    invariant every Geocoder.look_up(_, sent) returned reply {
+      if reply.verdict is :bad_request {
+        held.has(sent) or (do_settings_work and saved.progress.answers.get(sent) is some(:rejected))
+      }
+    }
 
     if done > 0 and done % lookups_per_report == 0 { Log.line("{done} of {pending.size} done") }
 
-    // A run of rejections counts too, since a wrong URL can get one for every address.
-    answer = settle(service, address, gap, edit saved)
-    misses = if answer is none or answer is some(:rejected) { misses + 1 } else { 0 }
-    if misses == max_misses_in_a_row {
-      fail GaveUp { why: "{misses} addresses in a row failed or were rejected" }
+    verdict = settle(service, address, gap, edit saved)
+    is_taken = verdict is :answered(:found(_) | :no_match)
+    if is_taken { do_settings_work = true }
+
+    if verdict is :bad_request {
+      held.push(address)
+
+      // However this run ends, the next one will try the other addresses first.
+      if not do_settings_work { saved.record(:failed(Failed { address })) }
     }
+
+    if do_settings_work {
+      reject_all(held, edit saved)
+      held.clear()
+    }
+
+    // A run of rejections counts too, since a wrong URL can get one for every address.
+    misses = if is_taken { 0 } else { misses + 1 }
+    gave_up = reason_to_give_up(verdict, misses)
+    if gave_up is not none { break }
+  }
+
+  if not held.is_empty() {
+    Log.line("the service took no address, so check GEOCODER_URL and the key")
+  }
+
+  if gave_up is some(stop) { fail stop }
+}
+
+fn reason_to_give_up(verdict: Verdict, misses: Int) -> GaveUp? {
+  if verdict is :refused(why) { return GaveUp { why } }
+  if misses < max_misses_in_a_row { return none }
+  GaveUp { why: "{misses} addresses in a row failed or were rejected" }
+}
+
+fn reject_all(addresses: [Text], edit saved: Checkpoint) {
+  proved require saved.is_on_disk()
+  claim if succeeds { saved.is_on_disk() }
+
+  // It rejects each of those addresses, and changes no other answer or the wait.
+  claim if succeeds {
+    every address in addresses { saved.progress.answers.get(address) is some(:rejected) }
+  }
+
+  claim every other: Text {
+    addresses.has(other)
+      or saved.progress.answers.get(other) == (old saved.progress.answers).get(other)
+  }
+
+  claim saved.progress.last_wait == old saved.progress.last_wait
+  claim before Checkpoint.record(_, event) {
+    event is :answered(answered)
+      and answered.answer is :rejected
+      and addresses.has(answered.address)
+  }
+
+  for done, address in addresses {
+    invariant saved.is_on_disk()
+    invariant every i in 0..done { saved.progress.answers.get(addresses[i]) is some(:rejected) }
+
+    saved.record(:answered(Answered { address, answer: :rejected }))
   }
 }
 
-// Asks about one address until it's answered or has failed too often, and records which.
-fn settle(service: Geocoder, address: Str, gap: Duration, edit saved: Checkpoint) -> Answer? {
+// Asks about one address for as long as that may help, and returns the last reply's verdict.
+// It records an answer or a failure, and leaves a `bad_request` to its caller.
+fn settle(service: Geocoder, address: Str, gap: Duration, edit saved: Checkpoint) -> Verdict {
   proved require saved.is_on_disk()
   claim if not fails io.Error(_) { saved.is_on_disk() }
 
@@ -125,7 +222,9 @@ fn settle(service: Geocoder, address: Str, gap: Duration, edit saved: Checkpoint
   proved require not saved.progress.answers.has(address)
   claim before Geocoder.look_up(_, sent) {
     sent == address
-      and every Geocoder.look_up(_, _) returned reply { reply.verdict is not :answered(_) }
+      and every Geocoder.look_up(_, _) returned reply {
+        reply.verdict is not (:answered(_) | :bad_request)
+      }
   }
 
   // The service's answer is always recorded, and only under the address that was sent.
@@ -140,6 +239,15 @@ fn settle(service: Geocoder, address: Str, gap: Duration, edit saved: Checkpoint
   }
 
   claim keeps_answers(old saved.progress, saved.progress)
+  claim if succeeds and result is not :answered(_) { not saved.progress.answers.has(address) }
+
+  // It returns the last verdict, and any before that were throttling or failures.
+  claim if succeeds { has_replied(address, result) }
+  claim if succeeds {
+    every Geocoder.look_up(_, _) returned reply {
+      reply.verdict == result or reply.verdict is :throttled | :failed(_)
+    }
+  }
 
   // No answer is made up.
   claim before Checkpoint.record(_, event) {
@@ -158,6 +266,7 @@ fn settle(service: Geocoder, address: Str, gap: Duration, edit saved: Checkpoint
   // These are this address's share of what `settle_all` claims.
   claim has_paused_for_every_reply()
   claim every_wait_outlives_the_run()
+  claim if succeeds { has_recorded_every_wait() }
   claim Geocoder.look_up(normal_address: address) called
   claim every Geocoder.look_up(_, sent) returned _ { sent == address }
   claim if not fails io.Error(_) { has_last_wait(saved.progress) }
@@ -185,22 +294,23 @@ fn settle(service: Geocoder, address: Str, gap: Duration, edit saved: Checkpoint
     match reply.verdict {
       :answered(answer) => {
         saved.record(:answered(Answered { address, answer }))
-        return answer
+        return reply.verdict
       }
+      :bad_request => return reply.verdict
       :throttled => {}
       :failed(why) => {
         failures += 1
         Log.line("a lookup failed (try {failures} of {max_tries}): {system.unquoted_line(why)}")
         if failures == max_tries {
           saved.record(:failed(Failed { address }))
-          return none
+          return reply.verdict
         }
 
         Pace.pause(backoff.delay_after(failures, 2s, 1m))
       }
-      :refused(why) => {
+      :refused(_) => {
         saved.record(:failed(Failed { address }))
-        fail GaveUp { why }
+        return reply.verdict
       }
     }
   }
@@ -232,6 +342,14 @@ fn begin_wait(wait: Duration, edit saved: Checkpoint) {
 
 spec fn keeps_answers(earlier: Progress, later: Progress) -> Bool {
   every address, answer in earlier.answers { later.answers.get(address) == answer }
+}
+
+spec fn has_replied(address: Str, verdict: Verdict) -> Bool {
+  any Geocoder.look_up(_, sent) returned reply { sent == address and reply.verdict == verdict }
+}
+
+spec fn has_taken_an_address() -> Bool {
+  any Geocoder.look_up(_, _) returned reply { reply.verdict is :answered(:found(_) | :no_match) }
 }
 
 spec fn has_paused_for(wait: Duration) -> Bool {

@@ -160,8 +160,15 @@ test "ten failed addresses in a row end a run, and the next one begins with the 
 test "rejections end a run only if ten come in a row, and are never sent again" {
   script = List.filled(9, respond(400)) + [respond(200)] + List.filled(10, respond(400))
   run = run_batch(numbered(21), script)
-  expect run.answered == numbered(20) and run.gave_up is not none
+  expect run.answered == ["9"] + numbered(9) + numbered(20)[10..] and run.gave_up is not none
   expect run_batch(numbered(21)).sent() == ["20"]
+}
+
+test "failures, 400s, 414s and 422s all count toward the ten" {
+  script = List.filled(5, respond(500)) + List.filled_by(9, i => respond([400, 414, 422][i % 3]))
+  run = run_batch(numbered(11), script)
+  expect run.sent()[4..] == numbered(10) and run.answered == ["2", "5", "8"]
+  expect run.gave_up == "10 addresses in a row failed or were rejected"
 }
 
 test "a refusal ends the run at once" {

@@ -14,8 +14,9 @@ pub fn at(url: Url, take auth: web.Auth? = none) -> Geocoder {
   Geocoder { api: web.Client { site: web.site(url), auth, headers, timeout: time_limit } }
 }
 
+// `bad_request` doesn't say whether the address or a setting is at fault.
 // `failed` may go better next time. `refused` won't, until the user mends a setting.
-pub type Verdict = answered(Answer) | throttled | failed(Text) | refused(Text)
+pub type Verdict = answered(Answer) | bad_request | throttled | failed(Text) | refused(Text)
 
 // A reply of any kind can ask for a wait. `round_trip` is how long it took to start coming once the
 // request was sent, or 0s if that isn't known.
@@ -37,6 +38,10 @@ pub fn Geocoder.look_up(self, normal_address: Str) -> Reply {
     if result.verdict is :answered(answer) {
       sent.status() == if answer is :rejected { 414 } else { 200 }
     }
+  }
+
+  claim after Geocoder.search(_, _) returned sent {
+    if result.verdict is :bad_request { sent.status() is some(400 | 422) }
   }
 
   sent = @search(normal_address)
@@ -102,7 +107,8 @@ fn wait_asked_by(response: web.Response, now: Moment) -> Duration? {
 fn verdict_of(status: u16, body: [u8], asks_for_wait: Bool) -> Verdict {
   match status {
     200 => :answered(answer_in(body) else return :failed("its reply can't be read"))
-    400 | 414 | 422 => :answered(:rejected)
+    400 | 422 => :bad_request
+    414 => :answered(:rejected)
     429 => :throttled
     403 | 503 if asks_for_wait => :throttled
     408 | 500..=599 => :failed("it replied with status {status}")

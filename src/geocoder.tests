@@ -34,7 +34,11 @@ test "a place with all of Nominatim's fields is read" {
 
 test "no match and a rejection are answers too" {
   expect reply_to(200, "[]").verdict == :answered(:no_match)
-  expect reply_to(each(400, 414, 422)).verdict == :answered(:rejected)
+  expect reply_to(414).verdict == :answered(:rejected)
+}
+
+test "a 400 or 422 isn't an answer by itself" {
+  expect reply_to(each(400, 422)).verdict == :bad_request
 }
 
 test "a reply that makes no sense is never taken for an answer" {

@@ -210,6 +210,40 @@ test "ten bad addresses at the top of a sheet are rejected by the second run" {
   })
 }
 
+test "the key is suspected even if a refusal then ends the run, but only after a 400 or 422" {
+  status: u16 = each(400, 414, 422)
+  with_tool(() => {
+    Peers.upcoming = replies_with([status, 401])
+    run = run_command("in out")
+    expect run.exit_code == 1 and run.stderr.contains("status 401")
+    expect run.stderr.contains(key_advice) == (status != 414)
+  })
+}
+
+test "an address that got a 400 goes last even if its run is killed" {
+  with_tool(() => {
+    Peers.upcoming = replies_with([400])
+    first = start_command("in out")
+    wait(1500ms)
+    first.signal(:kill)
+    _ = first.wait_for_exit(1s)
+
+    expect run_command("in out").exit_code == 0 and read_file("out") == full_output
+    expect addresses_sent() == ["1 main st", "atlantis", "2 elm rd", "1 main st"]
+  })
+}
+
+test "whatever fails in a run with a bad key, the next one locates every address" {
+  with_tool(() => {
+    Peers.upcoming = replies_with([400; 100])
+    _ = simulate(() => run_command("in out"))
+    expect not Peers.upcoming.is_empty()
+
+    Peers.upcoming = []
+    expect run_command("in out").exit_code == 0 and read_file("out") == full_output
+  })
+}
+
 const checkpoint_with_rejection: Text = [
   "geocode checkpoint 1",
   `4ebd6298 {"event":"answered","address":"1 main st","answer":{"found":{"latitude":1.5000000,"longitude":-2.0000000}}}`,
