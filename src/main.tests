@@ -118,6 +118,25 @@ test "the columns and the separator can be chosen" {
   })
 }
 
+test "an output that's run as the input gets columns with new names" {
+  with_tool(() => {
+    write_file("in", "id,address,latitude,longitude,reason\n7,1 Main St,,,no_match\n")
+    Peers.upcoming = [FakeResponse { body: `[{"lat": "1.5", "lon": "-2"}]` }]
+    header = "id,address,latitude,longitude,reason,latitude_2,longitude_2,reason_2"
+    row = "7,1 Main St,,,no_match,1.5000000,-2.0000000,"
+
+    first = run_command("in out")
+    expect read_file("out") == "{header}\r\n{row}\r\n"
+    expect first.exit_code == 0 and first.stderr.contains("latitude_2, longitude_2, reason_2")
+
+    second = run_command("out again")
+    expect read_file("again")
+      == "{header},latitude_3,longitude_3,reason_3\r\n{row},1.5000000,-2.0000000,\r\n"
+    expect second.exit_code == 0 and second.stderr.contains("latitude_3, longitude_3, reason_3")
+    expect addresses_sent() == ["1 main st"]
+  })
+}
+
 test "a token is sent if there is one" {
   with_tool(["GEOCODER_TOKEN=placeholder"], () => {
     expect run_command("in out").exit_code == 0

@@ -35,6 +35,15 @@ test "blank, short and long rows keep their places and their cells" {
   ]
 }
 
+test "the new columns share the lowest suffix that leaves all three names free" {
+  (header, added) = each(
+    ("address,Reason", "latitude_2,longitude_2,reason_2"),
+    ("address,LATITUDE,Reason_2,longitude_4", "latitude_3,longitude_3,reason_3"),
+    ("address,reason_2", "latitude,longitude,reason"),
+  )
+  expect output_for(header) == ["{header},{added}"]
+}
+
 test "an address can be in several columns" {
   sheet = parse("City;Street\r\nLeeds;1 Main Street\r\nYork\r\n", ';', ["street", "city"])
   expect sheet.rows.map(row => row.query) == [:address("1 main st leeds"), :address("york")]
