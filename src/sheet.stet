@@ -181,6 +181,11 @@ fn Sheet.output_table(self, known: Map<Text, Answer>) -> List<List<Text>> {
   claim result[0] == @header + ["latitude", "longitude", "reason"]
   claim every i, row in @rows { is_output_for(result[i + 1], row, @header.size, known) }
 
+  // No new column has the name of one of the input's.
+  claim every name in result[0][@header.size..] {
+    every heading in @header { unicode.name_key(heading) != unicode.name_key(name) }
+  }
+
   var table: List<List<Text>> = [@header + ["latitude", "longitude", "reason"]]
   for row in @rows { table.push(row.output_cells(@header.size, known)) }
   table

@@ -44,6 +44,31 @@ test "the new columns share the lowest suffix that leaves all three names free" 
   expect output_for(header) == ["{header},{added}"]
 }
 
+type AddedColumn = latitude | longitude | reason
+type Spelling = plain | capitals | padded
+type SuffixNumber = Int where 1 <= it <= 5  // 1 stands for no suffix.
+
+fn AddedColumn.heading(self, number: Int, spelling: Spelling = :plain) -> Text {
+  name = if number == 1 { "{@name}" } else { "{@name}_{number}" }
+  match spelling {
+    :plain => name
+    :capitals => name.upper_ascii()
+    :padded => " {name}\u{a0}"
+  }
+}
+
+test "whichever names are taken, the header only gains the first three that are all free" (
+  taken: List<(AddedColumn, SuffixNumber, Spelling)>,
+) {
+  var header = "address"
+  for (column, number, spelling) in taken { header.add(",{column.heading(number, spelling)}") }
+
+  var free = 1
+  while taken.any(((_, number, _)) => number == free) { free += 1 }
+  added = AddedColumn.all.map(column => column.heading(free))
+  expect csv.rows(output_for(header)[0], ',') == csv.rows("{header},{added.join(",")}", ',')
+}
+
 test "an address can be in several columns" {
   sheet = parse("City;Street\r\nLeeds;1 Main Street\r\nYork\r\n", ';', ["street", "city"])
   expect sheet.rows.map(row => row.query) == [:address("1 main st leeds"), :address("york")]
