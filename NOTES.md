@@ -12,8 +12,6 @@
 3. **Should a checkpoint be refused if GEOCODER_URL has changed?** Today the old service's answers,
    `no_match` among them, are used without a warning. Refusing would also refuse a mirror.
 4. **Should a decimal point be kept?** "Km 1.5" is sent as "km 1 5", and shares that answer.
-5. **What if the input already has a latitude, longitude or reason column,** as an earlier output
-   does? Today the output has both, under the same name. It could be refused, or filled in.
 
 ## Rules that must always hold
 
@@ -28,6 +26,7 @@
 7. An address whose letters are joined across full stops ("P.O. Box") shares its lookup with the one
    that has them typed as a single word ("PO Box").
 8. A run in which the service gives no coordinates and no "no match" never makes a 400 or 422 final.
+9. No new column has the name of one of the input's, and the input's own headings never change.
 
 ## Other rules that a user would notice
 
@@ -53,8 +52,8 @@ Addresses
 - A compass point beside a street type isn't shortened, so "North St" and "N St" are two lookups.
 
 The sheet
-- Column names match whatever their case. A name that's missing or repeated stops the run before any
-  lookup, as does invalid CSV or UTF-8.
+- Column names match whatever their case, and any spaces at their ends. An address column that's
+  missing or repeated stops the run before any lookup, as does invalid CSV or UTF-8.
 - A blank line is a row. A short row is padded, and a long row's extra cells follow the new columns.
 - The output keeps the input's cells, separator and byte-order mark, and its lines end in CR LF.
   Coordinates are rounded to seven places.

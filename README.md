@@ -20,6 +20,10 @@ That makes two lookups, and located.csv gets the input's rows with three more co
 
 If it's interrupted, run the same command again.
 
+If the input already has a column with one of those three names, as an earlier output does, the new
+ones are `latitude_2`, `longitude_2` and `reason_2`, or have the lowest higher number for which all
+three names are free. The run says what it named them.
+
 | Option | Meaning | Default |
 |-|-|-|
 | `--rate N` | The most lookups in a second | 1 |
@@ -132,6 +136,8 @@ Proved:
   in the named columns, normalized.
 - The saved output, read as CSV, is the header and then every row, once and in order, with its cells
   unchanged.
+- The header keeps the input's headings and gains three. None of those has the name of one of the
+  input's, as `--column` matches names, and they're the usual three unless one of them is taken.
 - Each row has the checkpoint's coordinates for its own address, or else the reason that it has
   none. So the output shows no answer that isn't on the disk.
 
@@ -139,6 +145,7 @@ Only tested:
 
 - That valid CSV is accepted, that the options choose the columns and the separator, and the exit
   codes.
+- What the new columns are named when a usual name is taken.
 - The built program on 500,000 rows, killed halfway and resumed.
 
 Coordinates are checked at run time to be on the globe. The whole sheet is held in memory: 500,000

@@ -132,6 +132,12 @@ fn run(options: Options) {
 
   save_output(options.output.path(), input, saved)
 
+  headings = input.new_headings()
+  if headings != sheet.usual_headings {
+    names = system.unquoted_line(headings.join(", "))
+    Log.line("a usual name was taken, so the new columns are {names}")
+  }
+
   located = input.rows.count(row => row.outcome(saved.progress.answers) is :located(_))
   Log.line("rows written: {input.rows.size}, with coordinates: {located}")
 

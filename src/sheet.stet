@@ -149,6 +149,29 @@ pub fn Sheet.addresses(self) -> Set<Text> {
 
 // ## Writing
 
+pub const usual_headings: List<Text> = ["latitude", "longitude", "reason"]
+
+// If the input has any of the usual names, all three get the lowest suffix that leaves them free.
+pub fn Sheet.new_headings(self) -> List<Text> {
+  claim result.size == 3 and are_free(result, @header)
+  claim if are_free(usual_headings, @header) { result == ["latitude", "longitude", "reason"] }
+
+  taken = Set.of(@header.map(heading => unicode.name_key(heading)))
+  var names = usual_headings, number = 1
+  while names.any(name => taken.has(unicode.name_key(name))) {
+    number += 1
+    names = usual_headings.map(name => "{name}_{number}")
+  }
+
+  names
+}
+
+spec fn are_free(names: [Text], header: [Text]) -> Bool {
+  every name in names {
+    every heading in header { unicode.name_key(heading) != unicode.name_key(name) }
+  }
+}
+
 pub fn Row.outcome(self, known: Map<Text, Answer>) -> Outcome {
   match @query {
     :address(normal) => answers.outcome_of(known.get(normal))
@@ -178,15 +201,13 @@ fn Row.output_cells(self, width: Size, known: Map<Text, Answer>) -> List<Text> {
 fn Sheet.output_table(self, known: Map<Text, Answer>) -> List<List<Text>> {
   // Every input row is in the output once, in its place, with its own cells and its own outcome.
   claim result.size == @rows.size + 1
-  claim result[0] == @header + ["latitude", "longitude", "reason"]
+  claim result[0] == @header + @new_headings()
   claim every i, row in @rows { is_output_for(result[i + 1], row, @header.size, known) }
 
   // No new column has the name of one of the input's.
-  claim every name in result[0][@header.size..] {
-    every heading in @header { unicode.name_key(heading) != unicode.name_key(name) }
-  }
+  claim are_free(result[0][@header.size..], @header)
 
-  var table: List<List<Text>> = [@header + ["latitude", "longitude", "reason"]]
+  var table: List<List<Text>> = [@header + @new_headings()]
   for row in @rows { table.push(row.output_cells(@header.size, known)) }
   table
 }
@@ -242,6 +263,6 @@ pub spec fn Sheet.is_written_as(self, text: [u8], known: Map<Text, Answer>) -> B
   table = csv.table_of(csv.without_bom(text, true), @separator)
   text.starts_with("\u{feff}") == @has_byte_order_mark
     and table.size == @rows.size + 1
-    and table[0] == @header + ["latitude", "longitude", "reason"]
+    and table[0] == @header + @new_headings()
     and every i, row in @rows { is_output_for(table[i + 1], row, @header.size, known) }
 }
