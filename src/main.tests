@@ -144,6 +144,15 @@ test "a token is sent if there is one" {
   })
 }
 
+test "a token for plain http to another machine is refused, with advice to use https" {
+  variables: List<Str> = ["GEOCODER_URL=http://geocoder.example", "GEOCODER_TOKEN=s3cret"]
+  scenarios.run(main, autostart: false, settings: variables, files: [("in", input)], () => {
+    expect run_command("in out")
+      == refusal("GEOCODER_TOKEN can't be sent over plain http, so use an https GEOCODER_URL")
+    expect addresses_sent().is_empty() and read_file("out") is none
+  })
+}
+
 test "nothing is sent or written if the run can't start" {
   with_tool(() => {
     write_file("broken", "address\n1 Main St\n\"2 Elm\n")
