@@ -153,6 +153,30 @@ test "a token for plain http to another machine is refused, with advice to use h
   })
 }
 
+test "any mix of URL and token starts, or is refused by naming the setting to mend" {
+  scheme = each("https", "http", "HTTP", "ws")
+  (host, is_local) = each(
+    ("geocoder.example", false),
+    ("localhost.example", false),
+    ("10.0.0.1", false),
+    ("localhost", true),
+    ("127.0.0.2", true),
+    ("[::1]", true),
+  )
+  token = each("s3cret", "Bearer s3cret", " s3cret")
+  url = "GEOCODER_URL={scheme}://{host}:8080/?key=s3cret"
+  secret = "GEOCODER_TOKEN={token}"
+  variables: List<Str> = [url, secret]
+  scenarios.run(main, autostart: false, settings: variables, files: [("in", "address\n")], () => {
+    run = run_command("in out")
+    needs_https = scheme != "https" and not is_local
+    expect run.exit_code == if needs_https or token != "s3cret" { 2 } else { 0 }
+    expect run.stderr.contains("https GEOCODER_URL") == needs_https
+    expect run.stderr.contains("GEOCODER_TOKEN") == (run.exit_code == 2)
+    expect not run.stderr.contains("s3cret") and not run.stderr.contains("web.")
+  })
+}
+
 test "nothing is sent or written if the run can't start" {
   with_tool(() => {
     write_file("broken", "address\n1 Main St\n\"2 Elm\n")
