@@ -45,6 +45,14 @@ type Failure = unfinished(LogLine) | cannot_start(LogLine) | cannot_save(LogLine
 fn configured_geocoder() -> Geocoder {
   url = settings.url("GEOCODER_URL") else fail error.bad_request("GEOCODER_URL isn't set")
   if not settings.has("GEOCODER_TOKEN") { return geocoder.at(url) }
+
+  // `bearer_from_env` would refuse the same URLs, but its advice is for programmers.
+  _ = web.origin_for_secrets(url) catch _ {
+    fail error.bad_request(
+      "GEOCODER_TOKEN can't be sent over plain http, so use an https GEOCODER_URL"
+    )
+  }
+
   geocoder.at(url, web.bearer_from_env("GEOCODER_TOKEN", url))
 }
 
