@@ -1,4 +1,5 @@
 // These tests run the real main on a simulated machine, against a fake service.
+import file_details
 import json
 import tasks
 import server/scenarios {
@@ -508,6 +509,21 @@ test "the lookups stop as soon as an answer can't be recorded" {
     set_disk_fault(:full)
     expect run.wait_for_exit(1m) == 3 and run.stderr().contains("can't add to the checkpoint")
     expect addresses_sent() == ["1 main st", "atlantis"] and read_file("out") is none
+  })
+}
+
+test "a checkpoint that's a link is refused until the file it points to is there" {
+  with_tool(() => {
+    write_addresses(["1 Main St", "3 Elm Rd"])
+    file_details.make_symlink("kept.checkpoint", "geocode.checkpoint")
+    names = io.list_names(".")
+    expect run_command("in out")
+      == refusal("\"geocode.checkpoint\": it's a link, and the file it points to is missing")
+    expect io.list_names(".") == names and addresses_sent().is_empty()
+
+    write_file("kept.checkpoint", checkpoint_with_rejection)
+    expect run_command("in out").exit_code == 0 and addresses_sent() == ["3 elm rd"]
+    expect read_file("kept.checkpoint")?.contains("3 elm rd") == true
   })
 }
 
