@@ -1,3 +1,4 @@
+import file_details
 import system { FakeDisk }
 import ./answers { Coordinates }
 
@@ -84,6 +85,35 @@ test "some other file is left alone" {
   io.save("saved", contents)
   expect saved_addresses() fails Problem.not_a_checkpoint
   expect io.read_text("saved") == contents
+}
+
+type Target = missing | in_missing_folder | folder | first_link | empty | other_file | checkpoint
+
+test "whatever the name leads to, it opens as a checkpoint or the disk is left as it was" {
+  link_count = each(0..=3)
+  target = each(Target.all)
+
+  names: List<Path> = ["saved", "second", "third", "fourth"]
+  for i in 0..link_count { file_details.make_symlink(names[i + 1], names[i]) }
+  last = names[link_count]
+  match target {
+    :missing => {}
+    :in_missing_folder => file_details.make_symlink("nowhere/saved", last)
+    :folder => io.make_folders(last)
+    :first_link => file_details.make_symlink("saved", last)
+    :empty => io.save(last, "")
+    :other_file => io.save(last, "id,address\n")
+    :checkpoint => io.save(last, file_with(["a"]))
+  }
+
+  if target is :checkpoint or (target is :missing and link_count == 0) {
+    expect open("saved") succeeds
+    return
+  }
+
+  before = (io.list_names("."), copy Fs.files)
+  expect open("saved") fails
+  expect (io.list_names("."), Fs.files) == before
 }
 
 test "only one run can have it open" {
