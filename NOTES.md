@@ -87,6 +87,8 @@ The checkpoint
   can share a checkpoint, but another service needs a new one.
 - A checkpoint from an earlier version still opens. An address whose normalized form has changed
   since then is looked up once under its new form, unless that form already has an answer.
+- A checkpoint can be a link. If the file that it points to is missing, the run is refused and
+  creates nothing.
 - Only one run can use a checkpoint at a time. Runs with different ones don't share a rate or a wait.
 - A reply that's in flight or not yet recorded at a kill is lost, with any wait that it asked for. A
   run whose disk can't record a wait sits it out before it exits.

@@ -96,11 +96,16 @@ pub fn Progress.remaining_wait(self, now: Moment) -> Duration {
 
 // ## The format
 
-pub type Problem = not_a_checkpoint | damaged(line_number: Int) | unknown_event(line_number: Int)
+pub type Problem =
+  | broken_link
+  | not_a_checkpoint
+  | damaged(line_number: Int)
+  | unknown_event(line_number: Int)
 
 Problem is Shown {
   fn text(self) -> LogLine {
     match self {
+      :broken_link => "it's a link, and the file it points to is missing"
       :not_a_checkpoint => "it isn't a checkpoint"
       :damaged(line_number) => "line {line_number} is damaged, so delete that line to go on"
       :unknown_event(line_number) => "line {line_number} is from another version of this program"
@@ -268,7 +273,7 @@ pub spec fn Checkpoint.is_on_disk(self) -> Bool {
     and @log.synced_size == @log.size
 }
 
-// Creates the file if it's missing. Fails with `busy` if another run has it open.
+// Creates the file if nothing has its name. Fails with `busy` if another run has it open.
 pub fn open(path: Path) -> Checkpoint {
   claim if succeeds {
     result.is_on_disk() and result.log.file.name == path.display()
@@ -287,6 +292,9 @@ pub fn open(path: Path) -> Checkpoint {
   if not io.exists(path) {
     io.save_new(path, heading) catch io.Error { reason: :exists, .. } {}
   }
+
+  // A link exists even if its target doesn't, and opening it would create an empty file there.
+  if io.stat(path) is none { fail Problem.broken_link }
 
   var log = io.open_appender(path, wait: 0s)
   found = log.file.read_all()
