@@ -2,16 +2,7 @@
 
 ## Open questions about the spec
 
-1. **How long should it pause when a wait may have been lost?** That happens if a reply's headers
-   break off, if a redirect's body does, or if a run is killed while a reply's body is stalled. Today
-   the next request can follow in a second or two. A fixed pause, say a minute, would cover most
-   waits, but would also follow most kills.
-2. **Should waits and the rate belong to the service, and not to a checkpoint?** A run with another
-   checkpoint sends during a wait, as does one after the checkpoint is deleted or the machine's date
-   is set forward. Sharing them would take a second file, outside the working folder.
-3. **Should a checkpoint be refused if GEOCODER_URL has changed?** Today the old service's answers,
-   `no_match` among them, are used without a warning. Refusing would also refuse a mirror.
-4. **Should a decimal point be kept?** "Km 1.5" is sent as "km 1 5", and shares that answer.
+None.
 
 ## Rules that must always hold
 
@@ -69,8 +60,7 @@ The service
   the request left, so the time that it took to connect is no part of it.
 - Throttling is a 429, or a 403 or 503 with Retry-After. It's retried without limit, after the
   longer of Retry-After and a pause that doubles from 1 s to 1 min. Retry-After is obeyed on any
-  other reply too, even if its body breaks off. It can't be read if the headers themselves do, or
-  if it's a redirect whose body does.
+  other reply too, even if its body breaks off, within README.md's limits.
 - If a reply has several Retry-After values, the longest counts.
 - A 414 rejects the address at once. A 400 or 422 does so as README.md says, and until then that
   address isn't sent again in the same run. If a run is killed after its first coordinates or "no
@@ -84,14 +74,13 @@ The service
 
 The checkpoint
 - Answers are filed by address alone. So the input can be edited between runs, and several inputs
-  can share a checkpoint, but another service needs a new one.
+  can share a checkpoint.
 - A checkpoint from an earlier version still opens. An address whose normalized form has changed
   since then is looked up once under its new form, unless that form already has an answer.
 - A checkpoint can be a link. If the file that it points to is missing, the run is refused and
   creates nothing.
-- Only one run can use a checkpoint at a time. Runs with different ones don't share a rate or a wait.
+- Only one run can use a checkpoint at a time.
 - A reply that's in flight or not yet recorded at a kill is lost, with any wait that it asked for. A
   run whose disk can't record a wait sits it out before it exits.
-- Between runs, a wait is timed by the machine's date, so setting that forward shortens it.
 - A torn or damaged last line is dropped. Any other damaged line stops the run, and deleting that
   line mends it.

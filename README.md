@@ -62,6 +62,15 @@ addresses are `pending`, and the run says to check GEOCODER_URL and the key.
 
 - A key that goes bad partway through a run can still cost ten addresses, which stay `rejected`.
 - A bad address stays `pending` while there's no good one to send in the same run.
+- There's no extra pause for a wait that may have been lost. That happens if a reply's headers break
+  off, if a redirect's body does, or if a run is killed before it has recorded the wait. The next
+  request can then follow in a second or two.
+- Waits and the rate belong to one checkpoint. A run with another checkpoint sends during a wait, as
+  does one after the checkpoint is deleted or the machine's date is set forward.
+- A changed GEOCODER_URL isn't refused, so another service needs a new checkpoint. With the old one,
+  the old service's answers are used.
+- A decimal point separates words, so "Km 1.5" shares a lookup with "Km 1 5". Spacing makes no
+  difference, so it can't be told from the full stop in "Calle Mayor 5. 28013 Madrid".
 
 ## What's proved, and what's tested
 
@@ -120,7 +129,7 @@ Proved:
 - Before a run's first lookup, the limiter is paused for what's left of the last recorded wait, by
   the machine's date.
 
-Those cover a wait that was read. NOTES.md lists the broken replies whose wait is lost.
+Those cover a wait that was read. The limits above say when one can be lost.
 
 Only tested, against a scripted service:
 
