@@ -91,7 +91,7 @@ Only tested:
 - Those two rules from end to end outside ASCII, and the Turkish ı and İ. They're tried on generated
   addresses and on every assigned Unicode character, or for spacing, every symbol and space.
 - That different places stay different, and which words are shortened.
-- Single letters with full stops normalize as the word without them does, within the limits above.
+- Single letters with full stops normalize as the word without them does, within their two limits.
 
 ### Not sending an address twice
 
@@ -113,8 +113,8 @@ Those take it that the disk keeps what was synced, and that nothing else changes
 Only tested:
 
 - Putting the address in the URL, and reading an answer out of the service's reply.
-- That a 414 is a rejection at once, that a 400 or 422 isn't taken for a failure, the advice about
-  the key, and the order of the next run's lookups.
+- That a 414 is a rejection at once, the advice about the key, and the order of the next run's
+  lookups.
 - Resuming after a kill, a power cut or a failing disk, and two runs at once.
 - Each answer is on the disk before the next lookup.
 

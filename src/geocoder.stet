@@ -33,15 +33,17 @@ pub fn Geocoder.look_up(self, normal_address: Str) -> Reply {
     }
   }
 
-  // No other status says that the address is to blame, so no other is an answer by itself.
+  // Only a 200 or a 414 is an answer by itself.
   claim after Geocoder.search(_, _) returned sent {
     if result.verdict is :answered(answer) {
       sent.status() == if answer is :rejected { 414 } else { 200 }
     }
   }
 
+  // A bad request is exactly a 400 or a 422, with or without its body.
   claim after Geocoder.search(_, _) returned sent {
-    if result.verdict is :bad_request { sent.status() is some(400 | 422) }
+    (result.verdict is :bad_request)
+      == (sent.status() is some(400 | 422) and sent is not :canceled(_))
   }
 
   sent = @search(normal_address)
