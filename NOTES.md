@@ -8,16 +8,20 @@ None.
 
 1. Normalizing an address that's already normalized changes nothing.
 2. Addresses that differ only in case or spacing normalize the same.
-3. An address whose answer was recorded is never sent again, in this run or a later one.
+3. An address whose answer was recorded is never sent again, in this run or a later one, however the
+   options change between runs.
 4. Lookups stay within the rate, and after the service asks for a wait, nothing is sent until the
    wait ends, even by a resumed run.
 5. Every input row is in the output exactly once, in its original order, with the coordinates of
-   its own address or the reason that it has none.
+   one of its own addresses or the reason that it has none.
 6. An answer is safe in the checkpoint before any output shows it, and before the next lookup.
 7. An address whose letters are joined across full stops ("P.O. Box") shares its lookup with the one
    that has them typed as a single word ("PO Box").
 8. A run in which the service gives no coordinates and no "no match" never makes a 400 or 422 final.
 9. No new column has the name of one of the input's, and the input's own headings never change.
+10. A row has a fallback's coordinates only if each of its earlier addresses is empty or has a
+    recorded answer that isn't good enough.
+11. No row has coordinates less exact than `--at-least` asks for.
 
 ## Other rules that a user would notice
 
@@ -43,13 +47,23 @@ Addresses
 - A compass point beside a street type isn't shortened, so "North St" and "N St" are two lookups.
 
 The sheet
-- Column names match whatever their case, and any spaces at their ends. An address column that's
-  missing or repeated stops the run before any lookup, as does invalid CSV or UTF-8.
+- Column names match whatever their case, and any spaces at their ends. An address's or a fallback's
+  column that's missing or repeated in the header stops the run before any lookup, as does invalid
+  CSV or UTF-8, or a bad LEVEL.
 - A blank line is a row. A short row is padded, and a long row's extra cells follow the new columns.
 - The output keeps the input's cells, separator and byte-order mark, and its lines end in CR LF.
   Coordinates are rounded to seven places.
 - The output is saved whole at the end of a run, so an interrupted run leaves the old one. It can't
   be the input or the checkpoint.
+
+Details and fallbacks
+- A rank is a whole number by its value, quoted or not, so 26.0 is 26 and 26.5 is `unknown`.
+- A bad rank or name never costs the coordinates.
+- A fallback keeps its number even if an earlier address of the row has no words.
+- An address is sent only once some row has reached it, and one run carries each row as far as it
+  can. A row with extra cells has none of its addresses looked up.
+- A fallback is an address like any other. It shares lookups and answers with all others, and has
+  the same rate, waits, five tries a run, rule for a 400 or 422, and count for giving up.
 
 The service
 - It speaks Nominatim's search API.
@@ -70,11 +84,14 @@ The service
 - A run gives up after ten addresses in a row fail or get a 400, 414 or 422, and at once at any
   other status (such as 401, 404 or a redirect) or an untrusted certificate. It still writes every
   row.
-- Addresses that failed in earlier runs, or were left pending by a 400 or 422, are looked up last.
+- An address that failed in an earlier run, or was left pending by a 400 or 422, is sent only when
+  no other is waiting, fallbacks included.
 
 The checkpoint
 - Answers are filed by address alone. So the input can be edited between runs, and several inputs
   can share a checkpoint.
+- Every run keeps each place's rank and name, whatever its options. A place that was saved without
+  them is `unknown`, with no name, and isn't sent again.
 - A checkpoint from an earlier version still opens. An address whose normalized form has changed
   since then is looked up once under its new form, unless that form already has an answer.
 - A checkpoint can be a link. If the file that it points to is missing, the run is refused and
