@@ -1,6 +1,6 @@
 import file_details
 import system { FakeDisk }
-import ./answers { Coordinates }
+import ./answers { Place }
 
 with Fs, Disk, FileInfo, FileControl = FakeDisk.new()
 
@@ -18,12 +18,19 @@ fn record_all(events: [Event]) {
 fn saved_addresses() -> List<Text> { open("saved").progress.answers.keys() }
 
 test "the format stays the same" {
-  place = Coordinates { latitude: 1.5, longitude: -2 }
+  place = Place { latitude: 1.5, longitude: -2 }
   record_all([:answered(Answered { address: "1 main st", answer: :found(place) })])
   expect io.read_text("saved").lines() == [
     "geocode checkpoint 1",
     `4ebd6298 {"event":"answered","address":"1 main st","answer":{"found":{"latitude":1.5000000,"longitude":-2.0000000}}}`,
   ]
+}
+
+test "a place's rank and name are kept with its coordinates" {
+  place = Place { latitude: 1.5, longitude: -2, rank: 30, name: "1, \"Main\"\nSt" }
+  record_all([:answered(Answered { address: "1 main st", answer: :found(place) })])
+  expect io.read_text("saved").ends_with(`-2.0000000,"rank":30,"name":"1, \"Main\"\nSt"}}}` + "\n")
+  expect open("saved").progress.answers["1 main st"] == :found(place)
 }
 
 fn wait_between(from_ms: Int, until_ms: Int) -> Event {

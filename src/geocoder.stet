@@ -2,7 +2,7 @@
 import json
 import time
 import web
-import ./answers { Answer, Coordinates, Degrees, Latitude, Longitude }
+import ./answers { Answer, Degrees, Latitude, Longitude, Place, Rank }
 
 pub type Geocoder { api: web.Client }
 
@@ -121,16 +121,24 @@ fn verdict_of(status: u16, body: [u8], asks_for_wait: Bool) -> Verdict {
 
 // The body is a list of places, with the best first.
 fn answer_in(body: [u8]) -> Answer? {
-  document = json.parse(body) catch _ { return none }
+  // A name in the wrong encoding mustn't cost the coordinates.
+  document = json.parse(body.utf8_lossy()) catch _ { return none }
   places = try document.root().as_list()
   best = places.first() else return :no_match
   latitude = try Latitude.of(try degrees_in(best.at("lat")))
   longitude = try Longitude.of(try degrees_in(best.at("lon")))
-  :found(Coordinates { latitude, longitude })
+  rank = rank_in(best.at("place_rank"))
+  :found(Place { latitude, longitude, rank, name: best.at("display_name").as_text() })
 }
 
-// Nominatim puts its numbers in quotes, and some of its imitators don't.
-fn degrees_in(node: json.Node) -> Degrees? {
-  number = try if node.as_text() is some(text) { text.to_float() } else { node.as_float() }
-  Degrees.from_float(number, :half_even)
+fn degrees_in(node: json.Node) -> Degrees? { Degrees.from_float(try number_in(node), :half_even) }
+
+fn rank_in(node: json.Node) -> Rank? {
+  number = try number_in(node)
+  if number.floor() == number { Rank.of(try number.to_int()) } else { none }
+}
+
+// Nominatim puts some numbers in quotes, and some of its imitators don't.
+fn number_in(node: json.Node) -> F64? {
+  if node.as_text() is some(text) { text.to_float() } else { node.as_float() }
 }

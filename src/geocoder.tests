@@ -12,7 +12,7 @@ test "the address is escaped in the query" {
 }
 
 test "the first place is the answer" {
-  place = Coordinates { latitude: 51.5034879, longitude: -180 }
+  place = Place { latitude: 51.5034879, longitude: -180 }
   body = each(
     `[{"lat": "51.5034879", "lon": "-180", "name": "x"}, {"lat": "1", "lon": "2"}]`,
     `[{"lat": 51.503487912, "lon": -1.8e2}]`,
@@ -28,8 +28,38 @@ test "a place with all of Nominatim's fields is read" {
     `"addresstype":"office","name":"10 Downing Street","display_name":"10, Downing Street, London",`,
     `"boundingbox":["51.5033074","51.5036913","-0.1277991","-0.1273088"]}]`,
   ].join("")
-  place = Coordinates { latitude: 51.5034402, longitude: -0.1277082 }
+  name = "10, Downing Street, London"
+  place = Place { latitude: 51.5034402, longitude: -0.1277082, rank: 30, name }
   expect reply_to(200, body) == Reply { verdict: :answered(:found(place)) }
+}
+
+// Reads a place that has one more field, with these bytes as its value.
+fn place_with(field: Str, value: [u8]) -> Answer? {
+  answer_in(concat([`[{"lat": 1, "lon": 2, "`, field, `": `, value, "}]"]))
+}
+
+const bare_place = Place { latitude: 1, longitude: 2 }
+
+test "a rank is a whole number, quoted or not" {
+  rank: Rank = each(0..=30)
+  value = each("{rank}", "\"{rank}\"", "{rank}.0")
+  expect place_with("place_rank", value) == :found(Place { ..bare_place, rank })
+}
+
+test "a bad rank is left out, and doesn't cost the coordinates" {
+  number = each("31", "-1", "-0.5", "26.5", "1e999", "99999999999999999999")
+  value = each("{number}", "\"{number}\"", "null", "true", "[28]", `{}`, `""`, `"NaN"`, `"house"`)
+  expect place_with("place_rank", value) == :found(bare_place)
+}
+
+test "nor does a name that isn't text" {
+  value = each("7", "null", "true", `["Oak"]`, `{"en": "Oak"}`)
+  expect place_with("display_name", value) == :found(bare_place)
+}
+
+test "nor does a name with a broken character" {
+  value = each(concat([`"Pe`, [0xf1], `a"`]), concat([`"Pe\ud800a"`]))
+  expect place_with("display_name", value) == :found(Place { ..bare_place, name: "Pe\u{fffd}a" })
 }
 
 test "no match and a rejection are answers too" {

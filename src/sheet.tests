@@ -1,8 +1,8 @@
-import ./answers { Coordinates }
+import ./answers { Place }
 
 fn known_places() -> Map<Text, Answer> {
   var known = Map<Text, Answer>()
-  known["1 main st"] = :found(Coordinates { latitude: 51.5, longitude: -0.0000001 })
+  known["1 main st"] = :found(Place { latitude: 51.5, longitude: -0.0000001 })
   known["nowhere"] = :no_match
   known["junk"] = :rejected
   known
