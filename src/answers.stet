@@ -12,6 +12,20 @@ pub type Rank = Int where 0 <= it <= 30
 // The service may give no rank or name, and older checkpoints have neither.
 pub data Place { latitude: Latitude, longitude: Longitude, rank: Rank? = none, name: Text? = none }
 
+// How exact a place is, from the most exact. The output has these names.
+pub table Level | lowest_rank: Rank {
+  building      | 28
+  street        | 26
+  locality      | 13
+  region        | 0
+}
+
+// Returns none if it's unknown.
+pub fn Place.precision(self) -> Level? {
+  rank = try @rank
+  Level.all.first_where(level => rank >= level.lowest_rank)
+}
+
 // An answer is final, so its address is never sent again. `rejected` means that the service
 // wouldn't take the address as a query.
 pub type Answer = found(Place) | no_match | rejected

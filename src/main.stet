@@ -27,6 +27,7 @@ data Options {
   columns: List<Text>,  // a column that has all or part of the address, if it isn't "address"
   separator: Separator = :comma,  // what's between the cells
   rate: batch.Rate = 1,  // the most lookups to send in a second
+  details: Bool,  // add each place's precision and name, and which address it came from
 }
 
 Options is cli.Cli {
@@ -66,7 +67,8 @@ fn read_sheet(options: Options) -> Sheet {
 
   text = io.read_text(options.input.path()) catch e { fail Failure.cannot_start("{e}") }
   columns: List<Text> = if options.columns.is_empty() { ["address"] } else { options.columns }
-  sheet.parse(text, options.separator.symbol, columns) catch e {
+  choices = sheet.Choices { details: options.details }
+  sheet.parse(text, options.separator.symbol, columns, choices) catch e {
     reason: LogLine = match e {
       csv.ParseError(invalid) => "line {invalid.line}: {invalid.kind.message()}"
       sheet.Problem(problem) => "{problem}"
@@ -141,7 +143,7 @@ fn run(options: Options) {
   save_output(options.output.path(), input, saved)
 
   headings = input.new_headings()
-  if headings != sheet.usual_headings {
+  if headings != input.usual_headings() {
     names = system.unquoted_line(headings.join(", "))
     Log.line("a usual name was taken, so the new columns are {names}")
   }

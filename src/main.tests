@@ -13,9 +13,16 @@ with scenarios
 
 data Lookup { address: Text, at: Moment, authorization: Text? }
 
+const no_match = FakeResponse { body: "[]" }
+
 // It puts house number N at latitude N, and knows no address without a number.
-// It first uses up the responses in `upcoming`.
-shared type Service { lookups: List<Lookup> = [], upcoming: List<FakeResponse> = [] }
+// It first uses up the responses in `upcoming`. If it's given `known`, it knows only those
+// addresses.
+shared type Service {
+  lookups: List<Lookup> = [],
+  upcoming: List<FakeResponse> = [],
+  known: Map<Text, FakeResponse>? = none,
+}
 
 Service is Peers {
   fn respond(edit self, request: PeerRequest) -> FakeResponse {
@@ -28,8 +35,9 @@ Service is Peers {
     })
 
     if not @upcoming.is_empty() { return @upcoming.remove(0) }
+    if @known is some(known) { return known.get(address) else no_match }
 
-    number = address.cut(' ').0.to_int() else return FakeResponse { body: "[]" }
+    number = address.cut(' ').0.to_int() else return no_match
     FakeResponse { body: "[\{\"lat\": \"{number}\", \"lon\": \"-0.5\"}]" }
   }
 }
@@ -315,6 +323,121 @@ test "a 414 and an old rejection are final, but neither they nor old coordinates
     }
 
     expect addresses_sent() == ["3 elm rd", "4 ash ln", "4 ash ln"]
+  })
+}
+
+// ## Details and fallbacks
+
+// `fields` is the JSON that follows the coordinates.
+fn place_at(degrees: Int, fields: Str) -> FakeResponse {
+  FakeResponse { body: "[\{\"lat\": \"{degrees}\", \"lon\": \"{degrees}\"{fields}}]" }
+}
+
+fn place(degrees: Int, rank: Int, name: Str) -> FakeResponse {
+  place_at(degrees, ", \"place_rank\": {rank}, \"display_name\": {json.quote(name)}")
+}
+
+const town_rows: List<Text> = [
+  "12 Main St,Springfield,62701",
+  "99 Oak Ave,Springfield,62701",
+  "5 Lost Rd,Springfield,62701",
+  "6 Lost Rd,Atlantis,62701",
+  ",Springfield,",
+  "8 Lost Rd,Atlantis,",
+  ",,",
+]
+
+fn write_town_rows(rows: [Text]) { write_file("in", "street,city,zip\n{rows.join("\n")}\n") }
+
+fn with_town(scene: fn()) {
+  with_tool(() => {
+    Peers.known = Map<Text, FakeResponse>.of_pairs([
+      ("12 main st springfield", place(1, 30, "12, Main Street")),
+      ("99 oak ave springfield", place(2, 26, "Oak Avenue")),
+      ("springfield", place(3, 16, "Springfield")),
+      ("62701", place(4, 21, "IL 62701")),
+      ("99 oak ave", place(5, 28, "Oak House")),
+    ])
+    write_town_rows(town_rows)
+    scene()
+  })
+}
+
+// What one run sent, and what each line of its output has after the input's three cells.
+data TownRun { exit_code: Int = 0, sent: List<Text> = [], gained: List<Text> }
+
+fn run_town(options: Str = "") -> TownRun {
+  sent_before = Peers.lookups.size
+  run = run_command("in out --column street --column city {options}".trim())
+  output = read_file("out") else panic("the run wrote an output")
+  gained = output.lines()[1..].map(line => line.split(',').list()[3..].join(","))
+  TownRun { exit_code: run.exit_code, sent: addresses_sent()[sent_before..], gained }
+}
+
+const town_details: List<Text> = [
+  `1.0000000,1.0000000,,building,"12, Main Street",0`,
+  "2.0000000,2.0000000,,street,Oak Avenue,0",
+  ",,no_match,,,",
+  ",,no_match,,,",
+  "3.0000000,3.0000000,,locality,Springfield,0",
+  ",,no_match,,,",
+  ",,empty_address,,,",
+]
+
+fn output_header() -> Text {
+  read_file("out")?.lines().first() else panic("there's an output")
+}
+
+test "a run without details keeps them for a later one" {
+  with_town(() => {
+    first = run_town()
+    expect first.sent.size == 6 and first.gained[0] == "1.0000000,1.0000000,"
+    expect output_header() == "street,city,zip,latitude,longitude,reason"
+
+    expect run_town("--details") == TownRun { gained: town_details }
+    expect output_header() == "street,city,zip,latitude,longitude,reason,precision,matched,fallback"
+  })
+}
+
+test "a rank gives the precision, and a bad one or none is unknown" {
+  ranks = ["28", `"30"`, "27", "25", "13", "12", "0", "31", "-1", "26.5", "null"]
+  levels = ["building", "building", "street", "locality", "locality", "region", "region"]
+  with_town(() => {
+    write_town_rows(List.filled_by(12, i => "{i} Elm St,,"))
+    Peers.upcoming = ranks.map(rank => place_at(1, ", \"place_rank\": {rank}")) + [place_at(1, "")]
+    expect run_town("--details").gained
+      == (levels[..] + ["unknown"; 5]).map(level => "1.0000000,1.0000000,,{level},,0")
+  })
+}
+
+test "a name is written so that a spreadsheet reads it as text, by this run or a later one" {
+  awkward = "The \"Oaks\",\nSpringfield"
+  with_tool(() => {
+    Peers.upcoming = [
+      place(1, 30, "=1+1"),
+      place_at(1, `, "display_name": 7`),
+      place(1, 30, awkward),
+    ]
+    for output in ["first", "second"] {
+      expect run_command("in {output} --details").exit_code == 0 and addresses_sent().size == 3
+      table = csv.rows(read_file(output) else "", ',')
+      expect table.map(cells => copy cells[6]) == ["matched", "'=1+1", "", "'=1+1", "", awkward]
+    }
+  })
+}
+
+// The program wrote this before it kept ranks and names.
+const checkpoint_without_details: Text = [
+  "geocode checkpoint 1",
+  `6d5773ed {"event":"answered","address":"12 main st springfield","answer":{"found":{"latitude":1.0000000,"longitude":1.0000000}}}`,
+  "",
+].join("\n")
+
+test "a place from an old checkpoint is unknown, and isn't sent again" {
+  with_town(() => {
+    write_file("geocode.checkpoint", checkpoint_without_details)
+    write_town_rows(town_rows[..1])
+    expect run_town("--details") == TownRun { gained: ["1.0000000,1.0000000,,unknown,,0"] }
   })
 }
 

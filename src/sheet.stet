@@ -1,8 +1,8 @@
-// Reads the user's CSV, and writes it back with three more columns.
+// Reads the user's CSV, and writes it back with three more columns, or six with details.
 import csv
 import unicode
 import ./address
-import ./answers { Answer, Outcome }
+import ./answers { Answer, Outcome, Place }
 
 const byte_order_mark = "\u{feff}"
 
@@ -16,7 +16,13 @@ pub data Sheet {
   separator: csv.Separator,
   has_byte_order_mark: Bool,  // Excel needs the mark to read UTF-8, so the output keeps it.
   columns: List<Size>,        // where the parts of each address are
+  choices: Choices,
 }
+
+// What the user can ask for beyond the coordinates of each row's address.
+pub data Choices { details: Bool = false }
+
+fn Choices.has_details(self) -> Bool { @details }
 
 pub type Problem = no_header | no_such_column(Text) | repeated_column(Text)
 
@@ -33,9 +39,15 @@ Problem is Shown {
 // ## Reading
 
 // A row's address is its cells in the named columns, in the order that they're named.
-pub fn parse(text: Str, separator: csv.Separator, column_names: [Text]) -> Sheet {
+pub fn parse(
+  text: Str,
+  separator: csv.Separator,
+  column_names: [Text],
+  choices: Choices = Choices {},
+) -> Sheet {
   // The header and the rows are the file's records, in order, with none left over.
   claim if succeeds { result.is_read_from(text) and result.separator == separator }
+  claim if succeeds { result.choices == choices }
 
   // Each row's query comes from its own cells, in the columns that were named.
   claim if succeeds {
@@ -69,7 +81,8 @@ pub fn parse(text: Str, separator: csv.Separator, column_names: [Text]) -> Sheet
     rows.push(Row { cells: reader.row, query: query_of(reader.row, header.size, columns) })
   }
 
-  Sheet { header, rows, separator, has_byte_order_mark: text.starts_with(byte_order_mark), columns }
+  has_byte_order_mark = text.starts_with(byte_order_mark)
+  Sheet { header, rows, separator, has_byte_order_mark, columns, choices }
 }
 
 pub spec fn Sheet.is_read_from(self, text: [u8]) -> Bool {
@@ -149,18 +162,28 @@ pub fn Sheet.addresses(self) -> Set<Text> {
 
 // ## Writing
 
-pub const usual_headings: List<Text> = ["latitude", "longitude", "reason"]
+const plain_headings: List<Text> = ["latitude", "longitude", "reason"]
+const detail_headings: List<Text> = ["precision", "matched", "fallback"]
 
-// If the input has any of the usual names, all three get the lowest suffix that leaves them free.
+pub fn Sheet.usual_headings(self) -> List<Text> {
+  if @choices.has_details() { plain_headings + detail_headings } else { plain_headings }
+}
+
+// If the input has any of the usual names, they all get the lowest suffix that leaves them free.
 pub fn Sheet.new_headings(self) -> List<Text> {
-  claim result.size == 3 and are_free(result, @header)
-  claim if are_free(usual_headings, @header) { result == ["latitude", "longitude", "reason"] }
+  spec names_asked_for = [
+    "latitude", "longitude", "reason", "precision", "matched", "fallback",
+  ][..@choices.added_count()]
 
+  claim result.size == @choices.added_count() and are_free(result, @header)
+  claim if are_free(names_asked_for, @header) { result == names_asked_for }
+
+  usual = @usual_headings()
   taken = Set.of(@header.map(heading => unicode.name_key(heading)))
-  var names = usual_headings, number = 1
+  var names = usual, number = 1
   while names.any(name => taken.has(unicode.name_key(name))) {
     number += 1
-    names = usual_headings.map(name => "{name}_{number}")
+    names = usual.map(name => "{name}_{number}")
   }
 
   names
@@ -187,13 +210,27 @@ fn outcome_cells(outcome: Outcome) -> List<Text> {
   }
 }
 
+fn detail_cells(outcome: Outcome) -> List<Text> {
+  :located(place) = outcome else return ["", "", ""]
+  ["{place.precision()?.name else "unknown"}", as_plain_text(place.name else ""), "0"]
+}
+
+const formula_starts = ascii_set("=+-@\t\r")
+
+// A name comes from the service, so a spreadsheet mustn't run it as a formula.
+fn as_plain_text(name: Str) -> Text {
+  if name.get(0) is some(first) and formula_starts.has(first) { "'{name}" } else { name }
+}
+
 // The new cells go under their headings, so a short row is padded before them, and a long row's
 // extra cells come after them.
-fn Row.output_cells(self, width: Size, known: Map<Text, Answer>) -> List<Text> {
+fn Row.output_cells(self, width: Size, choices: Choices, known: Map<Text, Answer>) -> List<Text> {
   kept = min(@cells.size, width)
   var cells = copy @cells[..kept]
   cells.grow_to(width, "")
-  cells.append(outcome_cells(@outcome(known)))
+  outcome = @outcome(known)
+  cells.append(outcome_cells(outcome))
+  if choices.has_details() { cells.append(detail_cells(outcome)) }
   cells.extend(@cells[kept..])
   cells
 }
@@ -202,23 +239,30 @@ fn Sheet.output_table(self, known: Map<Text, Answer>) -> List<List<Text>> {
   // Every input row is in the output once, in its place, with its own cells and its own outcome.
   claim result.size == @rows.size + 1
   claim result[0] == @header + @new_headings()
-  claim every i, row in @rows { is_output_for(result[i + 1], row, @header.size, known) }
+  claim every i, row in @rows { @is_output_for(result[i + 1], row, known) }
 
   // No new column has the name of one of the input's.
   claim are_free(result[0][@header.size..], @header)
 
   var table: List<List<Text>> = [@header + @new_headings()]
-  for row in @rows { table.push(row.output_cells(@header.size, known)) }
+  for row in @rows { table.push(row.output_cells(@header.size, @choices, known)) }
   table
 }
 
-spec fn is_output_for(output: [List<u8>], row: Row, width: Int, known: Map<Text, Answer>) -> Bool {
-  output.size == max(row.cells.size, width) + 3
+spec fn Choices.added_count(self) -> Int {
+  if @details { 6 } else { 3 }
+}
+
+spec fn Sheet.is_output_for(self, output: [List<u8>], row: Row, known: Map<Text, Answer>) -> Bool {
+  width = @header.size
+  added = @choices.added_count()
+  output.size == max(row.cells.size, width) + added
     and (every i, cell in row.cells {
-      output[if i < width { i } else { i + 3 }] == cell
+      output[if i < width { i } else { i + added }] == cell
     })
     and (every i in row.cells.size..width { output[i] == "" })
     and shows_answer(output[width..width + 3], row.query, known)
+    and (added == 3 or shows_details(output[width + 3..width + 6], row.query, known))
 }
 
 // The three new cells have the coordinates of the row's own address, or else the reason for none.
@@ -233,6 +277,29 @@ spec fn shows_answer(added: [List<u8>], query: Query, known: Map<Text, Answer>) 
     :empty_address => added == ["", "", "empty_address"]
     :extra_cells => added == ["", "", "extra_cells"]
   }
+}
+
+// The next three have that place's precision and name, and are empty if there's none.
+spec fn shows_details(added: [List<u8>], query: Query, known: Map<Text, Answer>) -> Bool {
+  if query is :address(normal) and known.get(normal) is some(:found(place)) {
+    describes(added, place, 0)
+  } else {
+    added == ["", "", ""]
+  }
+}
+
+spec fn describes(added: [List<u8>], place: Place, fallback: Size) -> Bool {
+  precision = match place.rank {
+    some(28..=30) => "building"
+    some(26..=27) => "street"
+    some(13..=25) => "locality"
+    some(0..=12) => "region"
+    else => "unknown"
+  }
+
+  name = place.name else ""
+  guard = if name.get(0) is some('=' | '+' | '-' | '@' | '\t' | '\r') { "'" } else { "" }
+  added == [precision, guard + name, "{fallback}"]
 }
 
 pub fn Sheet.render(self, known: Map<Text, Answer>) -> Text {
@@ -264,5 +331,5 @@ pub spec fn Sheet.is_written_as(self, text: [u8], known: Map<Text, Answer>) -> B
   text.starts_with("\u{feff}") == @has_byte_order_mark
     and table.size == @rows.size + 1
     and table[0] == @header + @new_headings()
-    and every i, row in @rows { is_output_for(table[i + 1], row, @header.size, known) }
+    and every i, row in @rows { @is_output_for(table[i + 1], row, known) }
 }

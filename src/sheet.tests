@@ -69,6 +69,50 @@ test "whichever names are taken, the header only gains the first three that are 
   expect csv.rows(output_for(header)[0], ',') == csv.rows("{header},{added.join(",")}", ',')
 }
 
+// ## Details
+
+fn detailed_output(input: Str, known: Map<Text, Answer> = known_places()) -> Text {
+  parse(input, ',', ["address"], Choices { details: true }).render(known)
+}
+
+test "only a located row has details, and extra cells follow all six" {
+  expect detailed_output("address\n1 Main St\nNowhere\njunk\n?\n2 Elm St\n1 Main St,x\n").lines()
+    == [
+      "address,latitude,longitude,reason,precision,matched,fallback",
+      "1 Main St,51.5000000,-0.0000001,,unknown,,0",
+      "Nowhere,,,no_match,,,",
+      "junk,,,rejected,,,",
+      "?,,,empty_address,,,",
+      "2 Elm St,,,pending,,,",
+      "1 Main St,,,extra_cells,,,,x",
+    ]
+}
+
+test "with details, all six columns share a suffix" {
+  header = "address,Matched,reason_2"
+  expect detailed_output(header)
+    == "{header},latitude_3,longitude_3,reason_3,precision_3,matched_3,fallback_3\r\n"
+  expect output_for(header) == ["{header},latitude,longitude,reason"]
+}
+
+fn matched_cell(name: Str) -> Text {
+  var known = Map<Text, Answer>()
+  known["a"] = :found(Place { latitude: 1, longitude: 2, name })
+  csv.rows(detailed_output("address\na\n", known), ',')[1][5]
+}
+
+test "a name that a spreadsheet would run gets an apostrophe, and no other does" (rest: Text) {
+  for start in ["=", "+", "-", "@", "\t", "\r"] {
+    expect matched_cell(start + rest) == "'{start}{rest}"
+  }
+
+  for start in ["a", "1", "'", "\"", " ", "\n", "é"] {
+    expect matched_cell(start + rest) == start + rest
+  }
+}
+
+// ## Reading
+
 test "an address can be in several columns" {
   sheet = parse("City;Street\r\nLeeds;1 Main Street\r\nYork\r\n", ';', ["street", "city"])
   expect sheet.rows.map(row => row.query) == [:address("1 main st leeds"), :address("york")]
