@@ -26,6 +26,23 @@ pub fn Place.precision(self) -> Level? {
   Level.all.first_where(level => rank >= level.lowest_rank)
 }
 
+pub fn Place.is_good_enough(self, at_least: Level?) -> Bool {
+  claim result == @is_as_exact_as(at_least)
+
+  level = at_least else return true
+  @rank is some(rank) and rank >= level.lowest_rank
+}
+
+pub spec fn Place.is_as_exact_as(self, at_least: Level?) -> Bool {
+  match at_least {
+    some(:building) => @rank is some(28..=30)
+    some(:street) => @rank is some(26..=30)
+    some(:locality) => @rank is some(13..=30)
+    some(:region) => @rank is some(0..=30)
+    none => true
+  }
+}
+
 // An answer is final, so its address is never sent again. `rejected` means that the service
 // wouldn't take the address as a query.
 pub type Answer = found(Place) | no_match | rejected
@@ -34,11 +51,12 @@ pub Answer is Json
 // Why a row has no coordinates. The output has these names.
 pub type Reason = no_match | rejected | empty_address | extra_cells | pending
 
-pub type Outcome = located(Place) | unlocated(Reason)
+pub type Outcome = located(Place) | too_coarse(Place) | unlocated(Reason)
 
-pub fn outcome_of(answer: Answer?) -> Outcome {
+pub fn outcome_of(answer: Answer?, at_least: Level?) -> Outcome {
   match answer {
-    some(:found(place)) => :located(place)
+    some(:found(place)) if place.is_good_enough(at_least) => :located(place)
+    some(:found(place)) => :too_coarse(place)
     some(:no_match) => :unlocated(:no_match)
     some(:rejected) => :unlocated(:rejected)
     none => :unlocated(:pending)

@@ -10,6 +10,7 @@ import io
 import settings
 import system
 import web
+import ./answers { Level }
 import ./batch
 import ./checkpoint { Checkpoint }
 import ./geocoder { Geocoder }
@@ -28,10 +29,15 @@ data Options {
   separator: Separator = :comma,  // what's between the cells
   rate: batch.Rate = 1,  // the most lookups to send in a second
   details: Bool,  // add each place's precision and name, and which address it came from
+  at_least: Level?,  // give no coordinates that are less exact than this
 }
 
 Options is cli.Cli {
-  input as "INPUT", output as "OUTPUT", columns as "--column NAME", separator as "--separator"
+  input as "INPUT",
+  output as "OUTPUT",
+  columns as "--column NAME",
+  separator as "--separator",
+  at_least as "--at-least LEVEL"
 }
 
 table Separator | symbol: csv.Separator {
@@ -65,9 +71,11 @@ fn read_sheet(options: Options) -> Sheet {
     }
   }
 
+  claim if succeeds { result.choices.at_least == options.at_least }
+
   text = io.read_text(options.input.path()) catch e { fail Failure.cannot_start("{e}") }
   columns: List<Text> = if options.columns.is_empty() { ["address"] } else { options.columns }
-  choices = sheet.Choices { details: options.details }
+  choices = sheet.Choices { details: options.details, at_least: options.at_least }
   sheet.parse(text, options.separator.symbol, columns, choices) catch e {
     reason: LogLine = match e {
       csv.ParseError(invalid) => "line {invalid.line}: {invalid.kind.message()}"
@@ -148,7 +156,8 @@ fn run(options: Options) {
     Log.line("a usual name was taken, so the new columns are {names}")
   }
 
-  located = input.rows.count(row => row.outcome(saved.progress.answers) is :located(_))
+  located =
+    input.rows.count(row => row.outcome(options.at_least, saved.progress.answers) is :located(_))
   Log.line("rows written: {input.rows.size}, with coordinates: {located}")
 
   pending = saved.progress.pending(addresses).size

@@ -197,6 +197,10 @@ test "nothing is sent or written if the run can't start" {
     expect run_command("in out --column street")
       == refusal("\"in\": there's no column named street (see --column and --separator)")
     expect run_command("in out --rate 0").exit_code == 2
+    for level in ["house", "unknown"] {
+      expect run_command("in out --at-least {level}").exit_code == 2
+    }
+
     expect addresses_sent().is_empty() and read_file("out") is none and read_file("in") == input
   })
 }
@@ -438,6 +442,7 @@ test "a place from an old checkpoint is unknown, and isn't sent again" {
     write_file("geocode.checkpoint", checkpoint_without_details)
     write_town_rows(town_rows[..1])
     expect run_town("--details") == TownRun { gained: ["1.0000000,1.0000000,,unknown,,0"] }
+    expect run_town("--at-least region") == TownRun { gained: [",,too_coarse,unknown,,0"] }
   })
 }
 

@@ -2,7 +2,7 @@
 import csv
 import unicode
 import ./address
-import ./answers { Answer, Outcome, Place }
+import ./answers { Answer, Level, Outcome, Place }
 
 const byte_order_mark = "\u{feff}"
 
@@ -20,9 +20,9 @@ pub data Sheet {
 }
 
 // What the user can ask for beyond the coordinates of each row's address.
-pub data Choices { details: Bool = false }
+pub data Choices { details: Bool = false, at_least: Level? = none }
 
-fn Choices.has_details(self) -> Bool { @details }
+fn Choices.has_details(self) -> Bool { @details or @at_least is not none }
 
 pub type Problem = no_header | no_such_column(Text) | repeated_column(Text)
 
@@ -195,9 +195,9 @@ spec fn are_free(names: [Text], header: [Text]) -> Bool {
   }
 }
 
-pub fn Row.outcome(self, known: Map<Text, Answer>) -> Outcome {
+pub fn Row.outcome(self, at_least: Level?, known: Map<Text, Answer>) -> Outcome {
   match @query {
-    :address(normal) => answers.outcome_of(known.get(normal))
+    :address(normal) => answers.outcome_of(known.get(normal), at_least)
     :empty_address => :unlocated(:empty_address)
     :extra_cells => :unlocated(:extra_cells)
   }
@@ -206,12 +206,13 @@ pub fn Row.outcome(self, known: Map<Text, Answer>) -> Outcome {
 fn outcome_cells(outcome: Outcome) -> List<Text> {
   match outcome {
     :located(place) => ["{place.latitude}", "{place.longitude}", ""]
+    :too_coarse(_) => ["", "", "too_coarse"]
     :unlocated(reason) => ["", "", "{reason.name}"]
   }
 }
 
 fn detail_cells(outcome: Outcome) -> List<Text> {
-  :located(place) = outcome else return ["", "", ""]
+  :located(place) | :too_coarse(place) = outcome else return ["", "", ""]
   ["{place.precision()?.name else "unknown"}", as_plain_text(place.name else ""), "0"]
 }
 
@@ -228,7 +229,7 @@ fn Row.output_cells(self, width: Size, choices: Choices, known: Map<Text, Answer
   kept = min(@cells.size, width)
   var cells = copy @cells[..kept]
   cells.grow_to(width, "")
-  outcome = @outcome(known)
+  outcome = @outcome(choices.at_least, known)
   cells.append(outcome_cells(outcome))
   if choices.has_details() { cells.append(detail_cells(outcome)) }
   cells.extend(@cells[kept..])
@@ -250,7 +251,7 @@ fn Sheet.output_table(self, known: Map<Text, Answer>) -> List<List<Text>> {
 }
 
 spec fn Choices.added_count(self) -> Int {
-  if @details { 6 } else { 3 }
+  if @details or @at_least is not none { 6 } else { 3 }
 }
 
 spec fn Sheet.is_output_for(self, output: [List<u8>], row: Row, known: Map<Text, Answer>) -> Bool {
@@ -261,14 +262,20 @@ spec fn Sheet.is_output_for(self, output: [List<u8>], row: Row, known: Map<Text,
       output[if i < width { i } else { i + added }] == cell
     })
     and (every i in row.cells.size..width { output[i] == "" })
-    and shows_answer(output[width..width + 3], row.query, known)
+    and shows_answer(output[width..width + 3], row.query, @choices.at_least, known)
     and (added == 3 or shows_details(output[width + 3..width + 6], row.query, known))
 }
 
 // The three new cells have the coordinates of the row's own address, or else the reason for none.
-spec fn shows_answer(added: [List<u8>], query: Query, known: Map<Text, Answer>) -> Bool {
+spec fn shows_answer(
+  added: [List<u8>],
+  query: Query,
+  at_least: Level?,
+  known: Map<Text, Answer>,
+) -> Bool {
   match query {
     :address(normal) => match known.get(normal) {
+      some(:found(place)) if not place.is_as_exact_as(at_least) => added == ["", "", "too_coarse"]
       some(:found(place)) => added == ["{place.latitude}", "{place.longitude}", ""]
       some(:no_match) => added == ["", "", "no_match"]
       some(:rejected) => added == ["", "", "rejected"]

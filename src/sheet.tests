@@ -1,5 +1,3 @@
-import ./answers { Place }
-
 fn known_places() -> Map<Text, Answer> {
   var known = Map<Text, Answer>()
   known["1 main st"] = :found(Place { latitude: 51.5, longitude: -0.0000001 })
@@ -109,6 +107,18 @@ test "a name that a spreadsheet would run gets an apostrophe, and no other does"
   for start in ["a", "1", "'", "\"", " ", "\n", "é"] {
     expect matched_cell(start + rest) == start + rest
   }
+}
+
+test "a place keeps its coordinates only if it's at least as exact as is asked" {
+  (at_least, lowest) = each((Level.building, 28), (:street, 26), (:locality, 13), (:region, 0))
+  rank = answers.Rank.of(each(-1..=30))
+  var known = Map<Text, Answer>()
+  known["a"] = :found(Place { latitude: 1, longitude: 2, rank })
+
+  output = parse("address\na\n", ',', ["address"], Choices { at_least }).render(known)
+  is_exact = rank is some(number) and number >= lowest
+  expect output.lines()[1]
+    .starts_with(if is_exact { "a,1.0000000,2.0000000,," } else { "a,,,too_coarse," })
 }
 
 // ## Reading
