@@ -1,4 +1,4 @@
-// What the service can say about an address, and what a row can end up with.
+// What the service can say about an address.
 import json { Json }
 
 // Seven places is about a centimeter.
@@ -47,18 +47,3 @@ pub spec fn Place.is_as_exact_as(self, at_least: Level?) -> Bool {
 // wouldn't take the address as a query.
 pub type Answer = found(Place) | no_match | rejected
 pub Answer is Json
-
-// Why a row has no coordinates. The output has these names.
-pub type Reason = no_match | rejected | empty_address | extra_cells | pending
-
-pub type Outcome = located(Place) | too_coarse(Place) | unlocated(Reason)
-
-pub fn outcome_of(answer: Answer?, at_least: Level?) -> Outcome {
-  match answer {
-    some(:found(place)) if place.is_good_enough(at_least) => :located(place)
-    some(:found(place)) => :too_coarse(place)
-    some(:no_match) => :unlocated(:no_match)
-    some(:rejected) => :unlocated(:rejected)
-    none => :unlocated(:pending)
-  }
-}

@@ -2,12 +2,13 @@
 import csv
 import unicode
 import ./address
-import ./answers { Answer, Level, Outcome, Place }
+import ./answers { Answer, Level }
+import ./chain { Chain, Match, Outcome }
 
 const byte_order_mark = "\u{feff}"
 
-// A row has either a normalized address to look up, or the reason that it has none.
-pub type Query = address(Text) | empty_address | extra_cells
+// A row has either addresses to go through, or the reason that none is looked up.
+pub type Query = addresses(Chain) | extra_cells
 pub data Row { cells: List<Text>, query: Query }
 
 pub data Sheet {
@@ -15,22 +16,30 @@ pub data Sheet {
   rows: List<Row>,
   separator: csv.Separator,
   has_byte_order_mark: Bool,  // Excel needs the mark to read UTF-8, so the output keeps it.
-  columns: List<Size>,        // where the parts of each address are
+  columns: List<List<Size>>,  // where the parts of the main address are, and of each fallback
   choices: Choices,
 }
 
-// What the user can ask for beyond the coordinates of each row's address.
-pub data Choices { details: Bool = false, at_least: Level? = none }
+// What the user can ask for beyond the coordinates of each row's main address.
+// Each fallback is a list of column names.
+pub data Choices {
+  details: Bool = false,
+  at_least: Level? = none,
+  fallbacks: List<List<Text>> = [],
+}
 
-fn Choices.has_details(self) -> Bool { @details or @at_least is not none }
+fn Choices.has_details(self) -> Bool {
+  @details or @at_least is not none or not @fallbacks.is_empty()
+}
 
-pub type Problem = no_header | no_such_column(Text) | repeated_column(Text)
+pub type Problem = no_header | no_such_column(Text) | no_such_fallback(Text) | repeated_column(Text)
 
 Problem is Shown {
   fn text(self) -> LogLine {
     match self {
       :no_header => "there's no header row"
       :no_such_column(name) => "there's no column named {name} (see --column and --separator)"
+      :no_such_fallback(name) => "there's no column named {name} (see --fallback)"
       :repeated_column(name) => "more than one column is named {name}"
     }
   }
@@ -38,7 +47,7 @@ Problem is Shown {
 
 // ## Reading
 
-// A row's address is its cells in the named columns, in the order that they're named.
+// Each of a row's addresses is its cells in the named columns, in the order that they're named.
 pub fn parse(
   text: Str,
   separator: csv.Separator,
@@ -51,10 +60,11 @@ pub fn parse(
 
   // Each row's query comes from its own cells, in the columns that were named.
   claim if succeeds {
-    result.columns.size == column_names.size and every i, name in column_names {
-      result.header.get(result.columns[i]) is some(heading)
-        and unicode.name_key(heading) == unicode.name_key(name)
-    }
+    result.columns.size == choices.fallbacks.size + 1
+      and are_named(result.columns[0], column_names, result.header)
+      and every i, names in choices.fallbacks {
+        are_named(result.columns[i + 1], names, result.header)
+      }
   }
 
   claim if succeeds {
@@ -69,8 +79,14 @@ pub fn parse(
   if not reader.next() { fail Problem.no_header }
   header = reader.row
 
-  var columns = List<Size>()
-  for name in column_names { columns.push(find_column(header, name)) }
+  var columns: List<List<Size>> = [find_columns(header, column_names)]
+  for names in choices.fallbacks {
+    found = find_columns(header, names) catch :no_such_column(name) {
+      fail Problem.no_such_fallback(name)
+    }
+
+    columns.push(found)
+  }
 
   var rows = List<Row>()
   while reader.next() {
@@ -98,6 +114,20 @@ spec fn is_record_at(text: [u8], separator: u8, index: Int, cells: [Text]) -> Bo
   csv.is_next_row(cells, csv.after_records(text, separator, true, index), separator, true)
 }
 
+spec fn are_named(columns: [Size], names: [Text], header: [Text]) -> Bool {
+  columns.size == names.size and every i, name in names {
+    header.get(columns[i]) is some(heading) and unicode.name_key(heading) == unicode.name_key(name)
+  }
+}
+
+fn find_columns(header: [Text], names: [Text]) -> List<Size> {
+  claim if succeeds { are_named(result, names, header) }
+
+  var columns = List<Size>()
+  for name in names { columns.push(find_column(header, name)) }
+  columns
+}
+
 fn find_column(header: [Text], name: Str) -> Size {
   // It's the only column with that name.
   claim if succeeds {
@@ -112,19 +142,18 @@ fn find_column(header: [Text], name: Str) -> Size {
   keys.find(key) else fail Problem.no_such_column(name)
 }
 
-fn query_of(cells: [Text], width: Size, columns: [Size]) -> Query {
+fn query_of(cells: [Text], width: Size, columns: [List<Size>]) -> Query {
   claim (result is :extra_cells) == (cells.size > width)
-  claim if result is :empty_address { address.normalize(address_in(cells, columns)) == "" }
-  claim if result is :address(normal) {
-    normal != "" and normal == address.normalize(address_in(cells, columns))
+  claim if result is :addresses(normals) {
+    normals.size == columns.size
+      and every i, parts in columns { normals[i] == address.normalize(address_in(cells, parts)) }
   }
 
   // A separator that wasn't quoted has probably split a cell, so part of the address may be
   // elsewhere. Looking up the rest could give a place in the wrong town.
   if cells.size > width { return :extra_cells }
 
-  normal = address.normalize(address_in(cells, columns))
-  if normal.is_empty() { :empty_address } else { :address(normal) }
+  :addresses(columns.map(parts => address.normalize(address_in(cells, parts))))
 }
 
 // A short row may lack some of the columns.
@@ -142,19 +171,19 @@ spec fn named_cells(cells: [Text], columns: [Size]) -> List<Text> {
     + if cells.get(column) is some(cell) { [cell] } else { [] }
 }
 
-// Returns each distinct address once, in the order that they first appear.
+// Returns each distinct main address once, in the order that they first appear.
 pub fn Sheet.addresses(self) -> Set<Text> {
   claim every row in @rows {
-    if row.query is :address(normal) { result.has(normal) }
+    if row.query is :addresses([normal, ..]) { normal == "" or result.has(normal) }
   }
 
   claim every normal in result {
-    any row in @rows { row.query == :address(normal) }
+    normal != "" and any row in @rows { row.query is :addresses([first, ..]) and first == normal }
   }
 
   var addresses = Set<Text>()
   for row in @rows {
-    if row.query is :address(normal) { addresses.add(normal) }
+    if row.query is :addresses([normal, ..]) and normal != "" { addresses.add(normal) }
   }
 
   addresses
@@ -196,24 +225,29 @@ spec fn are_free(names: [Text], header: [Text]) -> Bool {
 }
 
 pub fn Row.outcome(self, at_least: Level?, known: Map<Text, Answer>) -> Outcome {
+  claim match @query {
+    :addresses(addresses) => chain.is_outcome_of(result, addresses, at_least, known)
+    :extra_cells => result is :unlocated(:extra_cells)
+  }
+
   match @query {
-    :address(normal) => answers.outcome_of(known.get(normal), at_least)
-    :empty_address => :unlocated(:empty_address)
+    :addresses(addresses) => chain.outcome_of(addresses, at_least, known)
     :extra_cells => :unlocated(:extra_cells)
   }
 }
 
 fn outcome_cells(outcome: Outcome) -> List<Text> {
   match outcome {
-    :located(place) => ["{place.latitude}", "{place.longitude}", ""]
+    :located(Match { place, .. }) => ["{place.latitude}", "{place.longitude}", ""]
     :too_coarse(_) => ["", "", "too_coarse"]
     :unlocated(reason) => ["", "", "{reason.name}"]
   }
 }
 
 fn detail_cells(outcome: Outcome) -> List<Text> {
-  :located(place) | :too_coarse(place) = outcome else return ["", "", ""]
-  ["{place.precision()?.name else "unknown"}", as_plain_text(place.name else ""), "0"]
+  :located(found) | :too_coarse(found) = outcome else return ["", "", ""]
+  precision = found.place.precision()?.name else "unknown"
+  ["{precision}", as_plain_text(found.place.name else ""), "{found.fallback}"]
 }
 
 const formula_starts = ascii_set("=+-@\t\r")
@@ -251,52 +285,39 @@ fn Sheet.output_table(self, known: Map<Text, Answer>) -> List<List<Text>> {
 }
 
 spec fn Choices.added_count(self) -> Int {
-  if @details or @at_least is not none { 6 } else { 3 }
+  if @details or @at_least is not none or @fallbacks.size > 0 { 6 } else { 3 }
 }
 
 spec fn Sheet.is_output_for(self, output: [List<u8>], row: Row, known: Map<Text, Answer>) -> Bool {
   width = @header.size
   added = @choices.added_count()
+  outcome = row.outcome(@choices.at_least, known)
   output.size == max(row.cells.size, width) + added
     and (every i, cell in row.cells {
       output[if i < width { i } else { i + added }] == cell
     })
     and (every i in row.cells.size..width { output[i] == "" })
-    and shows_answer(output[width..width + 3], row.query, @choices.at_least, known)
-    and (added == 3 or shows_details(output[width + 3..width + 6], row.query, known))
+    and shows_outcome(output[width..width + 3], outcome)
+    and (added == 3 or shows_details(output[width + 3..width + 6], outcome))
 }
 
-// The three new cells have the coordinates of the row's own address, or else the reason for none.
-spec fn shows_answer(
-  added: [List<u8>],
-  query: Query,
-  at_least: Level?,
-  known: Map<Text, Answer>,
-) -> Bool {
-  match query {
-    :address(normal) => match known.get(normal) {
-      some(:found(place)) if not place.is_as_exact_as(at_least) => added == ["", "", "too_coarse"]
-      some(:found(place)) => added == ["{place.latitude}", "{place.longitude}", ""]
-      some(:no_match) => added == ["", "", "no_match"]
-      some(:rejected) => added == ["", "", "rejected"]
-      none => added == ["", "", "pending"]
-    }
-    :empty_address => added == ["", "", "empty_address"]
-    :extra_cells => added == ["", "", "extra_cells"]
+// The first three new cells have the coordinates of the row's place, or else the reason for none.
+spec fn shows_outcome(added: [List<u8>], outcome: Outcome) -> Bool {
+  match outcome {
+    :located(found) => added == ["{found.place.latitude}", "{found.place.longitude}", ""]
+    :too_coarse(_) => added == ["", "", "too_coarse"]
+    :unlocated(:no_match) => added == ["", "", "no_match"]
+    :unlocated(:rejected) => added == ["", "", "rejected"]
+    :unlocated(:pending) => added == ["", "", "pending"]
+    :unlocated(:empty_address) => added == ["", "", "empty_address"]
+    :unlocated(:extra_cells) => added == ["", "", "extra_cells"]
   }
 }
 
-// The next three have that place's precision and name, and are empty if there's none.
-spec fn shows_details(added: [List<u8>], query: Query, known: Map<Text, Answer>) -> Bool {
-  if query is :address(normal) and known.get(normal) is some(:found(place)) {
-    describes(added, place, 0)
-  } else {
-    added == ["", "", ""]
-  }
-}
-
-spec fn describes(added: [List<u8>], place: Place, fallback: Size) -> Bool {
-  precision = match place.rank {
+// The next three have that place's precision, name and address, and are empty if there's none.
+spec fn shows_details(added: [List<u8>], outcome: Outcome) -> Bool {
+  :located(found) | :too_coarse(found) = outcome else return added == ["", "", ""]
+  precision = match found.place.rank {
     some(28..=30) => "building"
     some(26..=27) => "street"
     some(13..=25) => "locality"
@@ -304,9 +325,9 @@ spec fn describes(added: [List<u8>], place: Place, fallback: Size) -> Bool {
     else => "unknown"
   }
 
-  name = place.name else ""
+  name = found.place.name else ""
   guard = if name.get(0) is some('=' | '+' | '-' | '@' | '\t' | '\r') { "'" } else { "" }
-  added == [precision, guard + name, "{fallback}"]
+  added == [precision, guard + name, "{found.fallback}"]
 }
 
 pub fn Sheet.render(self, known: Map<Text, Answer>) -> Text {

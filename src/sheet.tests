@@ -1,3 +1,5 @@
+import ./answers { Place }
+
 fn known_places() -> Map<Text, Answer> {
   var known = Map<Text, Answer>()
   known["1 main st"] = :found(Place { latitude: 51.5, longitude: -0.0000001 })
@@ -125,12 +127,26 @@ test "a place keeps its coordinates only if it's at least as exact as is asked" 
 
 test "an address can be in several columns" {
   sheet = parse("City;Street\r\nLeeds;1 Main Street\r\nYork\r\n", ';', ["street", "city"])
-  expect sheet.rows.map(row => row.query) == [:address("1 main st leeds"), :address("york")]
+  expect sheet.rows.map(row => row.query) == [:addresses(["1 main st leeds"]), :addresses(["york"])]
+}
+
+test "a fallback is joined from its own columns, and keeps its number" {
+  input = "address,road,number\n,Main Street,1\n"
+  sheet = parse(input, ',', ["address"], Choices { fallbacks: [["address"], ["Number", "road"]] })
+  expect sheet.rows.map(row => row.query) == [:addresses(["", "", "1 main st"])]
+  expect sheet.render(known_places()).lines()[1]
+    == ",Main Street,1,51.5000000,-0.0000001,,unknown,,2"
+}
+
+test "a fallback's column has to be in the header just once" {
+  choices = Choices { fallbacks: [["address", "zip"]] }
+  expect parse("address\n", ',', ["address"], choices) fails Problem.no_such_fallback("zip")
+  expect parse("address,zip,ZIP\n", ',', ["address"], choices) fails Problem.repeated_column("zip")
 }
 
 test "letters in different columns aren't joined" {
   sheet = parse("unit,city\nApt. B.,N. Miami\n", ',', ["unit", "city"])
-  expect sheet.rows.map(row => row.query) == [:address("apt b n miami")]
+  expect sheet.rows.map(row => row.query) == [:addresses(["apt b n miami"])]
 }
 
 test "the separator and the byte-order mark are kept" {

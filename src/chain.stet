@@ -1,0 +1,101 @@
+// How a row goes through its addresses, and what it ends up with.
+import ./answers { Answer, Level, Place }
+
+// A row's normalized addresses: the main one, and then each fallback. One that has no words is
+// empty, so that the others keep their numbers.
+pub type Chain = List<Text>
+
+// Why a row has no place at all. The output has these names.
+pub type Reason = no_match | rejected | empty_address | extra_cells | pending
+
+// `fallback` says which of the row's addresses the place is for. The main one is 0.
+pub data Match { place: read Place, fallback: Size }
+
+pub type Outcome = located(Match) | too_coarse(Match) | unlocated(Reason)
+
+// Returns where the row stops: at a place that's good enough, or at an address with no answer.
+fn stop_in(chain: Chain, at_least: Level?, known: Map<Text, Answer>) -> Size? {
+  claim every address in chain[..result else chain.size] { is_passed(address, at_least, known) }
+  claim if result is some(stop) {
+    stop < chain.size and not is_passed(chain[stop], at_least, known)
+  }
+
+  chain.find_where(
+    address => not address.is_empty() and match known.get(address) {
+      some(:found(place)) => place.is_good_enough(at_least)
+      some(:no_match | :rejected) => false
+      none => true
+    }
+  )
+}
+
+pub fn outcome_of(chain: Chain, at_least: Level?, known: Map<Text, Answer>) -> Outcome {
+  claim is_outcome_of(result, chain, at_least, known)
+
+  if stop_in(chain, at_least, known) is some(fallback) {
+    some(:found(place)) = known.get(chain[fallback]) else return :unlocated(:pending)
+    return :located(Match { place, fallback })
+  }
+
+  for fallback, address in chain {
+    if not address.is_empty() and known.get(address) is some(:found(place)) {
+      return :too_coarse(Match { place, fallback })
+    }
+  }
+
+  first = chain.find_where(address => not address.is_empty()) else return :unlocated(:empty_address)
+  :unlocated(if known.get(chain[first]) is some(:rejected) { :rejected } else { :no_match })
+}
+
+// ## Terms for the claims
+
+// A row goes past an address only if it's empty, or has a recorded answer that isn't good enough.
+spec fn is_passed(address: Str, at_least: Level?, known: Map<Text, Answer>) -> Bool {
+  address == ""
+    or known.get(address) is some(:no_match | :rejected)
+    or (known.get(address) is some(:found(place)) and not place.is_as_exact_as(at_least))
+}
+
+spec fn has_place(address: Str, known: Map<Text, Answer>) -> Bool {
+  address != "" and known.get(address) is some(:found(_))
+}
+
+spec fn Match.is_from(self, chain: Chain, known: Map<Text, Answer>) -> Bool {
+  @fallback < chain.size
+    and chain[@fallback] != ""
+    and known.get(chain[@fallback]) is some(:found(place))
+    and place == @place
+}
+
+spec fn is_first_answer(answer: Answer, chain: Chain, known: Map<Text, Answer>) -> Bool {
+  any i, address in chain {
+    address != "" and known.get(address) == answer and every j in 0..i { chain[j] == "" }
+  }
+}
+
+pub spec fn is_outcome_of(
+  outcome: Outcome,
+  chain: Chain,
+  at_least: Level?,
+  known: Map<Text, Answer>,
+) -> Bool {
+  runs_out = every address in chain { is_passed(address, at_least, known) }
+  meets_no_place = runs_out and every address in chain { not has_place(address, known) }
+  match outcome {
+    :located(found) => found.is_from(chain, known)
+      and found.place.is_as_exact_as(at_least)
+      and every i in 0..found.fallback { is_passed(chain[i], at_least, known) }
+    :too_coarse(found) => runs_out
+      and found.is_from(chain, known)
+      and every i in 0..found.fallback { not has_place(chain[i], known) }
+    :unlocated(:pending) => any i, address in chain {
+      address != ""
+        and not known.has(address)
+        and every j in 0..i { is_passed(chain[j], at_least, known) }
+    }
+    :unlocated(:no_match) => meets_no_place and is_first_answer(:no_match, chain, known)
+    :unlocated(:rejected) => meets_no_place and is_first_answer(:rejected, chain, known)
+    :unlocated(:empty_address) => every address in chain { address == "" }
+    :unlocated(:extra_cells) => false
+  }
+}
