@@ -1,4 +1,4 @@
-// Looks up a list of addresses within the service's limit.
+// Looks up a sheet's addresses within the service's limit.
 //
 // Only one request is ever in flight. With more, one could be on its way while the service was
 // already asking for a wait.
@@ -6,8 +6,10 @@ import backoff
 import io
 import rate_limit
 import system
+import ./chain { Search }
 import ./checkpoint { Answered, Checkpoint, Failed, Progress, Wait }
 import ./geocoder { Geocoder, Reply, Verdict }
+import ./queue { Queue }
 
 // Lookups a second. A microsecond is the shortest gap that can be timed.
 pub type Rate = Int where 1 <= it <= 1_000_000
@@ -23,8 +25,9 @@ locked port Pace = rate_limit.Limiter
 // Why the lookups ended before they were all done.
 pub data GaveUp { why: Text }
 
-// Looks up each address that has no recorded answer, and records the answers as they come.
-pub fn look_up_all(service: Geocoder, addresses: Set<Text>, rate: Rate, edit saved: Checkpoint) {
+// Looks up each address that a row reaches and that has no recorded answer, and records the answers
+// as they come.
+pub fn look_up_all(service: Geocoder, search: Search, rate: Rate, edit saved: Checkpoint) {
   proved require saved.is_on_disk()
   claim if not fails io.Error(_) { saved.is_on_disk() }
 
@@ -34,26 +37,27 @@ pub fn look_up_all(service: Geocoder, addresses: Set<Text>, rate: Rate, edit sav
   claim never uses Checkpoint.record except [settle_all]
   claim never uses files except [Checkpoint.record]
   claim settle_all.calls.size == 1
-  claim before settle_all(_, given, _, _) { given == addresses }
+  claim before settle_all(_, given, _, _) { given == search }
 
   // The turns are evenly spaced, since the service throttles bursts. The extra tenth allows for
   // delays on the way.
   gap = 1100ms / rate
   with Pace = rate_limit.Limiter.new(rate_limit.WindowLimit { n: 1, per: gap }, margin: 0s) {
-    settle_all(service, addresses, gap, edit saved)
+    settle_all(service, search, gap, edit saved)
   }
 }
 
-fn settle_all(service: Geocoder, addresses: Set<Text>, gap: Duration, edit saved: Checkpoint) {
+fn settle_all(service: Geocoder, search: Search, gap: Duration, edit saved: Checkpoint) {
   proved require saved.is_on_disk() and gap >= 0s
   claim if not fails io.Error(_) { saved.is_on_disk() }
 
-  // Only the given addresses are sent, and none that an earlier run or this one has had answered.
+  // An address is sent only once a row has reached it, and never if an earlier run had it answered.
+  claim before settle(_, sent, _, state) { search.has_reached(sent, state.progress.answers) }
   claim before Geocoder.look_up(_, sent) {
-    addresses.has(sent) and not (old saved.progress.answers).has(sent)
+    search.has_address(sent) and not (old saved.progress.answers).has(sent)
   }
 
-  // Nor is an address sent again in a run where it got a 400 or 422.
+  // Nor is an address sent again in a run where it got an answer, a 400 or a 422.
   claim before Geocoder.look_up(_, sent) {
     every Geocoder.look_up(_, earlier) returned reply {
       earlier != sent or reply.verdict is not (:answered(_) | :bad_request)
@@ -83,10 +87,13 @@ fn settle_all(service: Geocoder, addresses: Set<Text>, gap: Duration, edit saved
     }
   }
 
-  // No address is passed over, and no earlier answer is changed.
+  // Each row is carried as far as it can go, and no earlier answer is changed.
   claim if succeeds {
-    every address in addresses {
-      (old saved.progress.answers).has(address) or Geocoder.look_up(normal_address: address) called
+    every address: Text {
+      if search.has_reached(address, saved.progress.answers) {
+        (old saved.progress.answers).has(address)
+          or Geocoder.look_up(normal_address: address) called
+      }
     }
   }
 
@@ -111,8 +118,8 @@ fn settle_all(service: Geocoder, addresses: Set<Text>, gap: Duration, edit saved
     saved.progress.last_wait == old saved.progress.last_wait
   }
 
-  pending = saved.progress.pending(addresses)
-  Log.line("distinct addresses: {addresses.size}, to look up: {pending.size}")
+  var queue = Queue(search, saved.progress)
+  Log.line("distinct addresses: {queue.reached.size}, to look up: {queue.waiting.size}")
 
   // An earlier run may have been asked to wait, or have only just sent a request.
   owed = saved.progress.remaining_wait(Clock.now())
@@ -125,19 +132,14 @@ fn settle_all(service: Geocoder, addresses: Set<Text>, gap: Duration, edit saved
   // A bad key can get a 400 or 422 for a good address. So those addresses are `held` until the
   // service takes one in this run, which shows that the settings work.
   var held = List<Text>(), do_settings_work = false
-  var misses = 0, gave_up: GaveUp? = none
-  for done, address in pending {
-    // No address is listed twice, so answering one leaves the later ones unanswered.
-    invariant every i in done..pending.size { not saved.progress.answers.has(pending[i]) }
-    invariant every Geocoder.look_up(_, earlier) returned _ { pending[..done].has(earlier) }
-    invariant every i in 0..done { Geocoder.look_up(normal_address: pending[i]) called }
+  var done = 0, misses = 0, gave_up: GaveUp? = none
+  while queue.next() is some(address) {
     invariant saved.is_on_disk() and keeps_answers(old saved.progress, saved.progress)
     invariant has_paused_for_every_reply()
 
     // Each address that got a 400 or 422 is held until the settings work, and then is rejected.
     invariant do_settings_work == has_taken_an_address()
     invariant not do_settings_work or held.is_empty()
-    invariant every other in held { pending[..done].has(other) }
     invariant every other in held { not saved.progress.answers.has(other) }
     invariant every other in held { has_replied(other, :bad_request) }
     invariant every Geocoder.look_up(_, sent) returned reply {
@@ -146,7 +148,11 @@ fn settle_all(service: Geocoder, addresses: Set<Text>, gap: Duration, edit saved
       }
     }
 
-    if done > 0 and done % lookups_per_report == 0 { Log.line("{done} of {pending.size} done") }
+    if done > 0 and done % lookups_per_report == 0 {
+      Log.line("{done} of {done + 1 + queue.waiting.size} done")
+    }
+
+    done += 1
 
     verdict = settle(service, address, gap, edit saved)
     is_taken = verdict is :answered(:found(_) | :no_match)
@@ -159,10 +165,13 @@ fn settle_all(service: Geocoder, addresses: Set<Text>, gap: Duration, edit saved
       if not do_settings_work { saved.record(:failed(Failed { address })) }
     }
 
+    var settled: List<Text> = [address]
     if do_settings_work {
       reject_all(held, edit saved)
-      held.clear()
+      settled.append(replace(edit held, []))
     }
+
+    queue.go_past(settled, search, saved.progress)
 
     // A run of rejections counts too, since a wrong URL can get one for every address.
     misses = if is_taken { 0 } else { misses + 1 }

@@ -32,7 +32,7 @@ fn Run.gap_ms(self, request: Size) -> Int {
 
 // Runs a batch at ten lookups a second. Once the script runs out, the service answers "no match".
 // `dials_ms` says how long each of the first connections takes to make.
-fn run_batch(addresses: [Text], script: [List<Step>] = [], dials_ms: [Int] = []) -> Run {
+fn run_chains(chains: [List<Text>], script: [List<Step>] = [], dials_ms: [Int] = []) -> Run {
   service = geocoder.at("http://geocoder:80")
   dials = (dials_ms + [0]).map(ms => fake_net.ConnectOutcome.delay(ms))
   var arrivals = List<Arrival>()
@@ -48,7 +48,7 @@ fn run_batch(addresses: [Text], script: [List<Step>] = [], dials_ms: [Int] = [])
     },
     () => {
       var saved = checkpoint.open("saved") catch e { panic("the checkpoint opens") }
-      look_up_all(service, Set.of(addresses), 10, edit saved) catch e {
+      look_up_all(service, Search { chains }, 10, edit saved) catch e {
         GaveUp(stop) = e else panic("the disk works")
         return stop.why
       }
@@ -59,6 +59,11 @@ fn run_batch(addresses: [Text], script: [List<Step>] = [], dials_ms: [Int] = [])
   why = outcome.result else panic("the batch ends")
   answered = checkpoint.open("saved").progress.answers.keys()
   Run { arrivals, answered, gave_up: if why.is_empty() { none } else { why } }
+}
+
+// The same, for rows that have no fallbacks.
+fn run_batch(addresses: [Text], script: [List<Step>] = [], dials_ms: [Int] = []) -> Run {
+  run_chains(addresses.map(address => List<Text>.filled(1, address)), script, dials_ms)
 }
 
 // ## The rate
@@ -194,6 +199,40 @@ test "a status other than 200 means the same whether or not its body arrives" {
   broken = run_batch(["a"], [break_off(status)])
   expect (broken.gaps(), broken.answered, broken.gave_up)
     == (whole.gaps(), whole.answered, whole.gave_up)
+}
+
+// ## Fallbacks
+
+fn find_place() -> List<Step> { respond(200, body: `[{"lat": 1, "lon": 2}]`) }
+
+test "a fallback is sent once a row reaches it, and only once" {
+  run = run_chains([["a", "x"], ["b", "", "y", "c"], ["c", "y", "z"]], [find_place()])
+  expect run.sent() == ["a", "b", "y", "c", "z"]
+}
+
+test "a fallback that fails gets five tries, however many rows reach it, and holds them all up" {
+  run = run_chains(
+    [["a", "x", "y"], ["b", "x", "z"]],
+    [respond(200)] + List.filled(5, respond(500)),
+  )
+  expect run.sent() == ["a", "x", "x", "x", "x", "x", "b"] and run.gaps() == [0, 2, 4, 8, 16, 0]
+}
+
+test "a row goes past a 400 once it's final, in the same run" {
+  chains: List<List<Text>> = [["a", "x"], ["b", "y"]]
+  expect run_chains(chains, [respond(400), respond(422)]).sent() == ["a", "b"]
+  expect run_chains(chains, [respond(400), find_place()]).sent() == ["a", "b", "x"]
+}
+
+test "an address that has failed waits for all others, whether or not either is a fallback" {
+  _ = run_batch(["old1", "old2", "old3"], List.filled(3, respond(400)))
+  run = run_chains([["old1", "x"], ["old2"], ["a", "old3", "y"], ["b"]])
+  expect run.sent() == ["a", "b", "old1", "x", "old2", "old3", "y"]
+}
+
+test "fallbacks count toward the ten" {
+  run = run_chains([numbered(11)], List.filled(11, respond(414)))
+  expect run.sent() == numbered(10) and run.gave_up is not none
 }
 
 // ## Any mix of replies

@@ -47,6 +47,30 @@ pub fn outcome_of(chain: Chain, at_least: Level?, known: Map<Text, Answer>) -> O
   :unlocated(if known.get(chain[first]) is some(:rejected) { :rejected } else { :no_match })
 }
 
+// Returns the addresses that the row has come to, including the one where it stops.
+pub fn reached_in(chain: Chain, at_least: Level?, known: Map<Text, Answer>) -> [Text] {
+  from chain
+
+  if stop_in(chain, at_least, known) is some(stop) { chain[..stop + 1] } else { chain }
+}
+
+// What a whole sheet asks of the service. Rows that have the same addresses share a chain.
+pub data Search { chains: List<Chain>, at_least: Level? = none }
+
+// Returns each address that some row has come to, once and in the rows' order.
+pub fn Search.reached(self, known: Map<Text, Answer>) -> Set<Text> {
+  claim every address: Text { result.has(address) == @has_reached(address, known) }
+
+  var reached = Set<Text>()
+  for chain in @chains {
+    for address in reached_in(chain, @at_least, known) {
+      if not address.is_empty() { reached.add(address) }
+    }
+  }
+
+  reached
+}
+
 // ## Terms for the claims
 
 // A row goes past an address only if it's empty, or has a recorded answer that isn't good enough.
@@ -54,6 +78,18 @@ spec fn is_passed(address: Str, at_least: Level?, known: Map<Text, Answer>) -> B
   address == ""
     or known.get(address) is some(:no_match | :rejected)
     or (known.get(address) is some(:found(place)) and not place.is_as_exact_as(at_least))
+}
+
+pub spec fn Search.has_address(self, address: Str) -> Bool {
+  address != "" and any chain in @chains { chain.has(address) }
+}
+
+pub spec fn Search.has_reached(self, address: Str, known: Map<Text, Answer>) -> Bool {
+  address != "" and any chain in @chains {
+    any i, other in chain {
+      other == address and every j in 0..i { is_passed(chain[j], @at_least, known) }
+    }
+  }
 }
 
 spec fn has_place(address: Str, known: Map<Text, Answer>) -> Bool {

@@ -124,8 +124,8 @@ fn save_output(path: Path, input: Sheet, saved: Checkpoint) {
 
 fn run(options: Options) {
   // The sheet that was read is the one that's looked up and written.
-  claim before batch.look_up_all(_, addresses, rate, _) {
-    rate == options.rate and last read_sheet returned input and addresses == input.addresses()
+  claim before batch.look_up_all(_, search, rate, _) {
+    rate == options.rate and last read_sheet returned input and search == input.search()
   }
 
   claim before save_output(path, written, _) {
@@ -140,8 +140,8 @@ fn run(options: Options) {
   refuse_overwriting(options.output.path(), options.input.path(), "input")
 
   var saved = open_checkpoint(options)
-  addresses = input.addresses()
-  batch.look_up_all(service, addresses, options.rate, edit saved) catch e {
+  search = input.search()
+  batch.look_up_all(service, search, options.rate, edit saved) catch e {
     match e {
       batch.GaveUp(stop) => Log.line("giving up on the service: {system.unquoted_line(stop.why)}")
       io.Error(cause) => fail Failure.cannot_save("can't add to the checkpoint: {cause}")
@@ -160,7 +160,7 @@ fn run(options: Options) {
     input.rows.count(row => row.outcome(options.at_least, saved.progress.answers) is :located(_))
   Log.line("rows written: {input.rows.size}, with coordinates: {located}")
 
-  pending = saved.progress.pending(addresses).size
+  pending = saved.progress.pending(search.reached(saved.progress.answers)).size
   if pending > 0 {
     fail Failure.unfinished("addresses still pending: {pending}. Run it again to retry them")
   }

@@ -3,7 +3,7 @@ import csv
 import unicode
 import ./address
 import ./answers { Answer, Level }
-import ./chain { Chain, Match, Outcome }
+import ./chain { Chain, Match, Outcome, Search }
 
 const byte_order_mark = "\u{feff}"
 
@@ -171,22 +171,23 @@ spec fn named_cells(cells: [Text], columns: [Size]) -> List<Text> {
     + if cells.get(column) is some(cell) { [cell] } else { [] }
 }
 
-// Returns each distinct main address once, in the order that they first appear.
-pub fn Sheet.addresses(self) -> Set<Text> {
+// It has each distinct chain once, in the order that they first appear.
+pub fn Sheet.search(self) -> Search {
+  claim result.at_least == @choices.at_least
   claim every row in @rows {
-    if row.query is :addresses([normal, ..]) { normal == "" or result.has(normal) }
+    if row.query is :addresses(addresses) { result.chains.has(addresses) }
   }
 
-  claim every normal in result {
-    normal != "" and any row in @rows { row.query is :addresses([first, ..]) and first == normal }
+  claim every addresses in result.chains {
+    any row in @rows { row.query == :addresses(addresses) }
   }
 
-  var addresses = Set<Text>()
+  var chains = Set<Chain>()
   for row in @rows {
-    if row.query is :addresses([normal, ..]) and normal != "" { addresses.add(normal) }
+    if row.query is :addresses(addresses) { chains.add(addresses) }
   }
 
-  addresses
+  Search { chains: chains.keys(), at_least: @choices.at_least }
 }
 
 // ## Writing
