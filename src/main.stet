@@ -30,6 +30,7 @@ data Options {
   rate: batch.Rate = 1,  // the most lookups to send in a second
   details: Bool,  // add each place's precision and name, and which address it came from
   at_least: Level?,  // give no coordinates that are less exact than this
+  fallbacks: List<Text>,  // the columns of another address to try, such as city+zip
 }
 
 Options is cli.Cli {
@@ -37,7 +38,8 @@ Options is cli.Cli {
   output as "OUTPUT",
   columns as "--column NAME",
   separator as "--separator",
-  at_least as "--at-least LEVEL"
+  at_least as "--at-least LEVEL",
+  fallbacks as "--fallback COLUMNS"
 }
 
 table Separator | symbol: csv.Separator {
@@ -75,7 +77,8 @@ fn read_sheet(options: Options) -> Sheet {
 
   text = io.read_text(options.input.path()) catch e { fail Failure.cannot_start("{e}") }
   columns: List<Text> = if options.columns.is_empty() { ["address"] } else { options.columns }
-  choices = sheet.Choices { details: options.details, at_least: options.at_least }
+  fallbacks = options.fallbacks.map(names => names.split('+').map(name => "{name}"))
+  choices = sheet.Choices { details: options.details, at_least: options.at_least, fallbacks }
   sheet.parse(text, options.separator.symbol, columns, choices) catch e {
     reason: LogLine = match e {
       csv.ParseError(invalid) => "line {invalid.line}: {invalid.kind.message()}"

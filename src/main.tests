@@ -388,6 +388,16 @@ const town_details: List<Text> = [
   ",,empty_address,,,",
 ]
 
+const by_city = "3.0000000,3.0000000,,locality,Springfield,1"
+const by_zip = "4.0000000,4.0000000,,locality,IL 62701,2"
+
+// The lines of `town_details`, except for these rows, which are numbered from 1.
+fn town_details_but(changes: [(Size, Str)]) -> List<Text> {
+  var lines = town_details
+  for (row, line) in changes { lines[row - 1] = line }
+  lines
+}
+
 fn output_header() -> Text {
   read_file("out")?.lines().first() else panic("there's an output")
 }
@@ -443,6 +453,106 @@ test "a place from an old checkpoint is unknown, and isn't sent again" {
     write_town_rows(town_rows[..1])
     expect run_town("--details") == TownRun { gained: ["1.0000000,1.0000000,,unknown,,0"] }
     expect run_town("--at-least region") == TownRun { gained: [",,too_coarse,unknown,,0"] }
+    expect run_town("--at-least region --fallback city+zip --fallback zip")
+      == TownRun { sent: ["springfield 62701", "62701"], gained: [by_zip] }
+  })
+}
+
+test "rows with no match fall back, and send only what's new" {
+  with_town(() => {
+    options = "--fallback city --fallback zip"
+    gained = town_details_but([(3, by_city), (4, by_zip)])
+    _ = run_town()
+    expect run_town(options) == TownRun { sent: ["atlantis", "62701"], gained }
+
+    afresh = run_town("{options} --checkpoint new")
+    expect afresh.sent.size == 8 and afresh == TownRun { sent: afresh.sent, gained }
+  })
+}
+
+test "a place that's too coarse sends its row on, and is shown if there's none better" {
+  with_town(() => {
+    _ = run_town()
+    _ = run_town("--fallback city --fallback zip")
+    coarse_main = ",,too_coarse,locality,Springfield,0"
+    expect run_town("--fallback city --fallback zip --at-least street") == TownRun {
+      gained: town_details_but([
+        (3, ",,too_coarse,locality,Springfield,1"),
+        (4, ",,too_coarse,locality,IL 62701,2"),
+        (5, coarse_main),
+      ]),
+    }
+
+    expect run_town("--at-least building --fallback street") == TownRun {
+      sent: ["99 oak ave", "5 lost rd", "6 lost rd", "8 lost rd"],
+      gained: town_details_but([
+        (2, "5.0000000,5.0000000,,building,Oak House,1"),
+        (5, coarse_main),
+      ]),
+    }
+  })
+}
+
+test "a 400 that isn't final leaves its row pending, though its fallback has a place" {
+  with_town(() => {
+    write_town_rows([",Springfield,"])
+    expect run_town().sent == ["springfield"]
+
+    write_town_rows([town_rows[2]])
+    Peers.upcoming = replies_with([400])
+    expect run_town("--fallback city")
+      == TownRun { exit_code: 1, sent: ["5 lost rd springfield"], gained: [",,pending,,,"] }
+
+    write_town_rows([town_rows[2], town_rows[0]])
+    Peers.upcoming = [place(1, 30, "12, Main Street"), FakeResponse { status: 400 }]
+    expect run_town("--fallback city") == TownRun {
+      sent: ["12 main st springfield", "5 lost rd springfield"],
+      gained: [by_city, town_details[0]],
+    }
+  })
+}
+
+test "a fallback keeps to a wait, and goes before addresses that have failed" {
+  with_town(() => {
+    bad_rows = List.filled_by(10, i => "{i + 1} Bad St,,")
+    write_town_rows(bad_rows)
+    Peers.upcoming = replies_with([400; 10])
+    first = run_town()
+    expect first.gained == List<Text>.filled(10, ",,pending")
+
+    write_town_rows(bad_rows + [town_rows[2]])
+    Peers.upcoming = [
+      FakeResponse { ..no_match, headers: [("retry-after", "2")] },
+      place(3, 16, "Springfield"),
+    ] + replies_with([400; 10])
+    expect run_town("--fallback city") == TownRun {
+      sent: ["5 lost rd springfield", "springfield"] + first.sent,
+      gained: List<Text>.filled(10, ",,rejected,,,") + [by_city],
+    }
+
+    expect Peers.lookups[11].at - Peers.lookups[10].at >= 2s
+  })
+}
+
+test "a fallback can have a new column's name, and isn't looked up for a long row" {
+  with_town(() => {
+    write_file("in", "address,Matched\n,Springfield\nAtlantis,Oak,x\n")
+    expect run_command("in out --fallback town")
+      == refusal("\"in\": there's no column named town (see --fallback)")
+    expect run_command("in out --at-least house").exit_code == 2
+    expect addresses_sent().is_empty() and read_file("out") is none
+
+    run = run_command("in out --fallback matched")
+    expect run.exit_code == 0 and run.stderr.contains("precision_2, matched_2, fallback_2")
+    expect addresses_sent() == ["springfield"]
+    expect read_file("out")?.lines() == [
+      "address,Matched,latitude_2,longitude_2,reason_2,precision_2,matched_2,fallback_2",
+      ",Springfield,{by_city}",
+      "Atlantis,Oak,,,extra_cells,,,,x",
+    ]
+
+    expect run_command("in out").exit_code == 0
+    expect output_header() == "address,Matched,latitude,longitude,reason"
   })
 }
 
