@@ -1,4 +1,5 @@
 // These tests run the real main on a simulated machine, against a fake service.
+import crc
 import file_details
 import json
 import tasks
@@ -553,6 +554,127 @@ test "a fallback can have a new column's name, and isn't looked up for a long ro
 
     expect run_command("in out").exit_code == 0
     expect output_header() == "address,Matched,latitude,longitude,reason"
+  })
+}
+
+// A power cut can tear a line's checksum and leave the rest, and then it was never recorded.
+fn has_its_checksum(line: Str) -> Bool {
+  line.cut(' ') is (sum, some(payload)) and sum == Int(crc.crc32(0, payload)).hex(8)
+}
+
+test "whatever fails in a run with fallbacks, the next one finishes and resends no answer" {
+  with_town(() => {
+    options = "--fallback city --fallback zip"
+    _ = simulate(() => run_command("in out --column street --column city {options}"))
+    lines = (read_file("geocode.checkpoint") else "").lines()
+    recorded = lines.filter(line => is_whole_answer(line) and has_its_checksum(line)).join("\n")
+
+    run = run_town(options)
+    expect run.exit_code == 0 and run.gained == town_details_but([(3, by_city), (4, by_zip)])
+    for address in run.sent { expect not recorded.contains("\"address\":\"{address}\"") }
+  })
+}
+
+// ## A model of the fallbacks
+
+// Each cell is one of these, and the service always treats it the same way. `exactness` is 0 for a
+// place with no rank, and 4 for a building. There are too few for a run to give up.
+table Word | status: Int | exactness: Int? {
+  blank    | 0           | none
+  house    | 200         | 4
+  mews     | 200         | 3
+  town     | 200         | 2
+  state    | 200         | 1
+  vague    | 200         | 0
+  nowhere  | 200         | none
+  long     | 414         | none
+  bad      | 400         | none
+  down     | 500         | none
+}
+
+const precisions: List<Text> = ["unknown", "region", "locality", "street", "building"]
+
+fn Word.cell(self) -> Text {
+  if self is :blank { "" } else { @name.upper_ascii() }
+}
+
+fn Word.response(self) -> FakeResponse {
+  exactness = @exactness else return FakeResponse { status: @status, body: "[]" }
+  place(exactness, [99, 12, 13, 26, 28][exactness], @name)
+}
+
+type Column = Int where 0 <= it <= 2
+type Exactness = Int where 0 <= it <= 4  // 0 stands for no --at-least.
+
+// One run's options. The fallbacks are the columns after the main one, going round to the first.
+data Asked { main: Column, fallback_count: Column, at_least: Exactness }
+
+fn Asked.columns(self) -> List<Int> { List.filled_by(@fallback_count + 1, i => (@main + i) % 3) }
+
+fn Asked.command(self) -> Text {
+  var command = "in out --details --column c{@main}"
+  for column in @columns()[1..] { command.add(" --fallback c{column}") }
+  if @at_least > 0 { command.add(" --at-least {precisions[@at_least]}") }
+  command
+}
+
+// Returns a row's new cells, and the address that it's waiting for, if any.
+fn Asked.walk(self, row: [Word; 3], answered: [Word]) -> (Text, Word?) {
+  var too_coarse: Text? = none, reason: Text? = none
+  for fallback, column in @columns() {
+    word = row[column]
+    if word is :blank { continue }
+    if not answered.has(word) { return (",,pending,,,", word) }
+
+    if word.exactness is some(n) {
+      details = "{precisions[n]},{word.name},{fallback}"
+      if n >= @at_least { return ("{n}.0000000,{n}.0000000,,{details}", none) }
+      if too_coarse is none { too_coarse = ",,too_coarse,{details}" }
+    } else if reason is none {
+      reason = if word is :nowhere { "no_match" } else { "rejected" }
+    }
+  }
+
+  (too_coarse else ",,{reason else "empty_address"},,,", none)
+}
+
+fn Asked.waiting(self, rows: [[Word; 3]], answered: [Word], tried: [Word]) -> List<Word> {
+  rows.filter_map(row => @walk(row, answered).1).filter(word => not tried.has(word))
+}
+
+test "however the options change between runs, the requests and the rows follow the rules" (
+  rows: [[Word; 3]; 4],
+  runs: [Asked; 3],
+) {
+  set_time_limit(120s)
+  lines = rows.map(row => row.map(word => word.cell()).join(","))
+  with_tool(() => {
+    Peers.known = Map<Text, FakeResponse>.of(Word.all, word => ("{word.name}", word.response()))
+    write_file("in", "c0,c1,c2\n{lines.join("\n")}\n")
+
+    var answered = List<Word>(), failed = List<Word>()
+    for asked in runs {
+      Peers.lookups = []
+      run = run_command(asked.command())
+
+      var tried = List<Word>()
+      for tries in addresses_sent().chunks_by(address => copy address) {
+        word = Word.from_name(tries[0]) else panic("only words are sent")
+        waiting = asked.waiting(rows, answered, tried)
+        expect waiting.has(word) and tries.size == if word is :down { 5 } else { 1 }
+        expect not failed.has(word) or waiting.all(other => failed.has(other))
+
+        tried.push(word)
+        if word.status is 200 | 414 { answered.push(word) }
+        if tried.has(:bad) and tried.any(other => other.status == 200) { answered.push(:bad) }
+      }
+
+      failed.append(tried.filter(word => not answered.has(word)))
+      expect asked.waiting(rows, answered, tried).is_empty()
+      expect run.exit_code == if asked.waiting(rows, answered, []).is_empty() { 0 } else { 1 }
+      expect (read_file("out") else "").lines()[1..].map(line => "{line}")
+        == List.filled_by(rows.size, i => "{lines[i]},{asked.walk(rows[i], answered).0}")
+    }
   })
 }
 
