@@ -134,12 +134,34 @@ fn settle_all(service: Geocoder, search: Search, gap: Duration, edit saved: Chec
   var held = List<Text>(), do_settings_work = false
   var done = 0, misses = 0, gave_up: GaveUp? = none
   while queue.next() is some(address) {
+    // Each address that's been reached is waiting, or was answered before, or has been sent.
+    invariant queue.is_up_to_date(search, saved.progress.answers)
+    invariant every other: Text {
+      if queue.is_waiting(other) { not saved.progress.answers.has(other) }
+    }
+
+    invariant every Geocoder.look_up(_, sent) returned _ {
+      queue.reached.has(sent) and not queue.is_waiting(sent)
+    }
+
+    invariant every other in queue.reached {
+      queue.is_waiting(other)
+        or (old saved.progress.answers).has(other)
+        or Geocoder.look_up(normal_address: other) called
+    }
+
+    invariant every other, _ in saved.progress.answers {
+      (old saved.progress.answers).has(other) or queue.reached.has(other)
+    }
+
+    invariant gave_up is none
     invariant saved.is_on_disk() and keeps_answers(old saved.progress, saved.progress)
     invariant has_paused_for_every_reply()
 
     // Each address that got a 400 or 422 is held until the settings work, and then is rejected.
     invariant do_settings_work == has_taken_an_address()
     invariant not do_settings_work or held.is_empty()
+    invariant every other in held { queue.reached.has(other) and not queue.is_waiting(other) }
     invariant every other in held { not saved.progress.answers.has(other) }
     invariant every other in held { has_replied(other, :bad_request) }
     invariant every Geocoder.look_up(_, sent) returned reply {
@@ -154,6 +176,10 @@ fn settle_all(service: Geocoder, search: Search, gap: Duration, edit saved: Chec
 
     done += 1
 
+    prove queue.reached.has(address) and not queue.is_waiting(address)
+    prove not saved.progress.answers.has(address)
+    prove queue.is_up_to_date(search, saved.progress.answers)
+    spec earlier = saved.progress.answers
     verdict = settle(service, address, gap, edit saved)
     is_taken = verdict is :answered(:found(_) | :no_match)
     if is_taken { do_settings_work = true }
@@ -171,7 +197,9 @@ fn settle_all(service: Geocoder, search: Search, gap: Duration, edit saved: Chec
       settled.append(replace(edit held, []))
     }
 
-    queue.go_past(settled, search, saved.progress)
+    prove chain.adds_only(settled, earlier, saved.progress.answers)
+    prove every other in settled { queue.reached.has(other) and not queue.is_waiting(other) }
+    queue.go_past(settled, search, saved.progress, proof_only(earlier))
 
     // A run of rejections counts too, since a wrong URL can get one for every address.
     misses = if is_taken { 0 } else { misses + 1 }

@@ -50,6 +50,9 @@ pub fn outcome_of(chain: Chain, at_least: Level?, known: Map<Text, Answer>) -> O
 // Returns the addresses that the row has come to, including the one where it stops.
 pub fn reached_in(chain: Chain, at_least: Level?, known: Map<Text, Answer>) -> [Text] {
   from chain
+  claim every address: Text {
+    (address != "" and result.has(address)) == reaches(chain, address, at_least, known)
+  }
 
   if stop_in(chain, at_least, known) is some(stop) { chain[..stop + 1] } else { chain }
 }
@@ -62,13 +65,25 @@ pub fn Search.reached(self, known: Map<Text, Answer>) -> Set<Text> {
   claim every address: Text { result.has(address) == @has_reached(address, known) }
 
   var reached = Set<Text>()
-  for chain in @chains {
-    for address in reached_in(chain, @at_least, known) {
-      if not address.is_empty() { reached.add(address) }
+  for done, chain in @chains {
+    invariant every address: Text {
+      reached.has(address) == any i in 0..done { reaches(@chains[i], address, @at_least, known) }
     }
+
+    add_addresses(edit reached, reached_in(chain, @at_least, known))
   }
 
   reached
+}
+
+fn add_addresses(edit set: Set<Text>, addresses: [Text]) {
+  claim every address: Text {
+    set.has(address) == ((old set).has(address) or (address != "" and addresses.has(address)))
+  }
+
+  for address in addresses {
+    if not address.is_empty() { set.add(address) }
+  }
 }
 
 // ## Terms for the claims
@@ -81,13 +96,54 @@ spec fn is_passed(address: Str, at_least: Level?, known: Map<Text, Answer>) -> B
 }
 
 pub spec fn Search.has_address(self, address: Str) -> Bool {
+  opaque
   address != "" and any chain in @chains { chain.has(address) }
 }
 
+pub spec fn reaches(
+  chain: Chain,
+  address: Str,
+  at_least: Level?,
+  known: Map<Text, Answer>,
+) -> Bool {
+  address != "" and any i, other in chain {
+    other == address and every j in 0..i { is_passed(chain[j], at_least, known) }
+  }
+}
+
 pub spec fn Search.has_reached(self, address: Str, known: Map<Text, Answer>) -> Bool {
-  address != "" and any chain in @chains {
-    any i, other in chain {
-      other == address and every j in 0..i { is_passed(chain[j], @at_least, known) }
+  opaque
+
+  claim if result { @has_address(address) }
+
+  any chain in @chains { reaches(chain, address, @at_least, known) }
+}
+
+// The later answers are the earlier ones, and perhaps some for the settled addresses.
+pub spec fn adds_only(
+  settled: [Text],
+  earlier: Map<Text, Answer>,
+  later: Map<Text, Answer>,
+) -> Bool {
+  every address: Text {
+    later.get(address) == earlier.get(address)
+      or (settled.has(address) and not earlier.has(address))
+  }
+}
+
+// New answers take nothing out of reach, and add to it only in the chains that go through them.
+pub proof fn reach_grows(
+  search: Search,
+  address: Str,
+  settled: [Text],
+  earlier: Map<Text, Answer>,
+  later: Map<Text, Answer>,
+) {
+  require adds_only(settled, earlier, later)
+  claim if search.has_reached(address, earlier) { search.has_reached(address, later) }
+  claim every chain in search.chains {
+    if reaches(chain, address, search.at_least, later) {
+      search.has_reached(address, earlier) or any i in 0..chain.size - 1 { settled.has(chain[i]) }
     }
   }
 }

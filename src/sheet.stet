@@ -183,7 +183,11 @@ pub fn Sheet.search(self) -> Search {
   }
 
   var chains = Set<Chain>()
-  for row in @rows {
+  for done, row in @rows {
+    invariant every i in 0..done {
+      if @rows[i].query is :addresses(addresses) { chains.has(addresses) }
+    }
+
     if row.query is :addresses(addresses) { chains.add(addresses) }
   }
 
