@@ -176,6 +176,7 @@ fn settle_all(service: Geocoder, search: Search, gap: Duration, edit saved: Chec
 
     done += 1
 
+    // This address has just left the queue, so it has been neither sent nor answered.
     prove queue.reached.has(address) and not queue.is_waiting(address)
     prove not saved.progress.answers.has(address)
     prove queue.is_up_to_date(search, saved.progress.answers)
@@ -197,6 +198,7 @@ fn settle_all(service: Geocoder, search: Search, gap: Duration, edit saved: Chec
       settled.append(replace(edit held, []))
     }
 
+    // Only the settled addresses have new answers, so only their rows can have moved on.
     prove chain.adds_only(settled, earlier, saved.progress.answers)
     prove every other in settled { queue.reached.has(other) and not queue.is_waiting(other) }
     queue.go_past(settled, search, saved.progress, proof_only(earlier))

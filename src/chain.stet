@@ -65,11 +65,7 @@ pub fn Search.reached(self, known: Map<Text, Answer>) -> Set<Text> {
   claim every address: Text { result.has(address) == @has_reached(address, known) }
 
   var reached = Set<Text>()
-  for done, chain in @chains {
-    invariant every address: Text {
-      reached.has(address) == any i in 0..done { reaches(@chains[i], address, @at_least, known) }
-    }
-
+  for chain in @chains {
     add_addresses(edit reached, reached_in(chain, @at_least, known))
   }
 
