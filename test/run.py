@@ -17,7 +17,7 @@ killed = threading.Event()
 
 
 class Service(http.server.BaseHTTPRequestHandler):
-    """Puts house number N at latitude N / 10,000."""
+    """Puts house number N at latitude N / 10,000. Only the places in Thun have a rank and a name."""
 
     protocol_version = "HTTP/1.1"
     disable_nagle_algorithm = True
@@ -31,7 +31,12 @@ class Service(http.server.BaseHTTPRequestHandler):
             self.close_connection = True
             return
 
-        body = json.dumps([{"lat": latitude(int(address.split()[0])), "lon": "8"}]).encode()
+        house = int(address.split()[0])
+        place = {"lat": latitude(house), "lon": "8"}
+        if address.endswith("thun"):
+            place.update(place_rank=16 if house % 2 else 30, display_name=f"{house}, Thun")
+
+        body = json.dumps([place]).encode()
         self.send_response(200)
         self.send_header("Content-Length", str(len(body)))
         self.end_headers()
@@ -73,6 +78,29 @@ def main():
     assert written == [
         row + [latitude(i % HOUSE_COUNT), "8.0000000", ""] for i, row in enumerate(rows)
     ]
+
+    check_fallbacks(command, rows)
+
+
+def check_fallbacks(command, rows):
+    """Every row's main address has a place with no rank by now, so every row falls back."""
+    rows = [row + [str(i % HOUSE_COUNT), "Thun"] for i, row in enumerate(rows)]
+    with open("in.csv", "w", newline="") as file:
+        csv.writer(file).writerows([["id", "address", "house", "town"]] + rows)
+
+    sent_before = len(lookups)
+    options = ["--at-least", "street", "--fallback", "house+town"]
+    subprocess.run(command + options, check=True, timeout=120)
+    assert sorted(lookups[sent_before:]) == sorted(f"{house} thun" for house in range(HOUSE_COUNT))
+
+    def added(house):
+        if house % 2:
+            return ["", "", "too_coarse", "unknown", "", "0"]
+        return [latitude(house), "8.0000000", "", "building", f"{house}, Thun", "1"]
+
+    with open("out.csv", newline="") as file:
+        _, *written = csv.reader(file)
+    assert written == [row + added(i % HOUSE_COUNT) for i, row in enumerate(rows)]
 
 
 main()
