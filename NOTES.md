@@ -58,10 +58,13 @@ The sheet
 
 Details and fallbacks
 - A rank is a whole number by its value, quoted or not, so 26.0 is 26 and 26.5 is `unknown`.
-- A bad rank or name never costs the coordinates.
+- A bad rank or name never costs the coordinates. A reply's bytes that aren't UTF-8 are read as
+  U+FFFD, but one that's otherwise invalid JSON, or repeats a field, is still unreadable.
 - A fallback keeps its number even if an earlier address of the row has no words.
 - An address is sent only once some row has reached it, and one run carries each row as far as it
   can. A row with extra cells has none of its addresses looked up.
+- A run's first line counts the addresses that rows have reached so far, so fallbacks can add to the
+  lookups that it announces.
 - A fallback is an address like any other. It shares lookups and answers with all others, and has
   the same rate, waits, five tries a run, rule for a 400 or 422, and count for giving up.
 

@@ -28,6 +28,9 @@ three names are free. The run says what it named them.
 |-|-|-|
 | `--rate N` | The most lookups in a second | 1 |
 | `--column NAME` | The address's column. Repeat it to join several, in that order | `address` |
+| `--details` | Add the columns `precision`, `matched` and `fallback` | |
+| `--at-least LEVEL` | Take only a place that's this exact: `building`, `street`, `locality` or `region` | any place |
+| `--fallback COLUMNS` | Another address to try, such as `city+zip`. Repeat it for more, in that order | |
 | `--separator NAME` | `comma`, `semicolon` or `tab` | `comma` |
 | `--checkpoint FILE` | Where answers are kept. Delete it to look everything up afresh | `geocode.checkpoint` |
 
@@ -47,7 +50,8 @@ Two or more single letters in a row, each followed by a full stop, are read as o
 |-|-|
 | `no_match` | The service doesn't know the address |
 | `rejected` | The service wouldn't take it as a query |
-| `empty_address` | The address has no words |
+| `too_coarse` | None of the row's places is as exact as `--at-least` asks |
+| `empty_address` | None of the row's addresses has any words |
 | `extra_cells` | The row has more cells than the header, so its address may have been split |
 | `pending` | The service failed or took no address, or the run gave up first. The next run tries again |
 
@@ -58,8 +62,38 @@ A 400 or 422 can be the key's fault. So it only makes an address `rejected` once
 taken some address in the same run, by giving it coordinates or no match. If it takes none, those
 addresses are `pending`, and the run says to check GEOCODER_URL and the key.
 
+## Details and fallbacks
+
+`--details` adds three columns after `reason`, and `--at-least` or `--fallback` turns it on. The rule
+for suffixes then covers all six names together. Only located and `too_coarse` rows have details.
+
+- `precision` comes from the place's `place_rank`. From the most exact, 28 to 30 is `building`, 26 or
+  27 is `street`, 13 to 25 is `locality`, and 0 to 12 is `region`. Anything else is `unknown`, which
+  is never good enough for `--at-least`.
+- `matched` is its `display_name`, or empty if it has none that's text. If it begins with `=`, `+`,
+  `-`, `@`, a tab or a carriage return, it gets a `'` in front, so that a spreadsheet won't run it.
+- `fallback` is 0 for the row's main address, 1 for the first `--fallback`, and so on.
+
+This tries each row's street and city, then its city and zip, and then its zip:
+
+    tmp/main sites.csv located.csv --column street --column city --fallback city+zip --fallback zip
+
+A row goes through its addresses in order, skipping any that has no words.
+
+- It takes the first place that's good enough, and goes on at no match, a rejection or a place that
+  isn't.
+- At an address that's still unanswered when the run ends, it's `pending`, even if a later one has an
+  answer.
+- If it runs out after meeting a place, it's `too_coarse`, with the details of the first that it met.
+  Otherwise it has the reason of its first address that has words.
+
+These options can change between runs, and no answered address is sent again.
+
 ## Limits
 
+- A heading with a `+` in it can't be in a fallback.
+- Answers from before ranks and names were kept get details only through a new checkpoint. Until
+  then their places are `unknown`, so `--at-least` refuses them.
 - A key that goes bad partway through a run can still cost ten addresses, which stay `rejected`.
 - A bad address stays `pending` while there's no good one to send in the same run.
 - There's no extra pause for a wait that may have been lost. That happens if a reply's headers break
@@ -97,9 +131,11 @@ Only tested:
 
 Proved:
 
-- A run sends only the sheet's addresses, and none that the checkpoint has an answer for or that the
-  run has had answered or got a 400 or 422 for. Each lookup asks the HTTP client for one request,
-  with no retries or redirects.
+- Whatever its options, a run sends only the sheet's addresses, and none that the checkpoint has an
+  answer for or that the run has had answered or got a 400 or 422 for. Each lookup asks the HTTP
+  client for one request, with no retries or redirects.
+- An address is sent only once some row has reached it. Unless the run gives up or the disk fails,
+  every address that a row has reached by the end was answered before or has been tried.
 - Each answer is recorded under the address that was sent, and is written and synced before it
   counts. No answer is recorded unless the service gave it in that run, and none is replaced.
 - A run never makes a 400 or 422 final before the service has given it coordinates or no match. If
@@ -112,9 +148,10 @@ Those take it that the disk keeps what was synced, and that nothing else changes
 
 Only tested:
 
-- Putting the address in the URL, and reading an answer out of the service's reply.
-- That a 414 is a rejection at once, the advice about the key, and the order of the next run's
-  lookups.
+- Putting the address in the URL, and reading an answer out of the service's reply, with its rank
+  and name.
+- That a 414 is a rejection at once, the advice about the key, and the order of the lookups, in
+  which addresses that have failed go last.
 - Resuming after a kill, a power cut or a failing disk, and two runs at once.
 - Each answer is on the disk before the next lookup.
 
@@ -141,21 +178,27 @@ Only tested, against a scripted service:
 
 Proved:
 
-- The rows are the input file's CSV records, with none left out. Each row's address is its own cells
-  in the named columns, normalized.
+- The rows are the input file's CSV records, with none left out. Each of a row's addresses is its
+  own cells in the named columns, normalized.
 - The saved output, read as CSV, is the header and then every row, once and in order, with its cells
   unchanged.
-- The header keeps the input's headings and gains three. None of those has the name of one of the
-  input's, as `--column` matches names, and they're the usual three unless one of them is taken.
-- Each row has the checkpoint's coordinates for its own address, or else the reason that it has
-  none. So the output shows no answer that isn't on the disk.
+- The header keeps the input's headings and gains three, or six with details. None of those has the
+  name of one of the input's, as `--column` matches names, and they're the usual ones unless one of
+  them is taken.
+- Each row has the checkpoint's coordinates for one of its own addresses, or else the reason that it
+  has none, by the rules above. So the output shows no answer that isn't on the disk.
+- A row has a fallback's coordinates only if each of its earlier addresses is empty or has a recorded
+  answer that isn't good enough.
+- No row has coordinates whose recorded rank is less exact than `--at-least` asks for, or unknown.
+- A row's details are those of its own place, with the `'` before a name that needs one.
 
 Only tested:
 
-- That valid CSV is accepted, that the options choose the columns and the separator, and the exit
-  codes.
+- That valid CSV is accepted, that the options choose the columns, the fallbacks, the details and
+  the separator, and the exit codes.
 - What the new columns are named when a usual name is taken.
-- The built program on 500,000 rows, killed halfway and resumed.
+- The built program on 500,000 rows, killed halfway and resumed, and then with a fallback for each.
 
 Coordinates are checked at run time to be on the globe. The whole sheet is held in memory: 500,000
-rows (32 MB) with 200,000 distinct addresses took about 360 MB.
+rows (33 MB) with 200,000 distinct addresses took about 450 MB, or 780 MB with details and three
+fallbacks.
