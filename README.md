@@ -64,12 +64,13 @@ addresses are `pending`, and the run says to check GEOCODER_URL and the key.
 
 ## Details and fallbacks
 
-`--details` adds three columns after `reason`, and `--at-least` or `--fallback` turns it on. The rule
-for suffixes then covers all six names together. Only located and `too_coarse` rows have details.
+`--details` adds three columns after `reason`, and `--at-least` or `--fallback` turns it on. The
+rule for suffixes then covers all six names together. Only located and `too_coarse` rows have
+details.
 
-- `precision` comes from the place's `place_rank`. From the most exact, 28 to 30 is `building`, 26 or
-  27 is `street`, 13 to 25 is `locality`, and 0 to 12 is `region`. Anything else is `unknown`, which
-  is never good enough for `--at-least`.
+- `precision` comes from the place's `place_rank`. From the most exact, 28 to 30 is `building`, 26
+  or 27 is `street`, 13 to 25 is `locality`, and 0 to 12 is `region`. Anything else is `unknown`,
+  which is never good enough for `--at-least`.
 - `matched` is its `display_name`, or empty if it has none that's text. If it begins with `=`, `+`,
   `-`, `@`, a tab or a carriage return, it gets a `'` in front, so that a spreadsheet won't run it.
 - `fallback` is 0 for the row's main address, 1 for the first `--fallback`, and so on.
@@ -82,10 +83,10 @@ A row goes through its addresses in order, skipping any that has no words.
 
 - It takes the first place that's good enough, and goes on at no match, a rejection or a place that
   isn't.
-- At an address that's still unanswered when the run ends, it's `pending`, even if a later one has an
-  answer.
-- If it runs out after meeting a place, it's `too_coarse`, with the details of the first that it met.
-  Otherwise it has the reason of its first address that has words.
+- At an address that's still unanswered when the run ends, it's `pending`, even if a later one has
+  an answer.
+- If it runs out after meeting a place, it's `too_coarse`, with the details of the first that it
+  met. Otherwise it has the reason of its first address that has words.
 
 These options can change between runs, and no answered address is sent again.
 
@@ -187,8 +188,8 @@ Proved:
   them is taken.
 - Each row has the checkpoint's coordinates for one of its own addresses, or else the reason that it
   has none, by the rules above. So the output shows no answer that isn't on the disk.
-- A row has a fallback's coordinates only if each of its earlier addresses is empty or has a recorded
-  answer that isn't good enough.
+- A row has a fallback's coordinates only if each of its earlier addresses is empty or has a
+  recorded answer that isn't good enough.
 - No row has coordinates whose recorded rank is less exact than `--at-least` asks for, or unknown.
 - A row's details are those of its own place, with the `'` before a name that needs one.
 
