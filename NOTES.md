@@ -2,7 +2,11 @@
 
 ## Open questions about the spec
 
-None.
+- Should an address be sent again when the countries change? `--country` needs an answer from a
+  search of those countries (rule 12), but an answered address is never sent again (rule 3), and the
+  ticket doesn't lift that. So a run that might need an answer from other countries is refused, and
+  says to use another `--checkpoint`. If a search of other countries should count as a new lookup,
+  rule 3 has to change.
 
 ## Rules that must always hold
 
@@ -22,6 +26,8 @@ None.
 10. A row has a fallback's coordinates only if each of its earlier addresses is empty or has a
     recorded answer that isn't good enough.
 11. No row has coordinates less exact than `--at-least` asks for.
+12. With `--country`, a row has coordinates only from a search that was limited to those countries.
+13. `--country` never changes the address that's sent.
 
 ## Other rules that a user would notice
 
@@ -68,6 +74,16 @@ Details and fallbacks
 - A fallback is an address like any other. It shares lookups and answers with all others, and has
   the same rate, waits, five tries a run, rule for a 400 or 422, and count for giving up.
 
+Countries
+- An answer of any kind serves only a run that names the same countries, and not one that names
+  more, fewer or none. One from a run without `--country`, or from an earlier version, serves only
+  runs without it, whatever GEOCODER_URL's query had.
+- A run is refused before any lookup if some row might reach an address that was answered for other
+  countries. A row might reach each of its addresses, up to the first whose recorded place is good
+  enough.
+- A `countrycodes` in GEOCODER_URL counts even if it has no value or its name is percent-encoded,
+  but only in lower case.
+
 The service
 - It speaks Nominatim's search API.
 - Throttling, a server error or a timeout isn't an answer, so that address is sent again.
@@ -91,8 +107,9 @@ The service
   no other is waiting, fallbacks included.
 
 The checkpoint
-- Answers are filed by address alone. So the input can be edited between runs, and several inputs
-  can share a checkpoint.
+- An address has one answer, which is kept with the countries that were searched. So the input can
+  be edited between runs, and several inputs can share a checkpoint, even with different countries
+  if they share no address.
 - Every run keeps each place's rank and name, whatever its options. A place that was saved without
   them is `unknown`, with no name, and isn't sent again.
 - A checkpoint from an earlier version still opens. An address whose normalized form has changed
