@@ -11,7 +11,9 @@ const heading = "geocode checkpoint 1\n"
 
 // `failed` means that a run gave up on an address, which is still to be looked up.
 pub type Event = answered(Answered) | failed(Failed) | wait(Wait)
-pub data Answered { address: Text, answer: Answer }
+
+// `countries` is what the search was limited to, such as "ca,us", if the run named any.
+pub data Answered { address: Text, answer: Answer, countries: Text? = none }
 
 pub data Failed { address: Text }
 pub data Wait { from: Moment, until: Moment }
@@ -28,13 +30,18 @@ pub spec fn Event.answers(self, address: Str) -> Bool {
 // What the events add up to.
 pub data Progress {
   answers: Map<Text, Answer> = Map(),
+  countries: Map<Text, Text> = Map(),  // of each address whose answer has any
   failures: Map<Text, Int> = Map(),
   last_wait: Wait? = none,
 }
 
-// Each address has its latest answer among these events, and the wait is their latest too.
+// Each address has its latest answer among these events, with that answer's countries, and the wait
+// is their latest too.
 pub spec fn Progress.sums_up(self, events: [Event]) -> Bool {
   (every address: Text { @answers.get(address) == last_answer_in(events, address) })
+    and (every address: Text {
+      @countries.get(address) == last_countries_in(events, address)
+    })
     and @last_wait == last_wait_in(events)
 }
 
@@ -42,6 +49,12 @@ spec fn last_answer_in(events: [Event], address: Str) -> Answer? {
   event = try events.last()
   if event is :answered(answered) and answered.address == address { return answered.answer }
   last_answer_in(events[..events.size - 1], address)
+}
+
+spec fn last_countries_in(events: [Event], address: Str) -> Text? {
+  event = try events.last()
+  if event is :answered(answered) and answered.address == address { return answered.countries }
+  last_countries_in(events[..events.size - 1], address)
 }
 
 spec fn last_wait_in(events: [Event]) -> Wait? {
@@ -59,12 +72,33 @@ fn Progress.apply(edit self, take event: Event) {
   }
 
   claim @last_wait == if old event is :wait(wait) { some(wait) } else { old @last_wait }
+  claim has_countries_after(old event, old @countries, @countries)
 
   match event {
-    :answered(answered) => @answers[answered.address] = answered.answer
+    :answered(answered) => {
+      if answered.countries is some(countries) {
+        @countries[answered.address] = countries
+      } else {
+        _ = @countries.swap_remove(answered.address)
+      }
+
+      @answers[answered.address] = answered.answer
+    }
     :failed(failed) => @failures.increment(failed.address)
     :wait(wait) => @last_wait = wait
   }
+}
+
+// An answer's address has exactly that answer's countries, and every other address keeps its own.
+spec fn has_countries_after(
+  event: Event,
+  earlier: Map<Text, Text>,
+  later: Map<Text, Text>,
+) -> Bool {
+  (if event is :answered(answered) { later.get(answered.address) == answered.countries })
+    and every address: Text {
+      event.answers(address) or later.get(address) == earlier.get(address)
+    }
 }
 
 // Returns the addresses that are still to be looked up. Those that have failed go last, so that a
@@ -326,6 +360,10 @@ pub fn Checkpoint.record(edit self, take event: Event) {
       == if old event is :wait(wait) { some(wait) } else { old @progress.last_wait }
   }
 
+  claim if succeeds {
+    has_countries_after(old event, old @progress.countries, @progress.countries)
+  }
+
   // No other address gets an answer, or loses one.
   claim every address, _ in @progress.answers {
     (old @progress.answers).has(address) or (old event).answers(address)
@@ -349,8 +387,8 @@ pub fn Checkpoint.record(edit self, take event: Event) {
 
 // ## Resuming
 
-// A later run gets back exactly the recorded answers and wait, even if a crash has added a torn
-// line.
+// A later run gets back exactly the recorded answers, their countries and the wait, even if a crash
+// has added a torn line.
 pub proof fn reads_back(saved: Checkpoint, found: [u8]) {
   require saved.is_on_disk(), saved.contents().is_prefix_of(found)
 
@@ -361,6 +399,10 @@ pub proof fn reads_back(saved: Checkpoint, found: [u8]) {
   claim replay(found) succeeds
   claim every address: Text {
     replay(found).progress.answers.get(address) == saved.progress.answers.get(address)
+  }
+
+  claim every address: Text {
+    replay(found).progress.countries.get(address) == saved.progress.countries.get(address)
   }
 
   claim replay(found).progress.last_wait == saved.progress.last_wait

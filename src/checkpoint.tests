@@ -33,6 +33,22 @@ test "a place's rank and name are kept with its coordinates" {
   expect open("saved").progress.answers["1 main st"] == :found(place)
 }
 
+test "an answer is kept with the countries that were searched, if there were any" {
+  limited = Answered { address: "b", answer: :no_match, countries: "ca,us" }
+  record_all([no_match("a"), :answered(limited)])
+  expect io.read_text("saved").ends_with(`"b","answer":"no_match","countries":"ca,us"}` + "\n")
+  expect open("saved").progress.countries == Map<Text, Text>.of_pairs([("b", "ca,us")])
+}
+
+test "if two checkpoints are joined, an answer never has the countries of another" {
+  record_all([
+    :answered(Answered { address: "a", answer: :rejected, countries: "us" }),
+    no_match("a"),
+  ])
+  saved = open("saved")
+  expect saved.progress.answers["a"] == :no_match and saved.progress.countries.is_empty()
+}
+
 fn wait_between(from_ms: Int, until_ms: Int) -> Event {
   :wait(Wait { from: Moment.from_ms(from_ms), until: Moment.from_ms(until_ms) })
 }
