@@ -194,7 +194,7 @@ fn settle_all(service: Geocoder, search: Search, gap: Duration, edit saved: Chec
 
     var settled: List<Text> = [address]
     if do_settings_work {
-      reject_all(held, edit saved)
+      reject_all(held, service.countries, edit saved)
       settled.append(replace(edit held, []))
     }
 
@@ -222,7 +222,7 @@ fn reason_to_give_up(verdict: Verdict, misses: Int) -> GaveUp? {
   GaveUp { why: "{misses} addresses in a row failed or were rejected" }
 }
 
-fn reject_all(addresses: [Text], edit saved: Checkpoint) {
+fn reject_all(addresses: [Text], countries: Text?, edit saved: Checkpoint) {
   proved require saved.is_on_disk()
   claim if succeeds { saved.is_on_disk() }
 
@@ -247,7 +247,7 @@ fn reject_all(addresses: [Text], edit saved: Checkpoint) {
     invariant saved.is_on_disk()
     invariant every i in 0..done { saved.progress.answers.get(addresses[i]) is some(:rejected) }
 
-    saved.record(:answered(Answered { address, answer: :rejected }))
+    saved.record(:answered(Answered { address, answer: :rejected, countries }))
   }
 }
 
@@ -332,7 +332,7 @@ fn settle(service: Geocoder, address: Str, gap: Duration, edit saved: Checkpoint
 
     match reply.verdict {
       :answered(answer) => {
-        saved.record(:answered(Answered { address, answer }))
+        saved.record(:answered(Answered { address, answer, countries: service.countries }))
         return reply.verdict
       }
       :bad_request => return reply.verdict

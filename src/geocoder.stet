@@ -4,14 +4,16 @@ import time
 import web
 import ./answers { Answer, Degrees, Latitude, Longitude, Place, Rank }
 
-pub type Geocoder { api: web.Client }
+// Every search is limited to `countries`, such as "ca,us", if there are any.
+pub type Geocoder { api: web.Client, pub readonly countries: Text? }
 
 const time_limit = 30s
 
 // Nominatim's usage policy asks each client to name itself.
-pub fn at(url: Url, take auth: web.Auth? = none) -> Geocoder {
+pub fn at(url: Url, take auth: web.Auth? = none, take countries: Text? = none) -> Geocoder {
   headers: List<(Text, Text)> = [("user-agent", "batch-geocode/1")]
-  Geocoder { api: web.Client { site: web.site(url), auth, headers, timeout: time_limit } }
+  api = web.Client { site: web.site(url), auth, headers, timeout: time_limit }
+  Geocoder { api, countries }
 }
 
 // `bad_request` doesn't say whether the address or a setting is at fault.
@@ -73,13 +75,9 @@ fn Geocoder.search(self, normal_address: Str) -> web.SendResult {
 
   // Without `once`, the client would resend on a closed connection, outside the rate limit.
   request = web.Request { effect: :once, truncate_body: true }
-  var call = @api.open(
-    "/search?format=json&limit=1&q={normal_address}",
-    request,
-    time_limit,
-  ) catch sent {
-    return sent
-  }
+  anywhere: Url = "/search?format=json&limit=1&q={normal_address}"
+  path = anywhere.add_query_param("countrycodes", @countries)
+  var call = @api.open(path, request, time_limit) catch sent { return sent }
 
   body = whole_body(edit call) catch _ { [] }
   :response(web.Response { ..call.response, body })

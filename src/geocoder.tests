@@ -11,6 +11,16 @@ test "the address is escaped in the query" {
     == "https://geo.example/v1/search?key=k&format=json&limit=1&q=3%2F12%20pe%C3%B1a"
 }
 
+test "the countries are one more parameter, and nothing else changes" (address: Text) {
+  var http = web.FakeHttp { replies: List.filled(2, web.reply(200, "[]")) }
+  with Http = edit http {
+    _ = at("https://geo.example/v1?key=k").look_up(address)
+    _ = at("https://geo.example/v1?key=k", countries: "ca,us").look_up(address)
+  }
+
+  expect http.sent[1].url == "{http.sent[0].url}&countrycodes=ca%2Cus"
+}
+
 test "the first place is the answer" {
   place = Place { latitude: 51.5034879, longitude: -180 }
   body = each(
