@@ -1,4 +1,7 @@
 // The countries that a search is limited to.
+import ./answers { Level }
+import ./chain { Chain, Search }
+import ./checkpoint { Progress }
 
 pub type Problem = not_a_code(Text) | uk
 
@@ -37,4 +40,29 @@ spec fn is_code(code: Str) -> Bool {
     and code[0] is 'a'..='z' | 'A'..='Z'
     and code[1] is 'a'..='z' | 'A'..='Z'
     and not (code[0] is 'u' | 'U' and code[1] is 'k' | 'K')
+}
+
+// ## Answers from other countries
+
+// Returns an address that some row might reach, and that was answered for other countries. A run
+// could neither use that answer nor send the address again.
+pub fn first_clash(search: Search, countries: Text?, progress: Progress) -> Text? {
+  for addresses in search.chains {
+    if clash_in(addresses, search.at_least, countries, progress) is some(clash) { return clash }
+  }
+
+  none
+}
+
+// An address with no answer yet may get no match, so only a place that's good enough ends this.
+fn clash_in(addresses: Chain, at_least: Level?, countries: Text?, progress: Progress) -> Text? {
+  for address in addresses {
+    if address.is_empty() { continue }
+
+    answer = progress.answers.get(address) else continue
+    if progress.countries.get(address) != countries { return address }
+    if answer is :found(place) and place.is_good_enough(at_least) { break }
+  }
+
+  none
 }

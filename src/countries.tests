@@ -26,3 +26,48 @@ test "neither case, order nor repeats make a difference" (named: List<(Sample, B
   expected = Sample.all.filter(code => named.any(pair => pair.0 == code)).map(code => code.name)
   expect (parse(given) else "") == expected.join(",")
 }
+
+// ## Answers from other countries
+
+fn place(rank: answers.Rank) -> answers.Answer {
+  :found(answers.Place { latitude: 1, longitude: 2, rank })
+}
+
+// Each address says what was searched for it, and a row has to be at least as exact as a street.
+fn clash_for(chains: List<Chain>, countries: Text? = "us") -> Text? {
+  progress = Progress {
+    answers: Map<Text, answers.Answer>.of_pairs([
+      ("us house", place(30)),
+      ("us town", place(16)),
+      ("us junk", :rejected),
+      ("world house", place(30)),
+      ("fr nowhere", :no_match),
+      ("fr junk", :rejected),
+    ]),
+    countries: Map<Text, Text>.of_pairs([
+      ("us house", "us"),
+      ("us town", "us"),
+      ("us junk", "us"),
+      ("fr nowhere", "fr"),
+      ("fr junk", "fr"),
+    ]),
+  }
+
+  first_clash(Search { chains, at_least: :street }, countries, progress)
+}
+
+test "an answer serves only the same countries, and not more, fewer or none" {
+  expect clash_for([["us house"]]) is none
+  expect clash_for([["world house"]], none) is none
+  expect clash_for([["us house"]], each<Text?>("ca,us", "fr", none)) == "us house"
+}
+
+test "any kind of answer from other countries clashes, if a row might get that far" {
+  other: Text = each("world house", "fr nowhere", "fr junk")
+  before: Text = each("", "us town", "us junk", "unanswered")
+  expect clash_for([["us house"], [before, other, "us house"]]) == other
+}
+
+test "one that no row can reach doesn't" {
+  expect clash_for([["unanswered", "us house", "world house"], ["", "us town"]]) is none
+}

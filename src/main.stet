@@ -12,7 +12,9 @@ import system
 import web
 import ./answers { Level }
 import ./batch
-import ./checkpoint { Checkpoint }
+import ./chain { Search }
+import ./checkpoint { Checkpoint, Progress }
+import ./countries
 import ./geocoder { Geocoder }
 import ./sheet { Sheet }
 
@@ -111,6 +113,19 @@ fn open_checkpoint(options: Options) -> Checkpoint {
   saved
 }
 
+fn refuse_other_countries(search: Search, named: Text?, progress: Progress) {
+  address = countries.first_clash(search, named, progress) else return
+  searched: LogLine = if progress.countries.get(address) is some(codes) {
+    "only in {system.unquoted_line(codes)}"
+  } else {
+    "without --country"
+  }
+
+  fail Failure.cannot_start(
+    "{address} was looked up {searched}. Search the same countries, or use another --checkpoint"
+  )
+}
+
 fn save_output(path: Path, input: Sheet, saved: Checkpoint) {
   // The output shows only answers that are safe in the checkpoint.
   proved require saved.is_on_disk()
@@ -144,6 +159,7 @@ fn run(options: Options) {
 
   var saved = open_checkpoint(options)
   search = input.search()
+  refuse_other_countries(search, service.countries, saved.progress)
   batch.look_up_all(service, search, options.rate, edit saved) catch e {
     match e {
       batch.GaveUp(stop) => Log.line("giving up on the service: {system.unquoted_line(stop.why)}")

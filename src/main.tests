@@ -575,6 +575,31 @@ test "whatever fails in a run with fallbacks, the next one finishes and resends 
   })
 }
 
+// ## Changing the countries
+
+fn countries_refusal(address: Str, searched: Str) -> CommandResult {
+  advice = "Search the same countries, or use another --checkpoint"
+  refusal("\"{address}\" was looked up {searched}. {advice}")
+}
+
+const checkpoint_with_countries: Text = [
+  "geocode checkpoint 1",
+  `5dde71da {"event":"answered","address":"2 elm rd","answer":"no_match","countries":"ca,us"}`,
+  "",
+].join("\n")
+
+test "a run that needs an answer from other countries is refused before any lookup" {
+  with_tool(() => {
+    write_file("geocode.checkpoint", checkpoint_with_countries)
+    expect run_command("in out") == countries_refusal("2 elm rd", "only in ca,us")
+    expect addresses_sent().is_empty() and read_file("out") is none
+    expect read_file("geocode.checkpoint") == checkpoint_with_countries
+
+    expect run_command("in out --checkpoint other").exit_code == 0
+    expect read_file("out") == full_output
+  })
+}
+
 // ## A model of the fallbacks
 
 // Each cell is one of these, and the service always treats it the same way. `exactness` is 0 for a
