@@ -9,6 +9,7 @@ import error
 import io
 import settings
 import system
+import url { find_param }
 import web
 import ./answers { Level }
 import ./batch
@@ -33,6 +34,7 @@ data Options {
   details: Bool,  // add each place's precision and name, and which address it came from
   at_least: Level?,  // give no coordinates that are less exact than this
   fallbacks: List<Text>,  // the columns of another address to try, such as city+zip
+  countries: List<Text>,  // a country to limit the search to, as a two-letter code such as us
 }
 
 Options is cli.Cli {
@@ -41,7 +43,8 @@ Options is cli.Cli {
   columns as "--column NAME",
   separator as "--separator",
   at_least as "--at-least LEVEL",
-  fallbacks as "--fallback COLUMNS"
+  fallbacks as "--fallback COLUMNS",
+  countries as "--country CODE"
 }
 
 table Separator | symbol: csv.Separator {
@@ -53,9 +56,15 @@ table Separator | symbol: csv.Separator {
 // The ways that a run can fail. Each one holds the message for the user.
 type Failure = unfinished(LogLine) | cannot_start(LogLine) | cannot_save(LogLine)
 
-fn configured_geocoder() -> Geocoder {
+fn configured_geocoder(codes: Text?) -> Geocoder {
   url = settings.url("GEOCODER_URL") else fail error.bad_request("GEOCODER_URL isn't set")
-  if not settings.has("GEOCODER_TOKEN") { return geocoder.at(url) }
+
+  // Given both, the service might obey the wrong one.
+  if codes is not none and find_param(query_of(url), "countrycodes") is not none {
+    fail error.bad_request("GEOCODER_URL has countrycodes, so leave out either that or --country")
+  }
+
+  if not settings.has("GEOCODER_TOKEN") { return geocoder.at(url, countries: codes) }
 
   // `bearer_from_env` would refuse the same URLs, but its advice is for programmers.
   _ = web.origin_for_secrets(url) catch _ {
@@ -64,8 +73,11 @@ fn configured_geocoder() -> Geocoder {
     )
   }
 
-  geocoder.at(url, web.bearer_from_env("GEOCODER_TOKEN", url))
+  geocoder.at(url, web.bearer_from_env("GEOCODER_TOKEN", url), codes)
 }
+
+// A URL from the settings has no fragment.
+fn query_of(url: Str) -> Str { url.cut('?').1 else "" }
 
 fn read_sheet(options: Options) -> Sheet {
   claim if succeeds { last sheet.parse returned parsed and parsed == result }
@@ -153,7 +165,8 @@ fn run(options: Options) {
   claim batch.look_up_all.calls.size <= 1
   claim if succeeds or fails Failure.unfinished(_) { save_output returned _ }
 
-  service = configured_geocoder() catch e { fail Failure.cannot_start("{e}") }
+  codes = countries.parse(options.countries) catch e { fail Failure.cannot_start("{e}") }
+  service = configured_geocoder(codes) catch e { fail Failure.cannot_start("{e}") }
   input = read_sheet(options)
   refuse_overwriting(options.output.path(), options.input.path(), "input")
 

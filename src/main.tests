@@ -12,31 +12,42 @@ with scenarios
 
 // ## The fake service
 
-data Lookup { address: Text, at: Moment, authorization: Text? }
+data Lookup { address: Text, at: Moment, authorization: Text?, countries: Text?, key: Text? }
 
 const no_match = FakeResponse { body: "[]" }
 
 // It puts house number N at latitude N, and knows no address without a number.
 // It first uses up the responses in `upcoming`. If it's given `known`, it knows only those
-// addresses.
+// addresses. If it's given `atlas`, it answers with the first entry in the lookup's countries.
 shared type Service {
   lookups: List<Lookup> = [],
   upcoming: List<FakeResponse> = [],
   known: Map<Text, FakeResponse>? = none,
+  atlas: List<Entry>? = none,
 }
+
+data Entry { address: Text, country: Text, response: FakeResponse }
 
 Service is Peers {
   fn respond(edit self, request: PeerRequest) -> FakeResponse {
     expect request.route == ["GET", "search"]
     address = request.query.get("q") else panic("every lookup has an address")
+    countries = request.query.get("countrycodes")
     @lookups.push(Lookup {
       address,
       at: request.at,
       authorization: request.header("authorization"),
+      countries,
+      key: request.query.get("key"),
     })
 
     if not @upcoming.is_empty() { return @upcoming.remove(0) }
     if @known is some(known) { return known.get(address) else no_match }
+    if @atlas is some(atlas) {
+      return atlas.first_where(
+        entry => entry.address == address and (countries?.split(',').has(entry.country) else true)
+      )?.response else no_match
+    }
 
     number = address.cut(' ').0.to_int() else return no_match
     FakeResponse { body: "[\{\"lat\": \"{number}\", \"lon\": \"-0.5\"}]" }
@@ -572,6 +583,147 @@ test "whatever fails in a run with fallbacks, the next one finishes and resends 
     run = run_town(options)
     expect run.exit_code == 0 and run.gained == town_details_but([(3, by_city), (4, by_zip)])
     for address in run.sent { expect not recorded.contains("\"address\":\"{address}\"") }
+  })
+}
+
+// ## Countries
+
+const zip_rows: List<Text> = ["12 Main Street,75001", "75001,", "12 MAIN ST.,"]
+
+fn write_zip_rows(rows: [Text]) { write_file("in", "address,zip\n{rows.join("\n")}\n") }
+
+// `query` ends GEOCODER_URL.
+fn with_atlas(query: Str = "", more_settings: [Str] = [], scene: fn()) {
+  url = "GEOCODER_URL={peer_address("geocoder")}{query}"
+  var variables: List<Str> = [url]
+  variables.extend(more_settings)
+  scenarios.run(main, autostart: false, settings: variables, () => {
+    Peers.atlas = [
+      Entry { address: "75001", country: "fr", response: place(1, 21, "Paris") },
+      Entry { address: "75001", country: "us", response: place(2, 21, "Addison") },
+      Entry { address: "12 main st", country: "ca", response: place(3, 30, "Main Street") },
+    ]
+    write_zip_rows(zip_rows)
+    scene()
+  })
+}
+
+// Each address that one run sent, with its countries, and what each row has after its two cells.
+data ZipRun { exit_code: Int = 0, sent: List<(Text, Text?)> = [], gained: List<Text> }
+
+fn run_zips(options: Str = "") -> ZipRun {
+  sent_before = Peers.lookups.size
+  run = run_command("in out {options}".trim())
+  output = read_file("out") else panic("the run wrote an output")
+  gained = output.lines()[1..].map(line => line.split(',').list()[2..].join(","))
+  sent = Peers.lookups[sent_before..].map(lookup => (copy lookup.address, copy lookup.countries))
+  ZipRun { exit_code: run.exit_code, sent, gained }
+}
+
+fn both_sent_with(countries: Text?) -> List<(Text, Text?)> {
+  [("12 main st", countries), ("75001", countries)]
+}
+
+const paris = "1.0000000,1.0000000,"
+const addison = "2.0000000,2.0000000,"
+const main_street = "3.0000000,3.0000000,"
+const in_the_us: List<Text> = [",,no_match", addison, ",,no_match"]
+
+test "with no --country, the whole world is searched" {
+  with_atlas(() => {
+    expect run_zips()
+      == ZipRun { sent: both_sent_with(none), gained: [main_street, paris, main_street] }
+  })
+}
+
+test "--country limits each lookup, with or without a token, and its answers are kept" {
+  with_atlas("", each<List<Str>>([], ["GEOCODER_TOKEN=placeholder"]), () => {
+    expect run_zips("--country US") == ZipRun { sent: both_sent_with("us"), gained: in_the_us }
+    expect output_header() == "address,zip,latitude,longitude,reason"
+
+    first = read_file("out")
+    expect run_zips("--country US") == ZipRun { gained: in_the_us } and read_file("out") == first
+  })
+}
+
+test "several countries are one parameter, whatever their case, order or repeats" {
+  with_atlas(() => {
+    gained: List<Text> = [main_street, addison, main_street]
+    expect run_zips("--country us --country CA --country Us")
+      == ZipRun { sent: both_sent_with("ca,us"), gained }
+    expect run_zips("--country ca --country US") == ZipRun { gained }
+  })
+}
+
+test "a fallback and a retry have the countries too" {
+  with_atlas(() => {
+    write_zip_rows(zip_rows[..1])
+    Peers.upcoming = [no_match, FakeResponse { status: 429, headers: [("retry-after", "1")] }]
+    expect run_zips("--country us --fallback zip") == ZipRun {
+      sent: [("12 main st", "us"), ("75001", "us"), ("75001", "us")],
+      gained: ["{addison},locality,Addison,1"],
+    }
+
+    expect Peers.lookups[2].at - Peers.lookups[1].at >= 1s
+  })
+}
+
+test "a bad code is refused before anything is sent or written" {
+  with_atlas(() => {
+    names = io.list_names(".")
+    for code in ["usa", "u", "u1", "us,ca", "üs", ""] {
+      shown: Text = if code is "usa" | "u" | "u1" { code } else { "\"{code}\"" }
+      expect run_command("in out --country '{code}'")
+        == refusal("--country takes a two-letter code such as us, and not {shown}")
+    }
+
+    expect run_command("in out --country us --country UK")
+      == refusal("the code for the United Kingdom is gb, so use --country gb")
+    expect addresses_sent().is_empty() and io.list_names(".") == names
+  })
+}
+
+test "no other code is checked against a list" {
+  with_atlas(() => {
+    expect run_zips("--country zz")
+      == ZipRun { sent: both_sent_with("zz"), gained: List<Text>.filled(3, ",,no_match") }
+  })
+}
+
+test "the URL's other parameters are kept, even if they look like countrycodes" {
+  more = each("", "&x=countrycodes", "&my_countrycodes=fr", "&x=a%26countrycodes%3Dfr")
+  with_atlas("?key=abc{more}", [], () => {
+    expect run_zips("--country us") == ZipRun { sent: both_sent_with("us"), gained: in_the_us }
+    expect Peers.lookups.all(lookup => lookup.key == "abc")
+  })
+}
+
+test "--country is refused if the URL has countrycodes" {
+  query = each(
+    "?countrycodes=us",
+    "/v1?key=s3cret&countrycodes=fr",
+    "?countrycodes=",
+    "?countrycodes&key=s3cret",
+    "?%63ountrycodes=fr",
+    "?key=a?b&countrycodes=fr",
+  )
+  with_atlas(query, [], () => {
+    names = io.list_names(".")
+    expect run_command("in out --country us")
+      == refusal("GEOCODER_URL has countrycodes, so leave out either that or --country")
+    expect addresses_sent().is_empty() and io.list_names(".") == names
+  })
+}
+
+test "without --country, the URL's countrycodes is sent as it is" {
+  with_atlas("?countrycodes=us", [], () => {
+    expect run_zips() == ZipRun { sent: both_sent_with("us"), gained: in_the_us }
+  })
+}
+
+test "--help lists --country" {
+  with_tool(() => {
+    expect run_command("--help").stdout.contains("--country CODE")
   })
 }
 
