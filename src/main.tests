@@ -752,7 +752,97 @@ test "a run that needs an answer from other countries is refused before any look
   })
 }
 
-// ## A model of the fallbacks
+test "Paris is never shown for a search of the US, and the address isn't sent again either" {
+  (first, searched) = each(
+    ("", "without --country"),
+    ("--country fr", "only in fr"),
+    ("--country us --country fr", "only in fr,us"),
+  )
+  with_atlas(() => {
+    write_zip_rows(["75001,"])
+    expect run_zips(first).gained == [paris]
+
+    expect run_command("in again --country us") == countries_refusal("75001", searched)
+    expect addresses_sent() == ["75001"] and read_file("again") is none
+
+    expect run_zips(first) == ZipRun { gained: [paris] }
+    expect run_zips("--country us --checkpoint us")
+      == ZipRun { sent: [("75001", "us")], gained: [addison] }
+  })
+}
+
+test "nor is no match in the US shown for a wider search" {
+  with_atlas(() => {
+    _ = run_zips("--country us")
+    output = read_file("out")
+    expect run_command(each("in out", "in out --country us --country ca"))
+      == countries_refusal("12 main st", "only in us")
+    expect addresses_sent().size == 2 and read_file("out") == output
+  })
+}
+
+test "an answer from an earlier version is one from a run without --country" {
+  with_tool(() => {
+    write_file("geocode.checkpoint", checkpoint_with_rejection)
+    expect run_command("in out --country us") == countries_refusal("1 main st", "without --country")
+    expect run_command("in out").exit_code == 0 and addresses_sent() == ["atlantis", "2 elm rd"]
+  })
+}
+
+test "a 400 that becomes final is kept with the run's countries" {
+  with_atlas(() => {
+    Peers.upcoming = replies_with([400])
+    gained: List<Text> = [",,rejected", addison, ",,rejected"]
+    expect run_zips("--country us") == ZipRun { sent: both_sent_with("us"), gained }
+    expect run_zips("--country us") == ZipRun { gained }
+  })
+}
+
+test "sheets can share a checkpoint with different countries, until they share an address" {
+  with_atlas(() => {
+    write_zip_rows(["75001,"])
+    expect run_zips("--country fr").gained == [paris]
+
+    // The zip might be needed, until the main address has a place that's good enough.
+    write_zip_rows(zip_rows[..1])
+    refused = countries_refusal("75001", "only in fr")
+    expect run_command("in out --country ca --fallback zip") == refused
+    expect run_zips("--country ca")
+      == ZipRun { sent: [("12 main st", "ca")], gained: [main_street] }
+    expect run_zips("--country ca --fallback zip")
+      == ZipRun { gained: ["{main_street},building,Main Street,0"] }
+  })
+}
+
+test "whatever fails in a run with --country, no recorded answer loses its countries" {
+  with_atlas(() => {
+    _ = simulate(() => run_command("in out --country us"))
+    lines = (read_file("geocode.checkpoint") else "").lines()
+    recorded = lines.filter(line => is_whole_answer(line) and has_its_checksum(line)).join("\n")
+    if not recorded.is_empty() { expect run_command("in other").exit_code == 2 }
+
+    run = run_zips("--country us")
+    expect run.exit_code == 0 and run.gained == in_the_us
+    expect Peers.lookups.all(lookup => lookup.countries == "us")
+    for (address, _) in run.sent { expect not recorded.contains("\"address\":\"{address}\"") }
+  })
+}
+
+test "of two runs at once with different countries, one is refused" {
+  with_atlas(() => {
+    codes: List<Text> = ["fr", "us"]
+    runs = simulate(
+      only: [],
+      () => tasks.map_index(2, i => run_command("in out{i} --country {codes[i]}")),
+    )
+    winner = runs.find_where(run => run.exit_code == 0) else panic("one of them finishes")
+    expect runs[1 - winner].exit_code == 2 and read_file("out{1 - winner}") is none
+    expect read_file("out{winner}")?.lines().get(2) == "75001,,{[paris, addison][winner]}"
+    expect addresses_sent() == ["12 main st", "75001"]
+  })
+}
+
+// ## A model of the fallbacks and countries
 
 // Each cell is one of these, and the service always treats it the same way. `exactness` is 0 for a
 // place with no rank, and 4 for a building. There are too few for a run to give up.
@@ -783,13 +873,20 @@ fn Word.response(self) -> FakeResponse {
 type Column = Int where 0 <= it <= 2
 type Exactness = Int where 0 <= it <= 4  // 0 stands for no --at-least.
 
+// What a run says about countries, and what the service should then be sent.
+table Scope | options: Str                 | codes: Str? {
+  anywhere  | ""                           | none
+  us        | " --country us"              | "us"
+  both      | " --country US --country ca" | "ca,us"
+}
+
 // One run's options. The fallbacks are the columns after the main one, going round to the first.
-data Asked { main: Column, fallback_count: Column, at_least: Exactness }
+data Asked { main: Column, fallback_count: Column, at_least: Exactness, scope: Scope }
 
 fn Asked.columns(self) -> List<Int> { List.filled_by(@fallback_count + 1, i => (@main + i) % 3) }
 
 fn Asked.command(self) -> Text {
-  var command = "in out --details --column c{@main}"
+  var command = "in out --details --column c{@main}{@scope.options}"
   for column in @columns()[1..] { command.add(" --fallback c{column}") }
   if @at_least > 0 { command.add(" --at-least {precisions[@at_least]}") }
   command
@@ -819,21 +916,35 @@ fn Asked.waiting(self, rows: [[Word; 3]], answered: [Word], tried: [Word]) -> Li
   rows.filter_map(row => @walk(row, answered).1).filter(word => not tried.has(word))
 }
 
-test "however the options change between runs, the requests and the rows follow the rules" (
-  rows: [[Word; 3]; 4],
-  runs: [Asked; 3],
-) {
-  set_time_limit(120s)
+// Whether the row might come to one of the `foreign` words, which other countries' searches
+// answered.
+fn Asked.might_reach(self, row: [Word; 3], foreign: [Word], answered: [Word]) -> Bool {
+  words = @columns().map(column => row[column])
+  end = words.find_where(word => answered.has(word) and (word.exactness else -1) >= @at_least)
+  words.first_items((end else 2) + 1).any(word => foreign.has(word))
+}
+
+fn check_runs(rows: [[Word; 3]], runs: [Asked]) {
   lines = rows.map(row => row.map(word => word.cell()).join(","))
   with_tool(() => {
     Peers.known = Map<Text, FakeResponse>.of(Word.all, word => ("{word.name}", word.response()))
     write_file("in", "c0,c1,c2\n{lines.join("\n")}\n")
 
-    var answered = List<Word>(), failed = List<Word>()
+    var answered = List<Word>(), failed = List<Word>(), scopes = Map<Word, Scope>()
     for asked in runs {
       Peers.lookups = []
+      last_output = read_file("out")
       run = run_command(asked.command())
 
+      foreign = answered.filter(word => scopes[word] != asked.scope)
+      if rows.any(row => asked.might_reach(row, foreign, answered)) {
+        expect run.exit_code == 2
+          and addresses_sent().is_empty()
+          and read_file("out") == last_output
+        continue
+      }
+
+      expect Peers.lookups.all(lookup => lookup.countries == asked.scope.codes)
       var tried = List<Word>()
       for tries in addresses_sent().chunks_by(address => copy address) {
         word = Word.from_name(tries[0]) else panic("only words are sent")
@@ -846,6 +957,7 @@ test "however the options change between runs, the requests and the rows follow 
         if tried.has(:bad) and tried.any(other => other.status == 200) { answered.push(:bad) }
       }
 
+      for word in tried.filter(word => answered.has(word)) { scopes[word] = asked.scope }
       failed.append(tried.filter(word => not answered.has(word)))
       expect asked.waiting(rows, answered, tried).is_empty()
       expect run.exit_code == if asked.waiting(rows, answered, []).is_empty() { 0 } else { 1 }
@@ -853,6 +965,21 @@ test "however the options change between runs, the requests and the rows follow 
         == List.filled_by(rows.size, i => "{lines[i]},{asked.walk(rows[i], answered).0}")
     }
   })
+}
+
+test "however the options change between runs, the requests and the rows follow the rules" (
+  rows: [[Word; 3]; 4],
+  runs: [Asked; 3],
+) {
+  set_time_limit(120s)
+
+  // A change of countries often gets a run refused, so that has a test of its own.
+  check_runs(rows, runs.map(asked => Asked { ..asked, scope: runs[0].scope }))
+}
+
+test "and so they do if the countries change too" (rows: [[Word; 3]; 2], runs: [Asked; 4]) {
+  set_time_limit(120s)
+  check_runs(rows, runs)
 }
 
 // ## The order of writes
