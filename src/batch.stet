@@ -39,6 +39,13 @@ pub fn look_up_all(service: Geocoder, search: Search, rate: Rate, edit saved: Ch
   claim settle_all.calls.size == 1
   claim before settle_all(_, given, _, _) { given == search }
 
+  // Each new answer is kept with the countries that its search was limited to.
+  claim before Geocoder.look_up(used, _) { used.countries == service.countries }
+  claim if not fails io.Error(_) {
+    keeps_answers(old saved.progress, saved.progress)
+      and adds_countries(service.countries, old saved.progress, saved.progress)
+  }
+
   // The turns are evenly spaced, since the service throttles bursts. The extra tenth allows for
   // delays on the way.
   gap = 1100ms / rate
@@ -98,6 +105,10 @@ fn settle_all(service: Geocoder, search: Search, gap: Duration, edit saved: Chec
   }
 
   claim keeps_answers(old saved.progress, saved.progress)
+  claim before Geocoder.look_up(used, _) { used.countries == service.countries }
+  claim if not fails io.Error(_) {
+    adds_countries(service.countries, old saved.progress, saved.progress)
+  }
 
   // Before any request, the limiter has been paused for what's left of an earlier run's wait, and
   // for each wait that this run was asked for. The request's turn came after all of those pauses.
@@ -156,6 +167,7 @@ fn settle_all(service: Geocoder, search: Search, gap: Duration, edit saved: Chec
 
     invariant gave_up is none
     invariant saved.is_on_disk() and keeps_answers(old saved.progress, saved.progress)
+    invariant adds_countries(service.countries, old saved.progress, saved.progress)
     invariant has_paused_for_every_reply()
 
     // Each address that got a 400 or 422 is held until the settings work, and then is rejected.
@@ -236,6 +248,13 @@ fn reject_all(addresses: [Text], countries: Text?, edit saved: Checkpoint) {
       or saved.progress.answers.get(other) == (old saved.progress.answers).get(other)
   }
 
+  claim if succeeds {
+    every other: Text {
+      saved.progress.countries.get(other)
+        == if addresses.has(other) { countries } else { (old saved.progress.countries).get(other) }
+    }
+  }
+
   claim saved.progress.last_wait == old saved.progress.last_wait
   claim before Checkpoint.record(_, event) {
     event is :answered(answered)
@@ -246,6 +265,14 @@ fn reject_all(addresses: [Text], countries: Text?, edit saved: Checkpoint) {
   for done, address in addresses {
     invariant saved.is_on_disk()
     invariant every i in 0..done { saved.progress.answers.get(addresses[i]) is some(:rejected) }
+    invariant every other: Text {
+      saved.progress.countries.get(other)
+        == if addresses[..done].has(other) {
+          countries
+        } else {
+          (old saved.progress.countries).get(other)
+        }
+    }
 
     saved.record(:answered(Answered { address, answer: :rejected, countries }))
   }
@@ -278,6 +305,11 @@ fn settle(service: Geocoder, address: Str, gap: Duration, edit saved: Checkpoint
   }
 
   claim keeps_answers(old saved.progress, saved.progress)
+  claim before Geocoder.look_up(used, _) { used.countries == service.countries }
+  claim if succeeds {
+    adds_countries(service.countries, old saved.progress, saved.progress)
+  }
+
   claim if succeeds and result is not :answered(_) { not saved.progress.answers.has(address) }
 
   // It returns the last verdict, and any before that were throttling or failures.
@@ -319,6 +351,7 @@ fn settle(service: Geocoder, address: Str, gap: Duration, edit saved: Checkpoint
     invariant has_recorded_every_wait()
     invariant keeps_answers(old saved.progress, saved.progress)
     invariant every other, _ in saved.progress.answers { (old saved.progress.answers).has(other) }
+    invariant adds_countries(service.countries, old saved.progress, saved.progress)
     invariant saved.is_on_disk()
 
     rate_limit.wait_for_turn(Pace) catch _ { panic("nothing cancels the lookups") }
@@ -379,8 +412,16 @@ fn begin_wait(wait: Duration, edit saved: Checkpoint) {
 
 // ## Terms for the claims
 
-spec fn keeps_answers(earlier: Progress, later: Progress) -> Bool {
+pub spec fn keeps_answers(earlier: Progress, later: Progress) -> Bool {
   every address, answer in earlier.answers { later.answers.get(address) == answer }
+}
+
+// Each new answer has these countries, and each earlier one keeps its own.
+pub spec fn adds_countries(countries: Text?, earlier: Progress, later: Progress) -> Bool {
+  every address, _ in later.answers {
+    later.countries.get(address)
+      == if earlier.answers.has(address) { earlier.countries.get(address) } else { countries }
+  }
 }
 
 spec fn has_replied(address: Str, verdict: Verdict) -> Bool {

@@ -1,7 +1,9 @@
 // The countries that a search is limited to.
 import ./answers { Level }
+import ./batch
 import ./chain { Chain, Search }
 import ./checkpoint { Progress }
+import ./sheet { Sheet }
 
 pub type Problem = not_a_code(Text) | uk
 
@@ -18,6 +20,13 @@ Problem is Shown {
 pub fn parse(given: [Text]) -> Text? {
   claim succeeds == every code in given { is_code(code) }
   claim if succeeds { (result is none) == given.is_empty() }
+
+  // It lists the countries that were named, and no others.
+  claim if succeeds and result is some(value) {
+    every code: Text {
+      value.bytes.parts(',').has(code) == any named in given { named.lower_ascii() == code }
+    }
+  }
 
   for code in given {
     if code.size != 2 or not code.bytes.all(byte => byte.is_letter()) {
@@ -47,6 +56,8 @@ spec fn is_code(code: Str) -> Bool {
 // Returns an address that some row might reach, and that was answered for other countries. A run
 // could neither use that answer nor send the address again.
 pub fn first_clash(search: Search, countries: Text?, progress: Progress) -> Text? {
+  claim (result is none) == can_serve(progress, search, countries)
+
   for addresses in search.chains {
     if clash_in(addresses, search.at_least, countries, progress) is some(clash) { return clash }
   }
@@ -56,6 +67,8 @@ pub fn first_clash(search: Search, countries: Text?, progress: Progress) -> Text
 
 // An address with no answer yet may get no match, so only a place that's good enough ends this.
 fn clash_in(addresses: Chain, at_least: Level?, countries: Text?, progress: Progress) -> Text? {
+  claim (result is none) == can_serve_row(progress, addresses, at_least, countries)
+
   for address in addresses {
     if address.is_empty() { continue }
 
@@ -65,4 +78,59 @@ fn clash_in(addresses: Chain, at_least: Level?, countries: Text?, progress: Prog
   }
 
   none
+}
+
+// ## Terms for the claims
+
+pub spec fn can_serve(progress: Progress, search: Search, countries: Text?) -> Bool {
+  every addresses in search.chains {
+    can_serve_row(progress, addresses, search.at_least, countries)
+  }
+}
+
+// Any answer from other countries comes after a place that's good enough.
+spec fn can_serve_row(
+  progress: Progress,
+  addresses: Chain,
+  at_least: Level?,
+  countries: Text?,
+) -> Bool {
+  every i, address in addresses {
+    address == ""
+      or not progress.answers.has(address)
+      or progress.countries.get(address) == countries
+      or any j in 0..i {
+        addresses[j] != ""
+          and progress.answers.get(addresses[j]) is some(:found(place))
+          and place.is_as_exact_as(at_least)
+      }
+  }
+}
+
+// Each row that has coordinates has them from an answer that was recorded for these countries.
+pub spec fn is_located_only_in(countries: Text?, input: Sheet, progress: Progress) -> Bool {
+  every row in input.rows {
+    if row.query is :addresses(addresses)
+        and row.outcome(input.choices.at_least, progress.answers) is :located(found) {
+      addresses.get(found.fallback) is some(address)
+        and progress.countries.get(address) == countries
+    }
+  }
+}
+
+// If no answer clashed before the lookups, none that they add can take a row to one that does.
+pub proof fn rows_stay_inside(
+  countries: Text?,
+  input: Sheet,
+  search: Search,
+  earlier: Progress,
+  later: Progress,
+) {
+  require search.at_least == input.choices.at_least, can_serve(earlier, search, countries)
+  require every row in input.rows {
+    if row.query is :addresses(addresses) { search.chains.has(addresses) }
+  }
+
+  require batch.keeps_answers(earlier, later), batch.adds_countries(countries, earlier, later)
+  claim is_located_only_in(countries, input, later)
 }

@@ -126,6 +126,8 @@ fn open_checkpoint(options: Options) -> Checkpoint {
 }
 
 fn refuse_other_countries(search: Search, named: Text?, progress: Progress) {
+  claim succeeds == countries.can_serve(progress, search, named)
+
   address = countries.first_clash(search, named, progress) else return
   searched: LogLine = if progress.countries.get(address) is some(codes) {
     "only in {system.unquoted_line(codes)}"
@@ -162,6 +164,19 @@ fn run(options: Options) {
     path == options.output.path() and last read_sheet returned input and written == input
   }
 
+  // The service is asked about the named countries, and a row has coordinates only from an answer
+  // that was recorded for exactly those.
+  claim before batch.look_up_all(service, _, _, _) {
+    last countries.parse(given) returned codes
+      and given == options.countries
+      and service.countries == codes
+  }
+
+  claim before save_output(_, written, state) {
+    last countries.parse returned codes
+      and countries.is_located_only_in(codes, written, state.progress)
+  }
+
   claim batch.look_up_all.calls.size <= 1
   claim if succeeds or fails Failure.unfinished(_) { save_output returned _ }
 
@@ -173,6 +188,7 @@ fn run(options: Options) {
   var saved = open_checkpoint(options)
   search = input.search()
   refuse_other_countries(search, service.countries, saved.progress)
+  spec earlier = saved.progress
   batch.look_up_all(service, search, options.rate, edit saved) catch e {
     match e {
       batch.GaveUp(stop) => Log.line("giving up on the service: {system.unquoted_line(stop.why)}")
@@ -180,6 +196,7 @@ fn run(options: Options) {
     }
   }
 
+  proof countries.rows_stay_inside(codes, input, search, earlier, saved.progress)
   save_output(options.output.path(), input, saved)
 
   headings = input.new_headings()
