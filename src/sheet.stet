@@ -345,8 +345,9 @@ pub fn Sheet.render(self, known: Map<Text, Answer>) -> Text {
   var writer = csv.Writer.for_programs(@separator)
   table = @output_table(known)
   for done, cells in table {
-    // The rows so far have been written as CSV, with their cells unchanged.
     invariant not writer.escapes_formulas() and writer.separator_byte() == @separator
+
+    // The rows so far have been written as CSV, with their cells unchanged.
     invariant csv.is_written_table(writer.pending_text(), table[..done], @separator, false)
 
     spec before = writer.pending_text()
