@@ -12,6 +12,7 @@ ROW_COUNT = 500_000
 HOUSE_COUNT = 1_000
 
 lookups = []
+countries = []  # each lookup's values of countrycodes
 halfway = threading.Event()
 killed = threading.Event()
 
@@ -23,8 +24,11 @@ class Service(http.server.BaseHTTPRequestHandler):
     disable_nagle_algorithm = True
 
     def do_GET(self):
-        address = urllib.parse.parse_qs(urllib.parse.urlsplit(self.path).query)["q"][0]
+        url = urllib.parse.urlsplit(self.path)
+        query = urllib.parse.parse_qs(url.query, keep_blank_values=True)
+        address = query["q"][0]
         lookups.append(address)
+        countries.append(query.get("countrycodes", []))
         if len(lookups) == HOUSE_COUNT // 2:
             halfway.set()
             killed.wait()
@@ -80,6 +84,7 @@ def main():
     ]
 
     check_fallbacks(command, rows)
+    check_countries(command, rows, addresses)
 
 
 def check_fallbacks(command, rows):
@@ -101,6 +106,26 @@ def check_fallbacks(command, rows):
     with open("out.csv", newline="") as file:
         _, *written = csv.reader(file)
     assert written == [row + added(i % HOUSE_COUNT) for i, row in enumerate(rows)]
+
+
+def check_countries(command, rows, addresses):
+    """Every address has an answer from the whole world by now, so they need a new checkpoint."""
+    assert countries == [[]] * len(lookups)
+    sent_before = len(lookups)
+    os.remove("out.csv")
+
+    command = command + ["--country", "LI", "--country", "ch", "--country", "li"]
+    assert subprocess.run(command, timeout=120).returncode == 2
+    assert len(lookups) == sent_before and not os.path.exists("out.csv")
+
+    subprocess.run(command + ["--checkpoint", "alps.checkpoint"], check=True, timeout=120)
+    assert lookups[sent_before:] == addresses
+    assert countries[sent_before:] == [["ch,li"]] * HOUSE_COUNT
+
+    with open("out.csv", newline="") as file:
+        _, *written = csv.reader(file)
+    assert [row[:2] for row in written] == rows
+    assert all(row[4:] == [latitude(int(row[2])), "8.0000000", ""] for row in written)
 
 
 main()
