@@ -31,6 +31,7 @@ three names are free. The run says what it named them.
 | `--details` | Add the columns `precision`, `matched` and `fallback` | |
 | `--at-least LEVEL` | Take only a place that's this exact: `building`, `street`, `locality` or `region` | any place |
 | `--fallback COLUMNS` | Another address to try, such as `city+zip`. Repeat it for more, in that order | |
+| `--country CODE` | Search only this country, such as `us`. Repeat it for several | the whole world |
 | `--separator NAME` | `comma`, `semicolon` or `tab` | `comma` |
 | `--checkpoint FILE` | Where answers are kept. Delete it to look everything up afresh | `geocode.checkpoint` |
 
@@ -90,8 +91,31 @@ A row goes through its addresses in order, skipping any that has no words.
 
 These options can change between runs, and no answered address is sent again.
 
+## Countries
+
+The zip 75001 is both in Texas and in Paris. This says where to look:
+
+    tmp/main sites.csv located.csv --fallback zip --country us --country ca
+
+Each lookup, fallbacks and retries included, then has `countrycodes=ca,us`. The codes' case, order
+and repeats make no difference, and the address that's sent doesn't change. If the service finds
+nothing in those countries, that's an ordinary `no_match`.
+
+The run sends nothing, writes no output and exits with 2 if:
+
+- A code isn't two letters from A to Z, or is `uk`. The United Kingdom is `gb`.
+- `--country` is given, and GEOCODER_URL's query already has `countrycodes`.
+- A row might need an address that the checkpoint has an answer for from other countries.
+
+That last one happens when you add, change or drop `--country` for a sheet that has been run before.
+An answer serves only runs that name exactly the same countries, and an answered address is never
+sent again. So give each set of countries its own `--checkpoint`.
+
 ## Limits
 
+- Apart from `uk`, no code is checked against a list of countries. So `--country zz` is sent as it
+  is, and will probably make every row `no_match`.
+- The program trusts the service to obey `countrycodes`, and doesn't check where a place is.
 - A heading with a `+` in it can't be in a fallback.
 - Answers from before ranks and names were kept get details only through a new checkpoint. Until
   then their places are `unknown`, so `--at-least` refuses them.
@@ -175,6 +199,25 @@ Only tested, against a scripted service:
   takes to connect.
 - Reading the length of a wait from Retry-After, and the pauses and limits for retries.
 
+### Countries
+
+Proved:
+
+- A code is accepted exactly if it's two letters from A to Z and isn't `uk`. The list that each
+  lookup is given has the named codes in lower case, and no others.
+- Each answer is recorded with the countries that its lookup was given, and a later run reads those
+  back.
+- A row has coordinates only from an answer that was recorded for exactly the run's countries.
+- The checkpoint's countries get a run refused only if some row has an address that was answered
+  for other countries, and no earlier one with a place that's good enough.
+
+Only tested:
+
+- Putting that list in the URL as `countrycodes`, in order and without repeats, and that the rest of
+  the URL, with its address, stays the same.
+- That a row's reason, like its coordinates, never comes from a search of other countries.
+- The refusal of a GEOCODER_URL that has `countrycodes`.
+
 ### Rows
 
 Proved:
@@ -198,7 +241,8 @@ Only tested:
 - That valid CSV is accepted, that the options choose the columns, the fallbacks, the details and
   the separator, and the exit codes.
 - What the new columns are named when a usual name is taken.
-- The built program on 500,000 rows, killed halfway and resumed, and then with a fallback for each.
+- The built program on 500,000 rows, killed halfway and resumed, then with a fallback for each, and
+  then with `--country`.
 
 Coordinates are checked at run time to be on the globe. The whole sheet is held in memory: 500,000
 rows (33 MB) with 200,000 distinct addresses took about 450 MB, or 780 MB with details and three
