@@ -133,7 +133,9 @@ sent again. So give each set of countries its own `--checkpoint`.
 
 ## What's proved, and what's tested
 
-The proofs rely on Stet's libraries keeping their own claims, and most cover only calls that return.
+The proofs rely on Stet's libraries keeping their own claims, and most say nothing about a run that
+crashes. They start from what was read out of each of the service's replies. Reading its answer,
+rank, name and Retry-After correctly is only tested.
 
 ### Normalizing
 
@@ -142,80 +144,86 @@ Proved:
 - Case makes no difference, in any script, going by Unicode's case folding.
 - For an ASCII address, normalizing again changes nothing, and whitespace can be added or removed
   anywhere but inside a word or a number.
-- In other scripts, those two are proved of the steps that handle spacing, punctuation and
-  abbreviations, but not of the step that settles case and accents.
+- For other addresses, those two rules are proved only for the steps that handle spacing,
+  punctuation and abbreviations, and not for the step that settles case and accents.
 
 Only tested:
 
-- Those two rules from end to end outside ASCII, and the Turkish ı and İ. They're tried on generated
-  addresses and on every assigned Unicode character, or for spacing, every symbol and space.
+- Those two rules as a whole outside ASCII, and the case of the Turkish ı and İ. They're tried on
+  generated addresses and on every assigned Unicode character, or for spacing, every symbol and
+  space.
 - That different places stay different, and which words are shortened.
-- Single letters with full stops normalize as the word without them does, within their two limits.
+- That "P.O." and the like normalize as they do without their full stops, within the limits above.
 
 ### Not sending an address twice
 
 Proved:
 
-- Whatever its options, a run sends only the sheet's addresses, and none that the checkpoint has an
-  answer for or that the run has had answered or got a 400 or 422 for. Each lookup asks the HTTP
-  client for one request, with no retries or redirects.
-- An address is sent only once some row has reached it. Unless the run gives up or the disk fails,
-  every address that a row has reached by the end was answered before or has been tried.
+- Whatever its options, a run never sends an address that has an answer, from the checkpoint or from
+  that run. One that gets a 400 or 422 isn't sent again in that run.
+- Each lookup asks the HTTP client for one request, with no retries or redirects.
+- An address is sent only after some row has reached it. Unless the run gives up or the disk fails,
+  each address that a row reaches is tried, if it has no answer yet.
 - Each answer is recorded under the address that was sent, and is written and synced before it
   counts. No answer is recorded unless the service gave it in that run, and none is replaced.
-- A run never makes a 400 or 422 final before the service has given it coordinates or no match. If
-  it has, every such address is `rejected` by the end of the run, unless the disk fails.
-- A later run reads back exactly the recorded answers and the last wait, even after a torn last
-  line. Whatever else has been added to the file, a run that opens it has every recorded answer.
+- A 400 or 422 makes an address `rejected` only after the service has given coordinates or no match
+  for another in the same run. In such a run it always does, unless the disk fails.
+- A later run reads back exactly the recorded answers and the last wait, even if a crash left half a
+  line at the end of the checkpoint.
 - Opening a damaged checkpoint drops at most its last whole line, and any part of one after that.
 
-Those take it that the disk keeps what was synced, and that nothing else changes the file.
+Those assume that the disk keeps what was synced, and that nothing else changes the checkpoint. If
+you add lines to it, as by joining two checkpoints, it's only proved that each answered address
+still has some answer. A later line replaces an earlier one's answer and countries.
 
 Only tested:
 
-- Putting the address in the URL, and reading an answer out of the service's reply, with its rank
-  and name.
-- That a 414 is a rejection at once, the advice about the key, and the order of the lookups, in
-  which addresses that have failed go last.
+- Putting the address in the URL, and using the file that `--checkpoint` names.
+- When a run gives up, that a 414 is a rejection at once, and the advice about the key.
+- The order of the lookups, in which addresses that have failed go last.
 - Resuming after a kill, a power cut or a failing disk, and two runs at once.
-- Each answer is on the disk before the next lookup.
+- That each answer is on the disk before the next lookup.
 
 ### Waiting
 
 Proved:
 
-- After each reply that asks for a wait, the rate limiter is paused for at least that long. Each
-  lookup takes a turn of its own from the limiter, after every such pause.
-- The wait is recorded before that reply's answer, with an end that's at least that long after the
-  reply came. If it can't be recorded, the run sleeps for that long before it exits.
+- After a reply with Retry-After, the rate limiter is paused for at least that long. Every lookup
+  then has to wait for its own turn from the limiter.
+- The whole wait is recorded in the checkpoint, before that reply's answer. If it can't be recorded,
+  the run sleeps through it before it exits.
 - Before a run's first lookup, the limiter is paused for what's left of the last recorded wait, by
   the machine's date.
 
-Those cover a wait that was read. The limits above say when one can be lost.
+Those cover only a Retry-After that was read. One that isn't a number of seconds or a standard HTTP
+date is ignored, and the limits above say when else a wait can be lost.
 
 Only tested, against a scripted service:
 
 - That the limiter gives no turn during a pause, and that requests keep to `--rate`, however long it
   takes to connect.
-- Reading the length of a wait from Retry-After, and the pauses and limits for retries.
+- The pause after a 429 that has no Retry-After, and the pauses and limits for retries.
 
 ### Countries
 
 Proved:
 
-- A code is accepted exactly if it's two letters from A to Z and isn't `uk`. The list that each
-  lookup is given has the named codes in lower case, and no others.
-- Each answer is recorded with the countries that its lookup was given, and a later run reads those
-  back.
+- Any code of two letters from A to Z is accepted, except `uk`, and no other is.
+- Each lookup is given a list of the named codes in lower case, and no others. Its answer is
+  recorded with that list, and a later run reads it back.
 - A row has coordinates only from an answer that was recorded for exactly the run's countries.
-- The checkpoint's countries get a run refused only if some row has an address that was answered
-  for other countries, and no earlier one with a place that's good enough.
+- An answer from other countries stops a run only if some row has that address, and none of the
+  row's earlier addresses has a place that's good enough.
+
+Those cover only `--country`. A `countrycodes` in GEOCODER_URL isn't recorded, so if you change it,
+the old answers are used with no warning.
 
 Only tested:
 
-- Putting that list in the URL as `countrycodes`, in order and without repeats, and that the rest of
-  the URL, with its address, stays the same.
-- That a row's reason, like its coordinates, never comes from a search of other countries.
+- That the list reaches the service as `countrycodes`, and that the rest of the URL, with its
+  address, stays the same.
+- That the codes' order and repeats make no difference.
+- That a reason, such as `no_match`, never comes from a search of other countries.
 - The refusal of a GEOCODER_URL that has `countrycodes`.
 
 ### Rows
@@ -226,15 +234,14 @@ Proved:
   own cells in the named columns, normalized.
 - The saved output, read as CSV, is the header and then every row, once and in order, with its cells
   unchanged.
-- The header keeps the input's headings and gains three, or six with details. None of those has the
-  name of one of the input's, as `--column` matches names, and they're the usual ones unless one of
-  them is taken.
+- The header keeps the input's headings and gains three, or six with details. They have the usual
+  names unless one is taken, and never the name of an input column, even in another case.
 - Each row has the checkpoint's coordinates for one of its own addresses, or else the reason that it
   has none, by the rules above. So the output shows no answer that isn't on the disk.
 - A row has a fallback's coordinates only if each of its earlier addresses is empty or has a
   recorded answer that isn't good enough.
-- No row has coordinates whose recorded rank is less exact than `--at-least` asks for, or unknown.
-- A row's details are those of its own place, with the `'` before a name that needs one.
+- With `--at-least`, no row has coordinates whose recorded rank is unknown or not exact enough.
+- A row's details are those of its own place, with a `'` before the name as described above.
 
 Only tested:
 
