@@ -586,6 +586,45 @@ test "whatever fails in a run with fallbacks, the next one finishes and resends 
   })
 }
 
+// ## Cells that aren't addresses
+
+// Whatever this service is sent, it finds a place.
+fn with_eager_service(scene: fn()) {
+  with_tool(() => {
+    Peers.upcoming = List.filled(10, FakeResponse { body: `[{"lat": "1.5", "lon": "-2"}]` })
+    scene()
+  })
+}
+
+const eager_place = "1.5000000,-2.0000000,"
+
+test "a placeholder is an empty address, and other words aren't" {
+  with_eager_service(() => {
+    empty: List<Text> = ["#N/A", " null ", "n / a", "#REF!", "#div/0!"]
+    places: List<Text> = ["NA", "None", "1 Null Rd"]
+    write_addresses(empty + places)
+    expect run_command("in out").exit_code == 0
+    expect addresses_sent() == ["na", "none", "1 null rd"]
+    expect csv.rows(read_file("out") else "", ',')[1..].map(cells => cells.join(","))
+      == empty.map(cell => "{cell},,,empty_address") + places.map(cell => "{cell},{eager_place}")
+  })
+}
+
+test "a placeholder is left out of an address of several columns, and of a fallback" {
+  with_eager_service(() => {
+    write_town_rows([
+      "12 Main St,NULL,75001",
+      "12 Main St,,75001",
+      "#N/A,#N/A,10001",
+      "NULL,N/A,#VALUE!",
+    ])
+    expect run_town("--fallback zip") == TownRun {
+      sent: ["12 main st", "10001"],
+      gained: [0, 0, 1].map(n => "{eager_place},unknown,,{n}") + [",,empty_address,,,"],
+    }
+  })
+}
+
 // ## Countries
 
 const zip_rows: List<Text> = ["12 Main Street,75001", "75001,", "12 MAIN ST.,"]
