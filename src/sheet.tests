@@ -170,3 +170,62 @@ test "any cells come out as they went in, in order" (rows: List<(Text, Text)>) {
   output = csv.rows(parse(input, ',', ["address"]).render(known_places()), ',')
   expect output[1..].map(cells => (copy cells[0], copy cells[1])) == rows
 }
+
+// ## Placeholders
+
+// Each has a space wherever spacing makes no difference.
+table Filler   | typed: Str    | is_placeholder: Bool {
+  null         | "NULL"        | true
+  n_a          | "N / A"       | true
+  hash_n_a     | "# N / A"     | true
+  ref          | "# REF !"     | true
+  value        | "# VALUE !"   | true
+  name_error   | "# NAME ?"    | true
+  div          | "# DIV / 0 !" | true
+  num          | "# NUM !"     | true
+  hash_null    | "# NULL !"    | true
+  na           | "NA"          | false
+  nothing      | "None"        | false
+  no_slash     | "N - A"       | false
+  no_ending    | "# REF"       | false
+  wrong_ending | "# NAME !"    | false
+  dotted       | "N. U. L. L." | false
+  two_words    | "NU\tLL"      | false
+  part         | "1 , NULL"    | false
+  twice        | "N / A , N/A" | false
+}
+
+table Spacing | text: Str {
+  tight       | ""
+  space       | " "
+  several     | " \t\r\n"
+  no_break    | "\u{a0}"
+  wide        | "\u{3000}"
+}
+
+// Each bit of `lower_case` is for one character.
+data Cell { filler: Filler, spacing: Spacing, lower_case: u16 }
+
+fn Cell.text(self) -> Text {
+  chars = " {@filler.typed} ".char_list()
+  recased = List.filled_by(chars.size, i => {
+    "{if ((@lower_case >> i) & 1) == 1 { chars[i].lower_ascii() } else { chars[i] }}"
+  })
+
+  recased.join("").replace(" ", @spacing.text)
+}
+
+// The main address is in the first two columns, and the fallback is in the third.
+fn sheet_of(cells: [Text]) -> Sheet {
+  row = cells.map(cell => "\"{cell}\"").join(",")
+  parse("a,b,c\n{row}\n", ',', ["a", "b"], Choices { fallbacks: [["c"]] })
+}
+
+test "a cell is left out exactly when it's a placeholder, in any column, case or spacing" (
+  cells: [Cell; 3],
+) {
+  typed = cells.map(cell => cell.text())
+  kept = cells.map(cell => if cell.filler.is_placeholder { "" } else { cell.text() })
+  query = Query.addresses([address.normalize("{kept[0]}, {kept[1]}"), address.normalize(kept[2])])
+  expect sheet_of(typed).rows == [Row { cells: typed, query }]
+}
