@@ -28,6 +28,7 @@
 11. No row has coordinates less exact than `--at-least` asks for.
 12. With `--country`, a row has coordinates only from a search that was limited to those countries.
 13. `--country` never changes the address that's sent.
+14. No row gets coordinates from a placeholder cell, even by an old checkpoint.
 
 ## Other rules that a user would notice
 
@@ -51,6 +52,8 @@ Addresses
 - Only one full stop and spacing may come between letters that are joined, so they're never joined
   across columns. Anything after the last stop is ordinary punctuation, so "P.J.'s" is "PJ's".
 - A compass point beside a street type isn't shortened, so "North St" and "N St" are two lookups.
+- A placeholder is matched by its words and punctuation, with spacing as above. So "# DIV / 0 !" is
+  one, and "NU LL", "N.U.L.L.", "N A" and "#REF" are looked up.
 
 The sheet
 - Column names match whatever their case, and any spaces at their ends. An address's or a fallback's

@@ -47,12 +47,17 @@ Two or more single letters in a row, each followed by a full stop, are read as o
   apart from "PO Box".
 - Spacing between the letters makes no difference, so "N. E. St" is read as "NE St".
 
+In an address's or a fallback's columns, a cell counts as empty if the whole of it is a placeholder:
+`NULL`, `N/A`, `#N/A`, `#REF!`, `#VALUE!`, `#NAME?`, `#DIV/0!`, `#NUM!` or `#NULL!`. Case and
+spacing make no difference, and the output keeps the cell as it was typed. Others, such as "NA" and
+"None", are looked up, since they can be places.
+
 | Reason | Why the row has no coordinates |
 |-|-|
 | `no_match` | The service doesn't know the address |
 | `rejected` | The service wouldn't take it as a query |
 | `too_coarse` | None of the row's places is as exact as `--at-least` asks |
-| `empty_address` | None of the row's addresses has any words |
+| `empty_address` | None of the row's addresses has any words, apart from placeholders |
 | `extra_cells` | The row has more cells than the header, so its address may have been split |
 | `pending` | The service failed or took no address, or the run gave up first. The next run tries again |
 
@@ -231,7 +236,7 @@ Only tested:
 Proved:
 
 - The rows are the input file's CSV records, with none left out. Each of a row's addresses is its
-  own cells in the named columns, normalized.
+  own cells in the named columns, without those that were recognized as placeholders, normalized.
 - The saved output, read as CSV, is the header and then every row, once and in order, with its cells
   unchanged.
 - The header keeps the input's headings and gains three, or six with details. They have the usual
@@ -247,6 +252,7 @@ Only tested:
 
 - That valid CSV is accepted, that the options choose the columns, the fallbacks, the details and
   the separator, and the exit codes.
+- Which cells are recognized as placeholders.
 - What the new columns are named when a usual name is taken.
 - The built program on 500,000 rows, killed halfway and resumed, then with a fallback for each, and
   then with `--country`.

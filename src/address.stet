@@ -304,6 +304,20 @@ spec fn is_lower_word(word: [u8]) -> Bool {
   word.size > 0 and every byte in word { byte is 'a'..='z' }
 }
 
+// ## What isn't an address
+
+// "NA" and "None" aren't among these, since they can be places.
+const placeholders: List<List<Token>> = [
+  "null", "n/a", "#n/a", "#ref!", "#value!", "#name?", "#div/0!", "#num!", "#null!",
+].map(name => tokens_of(name))
+
+// Whether the whole cell is what an export writes for a missing value, in any case or spacing.
+pub fn is_placeholder(cell: Str) -> Bool {
+  // Each has two to five letters, and counting those rules out most cells quickly.
+  2 <= cell.bytes.count(byte => byte.is_letter()) <= 5
+    and placeholders.has(tokens_of(fold_case(cell)))
+}
+
 // ## The spec's rules
 
 // Normalizing an ASCII address again changes nothing.

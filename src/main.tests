@@ -887,6 +887,7 @@ test "of two runs at once with different countries, one is refused" {
 // place with no rank, and 4 for a building. There are too few for a run to give up.
 table Word | status: Int | exactness: Int? {
   blank    | 0           | none
+  null     | 0           | none
   house    | 200         | 4
   mews     | 200         | 3
   town     | 200         | 2
@@ -936,7 +937,7 @@ fn Asked.walk(self, row: [Word; 3], answered: [Word]) -> (Text, Word?) {
   var too_coarse: Text? = none, reason: Text? = none
   for fallback, column in @columns() {
     word = row[column]
-    if word is :blank { continue }
+    if word is :blank | :null { continue }
     if not answered.has(word) { return (",,pending,,,", word) }
 
     if word.exactness is some(n) {

@@ -156,19 +156,23 @@ fn query_of(cells: [Text], width: Size, columns: [List<Size>]) -> Query {
   :addresses(columns.map(parts => address.normalize(address_in(cells, parts))))
 }
 
-// A short row may lack some of the columns.
+// A short row may lack some of the columns, and a placeholder counts as a missing cell.
 fn address_in(cells: [Text], columns: [Size]) -> Text {
   claim result == named_cells(cells, columns).join(", ")
 
-  columns.filter(column => column < cells.size).map(column => copy cells[column]).join(", ")
+  columns.filter(column => has_value(cells, column)).map(column => copy cells[column]).join(", ")
+}
+
+fn has_value(cells: [Text], column: Size) -> Bool {
+  cells.get(column) is some(cell) and not address.is_placeholder(cell)
 }
 
 spec fn named_cells(cells: [Text], columns: [Size]) -> List<Text> {
-  claim result == columns.filter(column => column < cells.size).map(column => cells[column])
+  claim result == columns.filter(column => has_value(cells, column)).map(column => cells[column])
 
   column = columns.last() else return []
   named_cells(cells, columns[..columns.size - 1])
-    + if cells.get(column) is some(cell) { [cell] } else { [] }
+    + if cells.get(column) is some(cell) and not address.is_placeholder(cell) { [cell] } else { [] }
 }
 
 // It has each distinct chain once, in the order that they first appear.
