@@ -754,9 +754,19 @@ test "--country is refused if the URL has countrycodes" {
   })
 }
 
-test "without --country, the URL's countrycodes is sent as it is" {
-  with_atlas("?countrycodes=us", [], () => {
-    expect run_zips() == ZipRun { sent: both_sent_with("us"), gained: in_the_us }
+test "so is a run without --country, and its message doesn't show the key" {
+  with_atlas("?key=s3cret&countrycodes=fr", [], () => {
+    names = io.list_names(".")
+    run = run_command("in out")
+    expect run.exit_code == 2 and addresses_sent().is_empty() and io.list_names(".") == names
+    expect run.stderr.contains("--country") and not run.stderr.contains("s3cret")
+  })
+}
+
+test "the run works once the country has moved from the URL to --country" {
+  with_atlas("?key=s3cret", [], () => {
+    expect run_zips("--country fr")
+      == ZipRun { sent: both_sent_with("fr"), gained: [",,no_match", paris, ",,no_match"] }
   })
 }
 
