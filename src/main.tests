@@ -770,6 +770,29 @@ test "the run works once the country has moved from the URL to --country" {
   })
 }
 
+table Param | text: Str {
+  key       | "key=abc"
+  france    | "countrycodes=fr"
+  encoded   | "country%63odes=fr"
+  no_value  | "countrycodes"
+  lookalike | "x=countrycodes"
+  nothing   | ""
+}
+
+test "whatever the URL has, an answer is recorded with the countries that the service was sent" (
+  params: [Param; 2],
+  scope: Scope,
+) {
+  with_atlas("?{params.map(param => param.text).join("&")}", [], () => {
+    run = run_command("in out{scope.options}")
+    expect (run.exit_code, Peers.lookups.size) is (0, 2) | (2, 0)
+
+    saved = checkpoint.open("geocode.checkpoint")
+    recorded = saved.progress.countries
+    for lookup in Peers.lookups { expect lookup.countries == recorded.get(lookup.address) }
+  })
+}
+
 test "--help lists --country" {
   with_tool(() => {
     expect run_command("--help").stdout.contains("--country CODE")
