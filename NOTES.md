@@ -1,19 +1,11 @@
 # Notes
 
-## Open questions about the spec
-
-- Should an address be sent again when the countries change? `--country` needs an answer from a
-  search of those countries (rule 12), but an answered address is never sent again (rule 3), and the
-  ticket doesn't lift that. So a run that might need an answer from other countries is refused, and
-  says to use another `--checkpoint`. If a search of other countries should count as a new lookup,
-  rule 3 has to change.
-
 ## Rules that must always hold
 
 1. Normalizing an address that's already normalized changes nothing.
 2. Addresses that differ only in case or spacing normalize the same.
 3. An address whose answer was recorded is never sent again, in this run or a later one, however the
-   options change between runs.
+   options change between runs, the countries included.
 4. Lookups stay within the rate, and after the service asks for a wait, nothing is sent until the
    wait ends, even by a resumed run.
 5. Every input row is in the output exactly once, in its original order, with the coordinates of
@@ -80,7 +72,7 @@ Details and fallbacks
 Countries
 - An answer of any kind serves only a run that names the same countries, and not one that names
   more, fewer or none. One from a run without `--country`, or from an earlier version, serves only
-  runs without it, whatever GEOCODER_URL's query had.
+  runs without it.
 - A run is refused before any lookup if some row might reach an address that was answered for other
   countries. A row might reach each of its addresses, up to the first whose recorded place is good
   enough.

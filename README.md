@@ -109,12 +109,15 @@ nothing in those countries, that's an ordinary `no_match`.
 The run sends nothing, writes no output and exits with 2 if:
 
 - A code isn't two letters from A to Z, or is `uk`. The United Kingdom is `gb`.
-- `--country` is given, and GEOCODER_URL's query already has `countrycodes`.
+- GEOCODER_URL's query has `countrycodes`, with or without `--country`. Use `--country` instead.
 - A row might need an address that the checkpoint has an answer for from other countries.
 
 That last one happens when you add, change or drop `--country` for a sheet that has been run before.
 An answer serves only runs that name exactly the same countries, and an answered address is never
 sent again. So give each set of countries its own `--checkpoint`.
+
+Earlier versions allowed `countrycodes` in GEOCODER_URL. A checkpoint that was made with such a URL
+doesn't know its countries, so you need a new one.
 
 ## Limits
 
@@ -131,8 +134,8 @@ sent again. So give each set of countries its own `--checkpoint`.
   request can then follow in a second or two.
 - Waits and the rate belong to one checkpoint. A run with another checkpoint sends during a wait, as
   does one after the checkpoint is deleted or the machine's date is set forward.
-- A changed GEOCODER_URL isn't refused, so another service needs a new checkpoint. With the old one,
-  the old service's answers are used.
+- Apart from `countrycodes`, a changed GEOCODER_URL isn't refused, so another service needs a new
+  checkpoint. With the old one, the old service's answers are used.
 - A decimal point separates words, so "Km 1.5" shares a lookup with "Km 1 5". Spacing makes no
   difference, so it can't be told from the full stop in "Calle Mayor 5. 28013 Madrid".
 
@@ -219,9 +222,6 @@ Proved:
 - A row has coordinates only from an answer that was recorded for exactly the run's countries.
 - An answer from other countries stops a run only if some row has that address, and none of the
   row's earlier addresses has a place that's good enough.
-
-Those cover only `--country`. A `countrycodes` in GEOCODER_URL isn't recorded, so if you change it,
-the old answers are used with no warning.
 
 Only tested:
 

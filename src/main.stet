@@ -59,9 +59,9 @@ type Failure = unfinished(LogLine) | cannot_start(LogLine) | cannot_save(LogLine
 fn configured_geocoder(codes: Text?) -> Geocoder {
   url = settings.url("GEOCODER_URL") else fail error.bad_request("GEOCODER_URL isn't set")
 
-  // Given both, the service might obey the wrong one.
-  if codes is not none and find_param(query_of(url), "countrycodes") is not none {
-    fail error.bad_request("GEOCODER_URL has countrycodes, so leave out either that or --country")
+  // The checkpoint wouldn't know which countries its answers came from.
+  if find_param(query_of(url), "countrycodes") is not none {
+    fail error.bad_request("GEOCODER_URL has countrycodes, so take that out and use --country")
   }
 
   if not settings.has("GEOCODER_TOKEN") { return geocoder.at(url, countries: codes) }

@@ -749,7 +749,7 @@ test "--country is refused if the URL has countrycodes" {
   with_atlas(query, [], () => {
     names = io.list_names(".")
     expect run_command("in out --country us")
-      == refusal("GEOCODER_URL has countrycodes, so leave out either that or --country")
+      == refusal("GEOCODER_URL has countrycodes, so take that out and use --country")
     expect addresses_sent().is_empty() and io.list_names(".") == names
   })
 }
