@@ -625,6 +625,44 @@ test "a placeholder is left out of an address of several columns, and of a fallb
   })
 }
 
+test "an address that's taken for coordinates is skipped, and other numbers are looked up" {
+  with_eager_service(() => {
+    write_zip_rows([
+      `"40.7,-74.0",`,
+      "(33 . 86; -151 . 2),",
+      `"40.7,74.0",10001`,
+      ",01.310-100",
+      "Km 1.5 Ruta 2.3,",
+    ])
+    run = run_command("in out --fallback zip")
+    expect addresses_sent() == ["10001", "01 310-100", "km 1 5 ruta 2 3"] and run.exit_code == 0
+    expect (read_file("out") else "").lines()[1..] == [
+      `"40.7,-74.0",,,,not_an_address,,,`,
+      "(33 . 86; -151 . 2),,,,not_an_address,,,",
+      "\"40.7,74.0\",10001,{eager_place},unknown,,1",
+      ",01.310-100,{eager_place},unknown,,1",
+      "Km 1.5 Ruta 2.3,,{eager_place},unknown,,0",
+    ]
+  })
+}
+
+const checkpoint_with_non_addresses: Text = [
+  "geocode checkpoint 1",
+  `1a392548 {"event":"answered","address":"n a","answer":{"found":{"latitude":1.5000000,"longitude":-2.0000000}}}`,
+  `2f2baf03 {"event":"answered","address":"40 7 74 0","answer":{"found":{"latitude":1.5000000,"longitude":-2.0000000}}}`,
+  `4ebd6298 {"event":"answered","address":"1 main st","answer":{"found":{"latitude":1.5000000,"longitude":-2.0000000}}}`,
+  "",
+].join("\n")
+
+test "an old checkpoint gives no place to a placeholder or to coordinates" {
+  with_eager_service(() => {
+    write_file("geocode.checkpoint", checkpoint_with_non_addresses)
+    write_addresses(["#N/A", `"40.7,-74.0"`, "1 Main St"])
+    expect run_command("in out").exit_code == 0 and addresses_sent().is_empty()
+    expect reasons() == ["empty_address", "not_an_address", ""]
+  })
+}
+
 // ## Countries
 
 const zip_rows: List<Text> = ["12 Main Street,75001", "75001,", "12 MAIN ST.,"]
