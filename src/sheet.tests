@@ -229,3 +229,68 @@ test "a cell is left out exactly when it's a placeholder, in any column, case or
   query = Query.addresses([address.normalize("{kept[0]}, {kept[1]}"), address.normalize(kept[2])])
   expect sheet_of(typed).rows == [Row { cells: typed, query }]
 }
+
+// ## Coordinates
+
+// The row's reason, if each address that's looked up has no match.
+fn Sheet.reason(self) -> Text {
+  known = Map<Text, Answer>.of(@search().chains.flat_map(chain => copy chain), a => (a, :no_match))
+  csv.rows(@render(known), ',')[1][5]
+}
+
+// `shape` has 9 for a digit, a for a letter and a comma for any symbol but a full stop.
+table Piece | typed: Str | shape: Str {
+  decimal   | "4.7"      | "9.9"
+  spaced    | "4 . 7"    | "9.9"
+  arabic    | "٤ .٧"     | "9.9"
+  fraction  | ".5"       | ".9"
+  digit     | "0"        | "9"
+  stop      | "."        | "."
+  gap       | " "        | ""
+  unseen    | "\u{200e}" | ""
+  minus     | "-"        | ","
+  degrees   | "°"        | ","
+  ampersand | "&"        | ","
+  latin     | "N"        | "a"
+  han       | "東"       | "a"
+}
+
+// Returns the address's cell, and whether it's taken for coordinates.
+fn cell_of(pieces: [Piece], spacing: Spacing) -> (Text, Bool) {
+  shape = pieces.map(piece => piece.shape).join("")
+  stops = List.filled_by(shape.size, i => shape[i..].starts_with("9.9")).count(is_stop => is_stop)
+  typed = pieces.map(piece => piece.typed).join("").replace(" ", spacing.text)
+  (typed, stops >= 2 and not shape.contains("a"))
+}
+
+test "an address is skipped exactly when it's taken for coordinates, whichever of a row's it is" (
+  main: [Piece; 4],
+  fallback: [Piece; 3],
+  spacing: Spacing,
+) {
+  cells = [cell_of(main, spacing), cell_of(fallback, spacing)]
+  sheet = sheet_of([cells[0].0, each("", "#N/A"), cells[1].0])
+
+  normals =
+    cells.map(((typed, is_skipped)) => if is_skipped { "" } else { address.normalize(typed) })
+  if normals.any(normal => not normal.is_empty()) {
+    expect sheet.search().chains == [normals] and sheet.reason() == "no_match"
+  } else {
+    expect sheet.search().reached(Map()).is_empty()
+    expect sheet.reason()
+      == if cells.any(cell => cell.1) { "not_an_address" } else { "empty_address" }
+  }
+}
+
+test "no pair of decimal degrees is looked up, in one column or two" (
+  latitude: answers.Latitude,
+  longitude: answers.Longitude,
+) {
+  between = each(",", ", ", " ", ";", "/", "° & ")
+  for cells in [
+    ["{latitude}", "{longitude}", ""],
+    ["", "NULL", "({latitude}{between}{longitude})"],
+  ] {
+    expect sheet_of(cells).reason() == "not_an_address"
+  }
+}
