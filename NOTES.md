@@ -15,12 +15,13 @@
    that has them typed as a single word ("PO Box").
 8. A run in which the service gives no coordinates and no "no match" never makes a 400 or 422 final.
 9. No new column has the name of one of the input's, and the input's own headings never change.
-10. A row has a fallback's coordinates only if each of its earlier addresses is empty or has a
-    recorded answer that isn't good enough.
+10. A row has a fallback's coordinates only if each of its earlier addresses is empty, is taken for
+    coordinates, or has a recorded answer that isn't good enough.
 11. No row has coordinates less exact than `--at-least` asks for.
 12. With `--country`, a row has coordinates only from a search that was limited to those countries.
 13. `--country` never changes the address that's sent.
-14. No row gets coordinates from a placeholder cell, even by an old checkpoint.
+14. No row gets coordinates from a placeholder cell, or from an address that's taken for
+    coordinates, even by an old checkpoint.
 
 ## Other rules that a user would notice
 
@@ -46,6 +47,9 @@ Addresses
 - A compass point beside a street type isn't shortened, so "North St" and "N St" are two lookups.
 - A placeholder is matched by its words and punctuation, with spacing as above. So "# DIV / 0 !" is
   one, and "NU LL", "N.U.L.L.", "N A" and "#REF" are looked up.
+- An address is taken for coordinates as a whole, so "40.7" and "-74.0" in two of its columns count.
+  Its digits and letters can be in any script, "&" isn't a letter, and only "." is a full stop. So
+  "1.2.3" is taken for coordinates too.
 
 The sheet
 - Column names match whatever their case, and any spaces at their ends. An address's or a fallback's
@@ -61,7 +65,7 @@ Details and fallbacks
 - A rank is a whole number by its value, quoted or not, so 26.0 is 26 and 26.5 is `unknown`.
 - A bad rank or name never costs the coordinates. A reply's bytes that aren't UTF-8 are read as
   U+FFFD, but one that's otherwise invalid JSON, or repeats a field, is still unreadable.
-- A fallback keeps its number even if an earlier address of the row has no words.
+- A fallback keeps its number even if an earlier address of the row is skipped.
 - An address is sent only once some row has reached it, and one run carries each row as far as it
   can. A row with extra cells has none of its addresses looked up.
 - A run's first line counts the addresses that rows have reached so far, so fallbacks can add to the

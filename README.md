@@ -52,12 +52,18 @@ In an address's or a fallback's columns, a cell counts as empty if the whole of 
 spacing make no difference, and the output keeps the cell as it was typed. Others, such as "NA" and
 "None", are looked up, since they can be places.
 
+An address is taken for coordinates if, leaving out placeholders, it has no letter, and has two or
+more full stops that each stand between digits, as "40.7,-74.0" does. Spacing makes no difference.
+It's never sent, and is skipped as an empty address is. Coordinates that are written any other way,
+such as "40.7 N 74.0 W" or "40,7; -74,0", are looked up.
+
 | Reason | Why the row has no coordinates |
 |-|-|
 | `no_match` | The service doesn't know the address |
 | `rejected` | The service wouldn't take it as a query |
 | `too_coarse` | None of the row's places is as exact as `--at-least` asks |
 | `empty_address` | None of the row's addresses has any words, apart from placeholders |
+| `not_an_address` | At least one of them is taken for coordinates, and the rest are empty |
 | `extra_cells` | The row has more cells than the header, so its address may have been split |
 | `pending` | The service failed or took no address, or the run gave up first. The next run tries again |
 
@@ -85,14 +91,14 @@ This tries each row's street and city, then its city and zip, and then its zip:
 
     tmp/main sites.csv located.csv --column street --column city --fallback city+zip --fallback zip
 
-A row goes through its addresses in order, skipping any that has no words.
+A row goes through its addresses in order, skipping any that's empty or taken for coordinates.
 
 - It takes the first place that's good enough, and goes on at no match, a rejection or a place that
   isn't.
 - At an address that's still unanswered when the run ends, it's `pending`, even if a later one has
   an answer.
 - If it runs out after meeting a place, it's `too_coarse`, with the details of the first that it
-  met. Otherwise it has the reason of its first address that has words.
+  met. Otherwise it has the reason of its first address that wasn't skipped.
 
 These options can change between runs, and no answered address is sent again.
 
@@ -237,13 +243,14 @@ Proved:
 
 - The rows are the input file's CSV records, with none left out. Each of a row's addresses is its
   own cells in the named columns, without those that were recognized as placeholders, normalized.
+  If that was recognized as coordinates, it's skipped, whatever the checkpoint has.
 - The saved output, read as CSV, is the header and then every row, once and in order, with its cells
   unchanged.
 - The header keeps the input's headings and gains three, or six with details. They have the usual
   names unless one is taken, and never the name of an input column, even in another case.
 - Each row has the checkpoint's coordinates for one of its own addresses, or else the reason that it
   has none, by the rules above. So the output shows no answer that isn't on the disk.
-- A row has a fallback's coordinates only if each of its earlier addresses is empty or has a
+- A row has a fallback's coordinates only if each of its earlier addresses is skipped or has a
   recorded answer that isn't good enough.
 - With `--at-least`, no row has coordinates whose recorded rank is unknown or not exact enough.
 - A row's details are those of its own place, with a `'` before the name as described above.
@@ -252,7 +259,7 @@ Only tested:
 
 - That valid CSV is accepted, that the options choose the columns, the fallbacks, the details and
   the separator, and the exit codes.
-- Which cells are recognized as placeholders.
+- Which cells are recognized as placeholders, and which addresses as coordinates.
 - What the new columns are named when a usual name is taken.
 - The built program on 500,000 rows, killed halfway and resumed, then with a fallback for each, and
   then with `--country`.

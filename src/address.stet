@@ -318,6 +318,22 @@ pub fn is_placeholder(cell: Str) -> Bool {
     and placeholders.has(tokens_of(fold_case(cell)))
 }
 
+// Whether it has no letter, and two or more full stops that each stand between digits. Normalizing
+// coordinates would drop their signs and points, so different places would share a lookup.
+pub fn is_coordinates(address: Str) -> Bool {
+  if address.count(".") < 2 { return false }
+
+  chars = fold_case(address).char_list().filter(c => not c.is_space())
+  var points = 0
+  for i in 1..chars.size - 1 {
+    if chars[i] == '.' and unicode.is_digit(chars[i - 1]) and unicode.is_digit(chars[i + 1]) {
+      points += 1
+    }
+  }
+
+  points >= 2 and not chars.any(c => unicode.is_letter(c))
+}
+
 // ## The spec's rules
 
 // Normalizing an ASCII address again changes nothing.

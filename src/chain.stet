@@ -1,12 +1,12 @@
 // How a row goes through its addresses, and what it ends up with.
 import ./answers { Answer, Level, Place }
 
-// A row's normalized addresses: the main one, and then each fallback. One that has no words is
-// empty, so that the others keep their numbers.
+// A row's normalized addresses: the main one, and then each fallback. One that has no words, or
+// is taken for coordinates, is empty, so that the others keep their numbers.
 pub type Chain = List<Text>
 
 // Why a row has no place at all. The output has these names.
-pub type Reason = no_match | rejected | empty_address | extra_cells | pending
+pub type Reason = no_match | rejected | empty_address | not_an_address | extra_cells | pending
 
 // `fallback` says which of the row's addresses the place is for. The main one is 0.
 pub data Match { place: read Place, fallback: Size }
@@ -184,6 +184,6 @@ pub spec fn is_outcome_of(
     :unlocated(:no_match) => meets_no_place and is_first_answer(:no_match, chain, known)
     :unlocated(:rejected) => meets_no_place and is_first_answer(:rejected, chain, known)
     :unlocated(:empty_address) => every address in chain { address == "" }
-    :unlocated(:extra_cells) => false
+    :unlocated(:not_an_address | :extra_cells) => false
   }
 }

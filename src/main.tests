@@ -959,6 +959,7 @@ test "of two runs at once with different countries, one is refused" {
 table Word | status: Int | exactness: Int? {
   blank    | 0           | none
   null     | 0           | none
+  point    | 0           | none
   house    | 200         | 4
   mews     | 200         | 3
   town     | 200         | 2
@@ -973,7 +974,11 @@ table Word | status: Int | exactness: Int? {
 const precisions: List<Text> = ["unknown", "region", "locality", "street", "building"]
 
 fn Word.cell(self) -> Text {
-  if self is :blank { "" } else { @name.upper_ascii() }
+  match self {
+    :blank => ""
+    :point => "40.7 -74.0"
+    else => @name.upper_ascii()
+  }
 }
 
 fn Word.response(self) -> FakeResponse {
@@ -1008,7 +1013,7 @@ fn Asked.walk(self, row: [Word; 3], answered: [Word]) -> (Text, Word?) {
   var too_coarse: Text? = none, reason: Text? = none
   for fallback, column in @columns() {
     word = row[column]
-    if word is :blank | :null { continue }
+    if word is :blank | :null | :point { continue }
     if not answered.has(word) { return (",,pending,,,", word) }
 
     if word.exactness is some(n) {
@@ -1020,7 +1025,9 @@ fn Asked.walk(self, row: [Word; 3], answered: [Word]) -> (Text, Word?) {
     }
   }
 
-  (too_coarse else ",,{reason else "empty_address"},,,", none)
+  has_point = @columns().any(column => row[column] is :point)
+  all_skipped = if has_point { "not_an_address" } else { "empty_address" }
+  (too_coarse else ",,{reason else all_skipped},,,", none)
 }
 
 fn Asked.waiting(self, rows: [[Word; 3]], answered: [Word], tried: [Word]) -> List<Word> {

@@ -8,7 +8,7 @@ import ./chain { Chain, Match, Outcome, Search }
 const byte_order_mark = "\u{feff}"
 
 // A row has either addresses to go through, or the reason that none is looked up.
-pub type Query = addresses(Chain) | extra_cells
+pub type Query = addresses(Chain) | not_an_address | extra_cells
 pub data Row { cells: List<Text>, query: Query }
 
 pub data Sheet {
@@ -144,16 +144,41 @@ fn find_column(header: [Text], name: Str) -> Size {
 
 fn query_of(cells: [Text], width: Size, columns: [List<Size>]) -> Query {
   claim (result is :extra_cells) == (cells.size > width)
+  claim (result is :not_an_address)
+    == (cells.size <= width and has_only_coordinates(cells, columns))
+
   claim if result is :addresses(normals) {
-    normals.size == columns.size
-      and every i, parts in columns { normals[i] == address.normalize(address_in(cells, parts)) }
+    normals.size == columns.size and every i, parts in columns {
+      typed = address_in(cells, parts)
+      if address.is_coordinates(typed) {
+        normals[i] == ""
+      } else {
+        normals[i] == address.normalize(typed)
+      }
+    }
   }
 
   // A separator that wasn't quoted has probably split a cell, so part of the address may be
   // elsewhere. Looking up the rest could give a place in the wrong town.
   if cells.size > width { return :extra_cells }
 
-  :addresses(columns.map(parts => address.normalize(address_in(cells, parts))))
+  typed = columns.map(parts => address_in(cells, parts))
+  normals: Chain =
+    typed.map(text => if address.is_coordinates(text) { "" } else { address.normalize(text) })
+  if normals.all(normal => normal.is_empty()) and typed.any(text => address.is_coordinates(text)) {
+    return :not_an_address
+  }
+
+  :addresses(normals)
+}
+
+// Each of the row's addresses is empty or taken for coordinates, and at least one is the latter.
+spec fn has_only_coordinates(cells: [Text], columns: [List<Size>]) -> Bool {
+  (any parts in columns { address.is_coordinates(address_in(cells, parts)) })
+    and every parts in columns {
+      typed = address_in(cells, parts)
+      address.is_coordinates(typed) or address.normalize(typed) == ""
+    }
 }
 
 // A short row may lack some of the columns, and a placeholder counts as a missing cell.
@@ -236,11 +261,13 @@ spec fn are_free(names: [Text], header: [Text]) -> Bool {
 pub fn Row.outcome(self, at_least: Level?, known: Map<Text, Answer>) -> Outcome {
   claim match @query {
     :addresses(addresses) => chain.is_outcome_of(result, addresses, at_least, known)
+    :not_an_address => result is :unlocated(:not_an_address)
     :extra_cells => result is :unlocated(:extra_cells)
   }
 
   match @query {
     :addresses(addresses) => chain.outcome_of(addresses, at_least, known)
+    :not_an_address => :unlocated(:not_an_address)
     :extra_cells => :unlocated(:extra_cells)
   }
 }
@@ -319,6 +346,7 @@ spec fn shows_outcome(added: [List<u8>], outcome: Outcome) -> Bool {
     :unlocated(:rejected) => added == ["", "", "rejected"]
     :unlocated(:pending) => added == ["", "", "pending"]
     :unlocated(:empty_address) => added == ["", "", "empty_address"]
+    :unlocated(:not_an_address) => added == ["", "", "not_an_address"]
     :unlocated(:extra_cells) => added == ["", "", "extra_cells"]
   }
 }
