@@ -1100,6 +1100,57 @@ test "and so they do if the countries change too" (rows: [[Word; 3]; 2], runs: [
   check_runs(rows, runs)
 }
 
+// ## A Retry-After that isn't standard
+
+fn reply_with_waits(status: u16, values: [Text]) -> FakeResponse {
+  date: List<(Text, Text)> = [("date", "Thu, 07 Jan 2027 12:00:00 GMT")]
+  FakeResponse { ..no_match, status, headers: date + values.map(value => ("retry-after", value)) }
+}
+
+// In whole seconds.
+fn first_gap() -> Int { (Peers.lookups[1].at - Peers.lookups[0].at).seconds() }
+
+test "a date in UTC, with an offset or in ISO form is obeyed" {
+  until: Text = each(
+    "Thu, 07 Jan 2027 12:00:05 UTC",
+    "Thu, 07 Jan 2027 12:00:05 -0000",
+    "Thu, 07 Jan 2027 13:00:05 +0100",
+    "2027-01-07T12:00:05Z",
+    "2027-01-07T07:00:05-05:00",
+  )
+  with_tool(() => {
+    Peers.upcoming = [reply_with_waits(429, [until])]
+    run = run_command("in out")
+    expect first_gap() == 5 and not run.stderr.contains("Retry-After")
+    expect run.exit_code == 0 and read_file("out") == full_output
+  })
+}
+
+test "a 429 or 503 whose wait can't be read holds up this run or the next for a minute" {
+  reply = each(reply_with_waits(429, ["5 seconds"]), reply_with_waits(503, ["soon"]))
+  is_killed = each(false, true)
+  with_tool(() => {
+    Peers.upcoming = [reply]
+    first = start_command("in out")
+    wait(20s)
+    if is_killed { first.signal(:kill) }
+    _ = first.wait_for_exit(2m)
+
+    expect run_command("in out").exit_code == 0 and read_file("out") == full_output
+    expect first_gap() == if is_killed { 61 } else { 60 }  // A run begins with one gap of its own.
+    expect first.stderr().contains("Retry-After can't be read")
+  })
+}
+
+test "such a value is ignored beside one that can be read, or on another reply" {
+  (reply, gap) = each((reply_with_waits(429, ["soon", "3"]), 3), (reply_with_waits(200, ["-1"]), 0))
+  with_tool(() => {
+    Peers.upcoming = [reply]
+    run = run_command("in out --rate 10")
+    expect run.exit_code == 0 and first_gap() == gap and not run.stderr.contains("Retry-After")
+  })
+}
+
 // ## The order of writes
 
 // Whether this address's answer has been written, and a sync has succeeded since.
