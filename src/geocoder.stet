@@ -35,6 +35,15 @@ pub fn Geocoder.look_up(self, normal_address: Str) -> Reply {
     }
   }
 
+  // A 429 or 503 that has Retry-After always gets a wait, whatever the header says.
+  claim after Geocoder.search(_, _) returned sent {
+    if sent is :response(response)
+        and response.status is 429 | 503
+        and response.headers.all("retry-after").size > 0 {
+      result.wait is not none and result.verdict is :throttled
+    }
+  }
+
   // Only a 200 or a 414 is an answer by itself.
   claim after Geocoder.search(_, _) returned sent {
     if result.verdict is :answered(answer) {

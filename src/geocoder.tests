@@ -152,3 +152,68 @@ test "the wait is the longest that's asked for, in any order or form" (
   for line in lines { headers.push(("retry-after", line)) }
   expect reply_to(429, headers: headers).wait == waits.max()
 }
+
+// ## Values that aren't standard
+
+type DateForm = gmt | utc | offset | offset_with_colon | iso_utc | iso_offset
+
+// `offset` is in minutes, and only the forms that show it use it.
+data DateStyle { form: DateForm, offset: time.Offset }
+
+fn DateStyle.write(self, moment: Moment) -> Text {
+  local = time.format_http(moment + 1m * @offset)
+  hours = "{if @offset < 0 { "-" } else { "+" }}{(@offset.abs() / 60).zero_pad(2)}"
+  minutes = (@offset.abs() % 60).zero_pad(2)
+  match @form {
+    :gmt => time.format_http(moment)
+    :utc => time.format_http(moment).replace("GMT", "UTC")
+    :offset => local.replace("GMT", "{hours}{minutes}")
+    :offset_with_colon => local.replace("GMT", "{hours}:{minutes}")
+    :iso_utc => time.format(moment)
+    :iso_offset => time.Timestamp.of(moment).format_with_offset(@offset)
+  }
+}
+
+test "a date means the same wait on any reply, however it and the service's own are written" (
+  status: Status,
+  seconds: i32,
+  styles: (DateStyle, DateStyle),
+) {
+  now = Moment.from_seconds(1_000_000_000)
+  ahead = Duration.from_seconds(seconds)
+  date = styles.0.write(now)
+  until = styles.1.write(now + ahead)
+  value = each("{until}", "0, {until}, soon")
+  expect reply_to(status, "[]", [("date", date), ("retry-after", value)]).wait == max(ahead, 0s)
+}
+
+table Unreadable | text: Str {
+  blank          | ""
+  word           | "soon"
+  with_unit      | "5 seconds"
+  negative       | "-1"
+  named_zone     | "Thu, 07 Jan 2027 07:00:05 EST"
+  no_zone        | "Thu, 07 Jan 2027 12:00:05"
+  bad_offset     | "Thu, 07 Jan 2027 12:00:05 +2460"
+  no_such_day    | "Tue, 30 Feb 2027 12:00:05 UTC"
+  iso_no_zone    | "2027-01-07T12:00:05"
+}
+
+test "values that can't be read stand for 60 on a 429 or 503 that has no other, or else for nothing" (
+  unreadable: (Unreadable, List<Unreadable>),
+  seconds: u16?,
+  other_status: Status,
+) {
+  status: u16 = each(200, 403, 429, 503, other_status)
+  readable: List<Text> = if seconds is some(n) { ["{n}"] } else { [] }
+  given = ["{unreadable.0.text}"] + readable + unreadable.1.map(value => "{value.text}")
+  meant: List<Text> = if readable.is_empty() and status is 429 | 503 { ["60"] } else { readable }
+
+  reply = reply_with_values(status, given)
+  expected = reply_with_values(status, meant)
+  expect (reply.verdict, reply.wait) == (expected.verdict, expected.wait)
+}
+
+fn reply_with_values(status: u16, values: [Text]) -> Reply {
+  reply_to(status, "[]", values.map(value => ("retry-after", value[..])))
+}
