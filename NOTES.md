@@ -93,7 +93,9 @@ The service
 - Throttling is a 429, or a 403 or 503 with Retry-After. It's retried without limit, after the
   longer of Retry-After and a pause that doubles from 1 s to 1 min. Retry-After is obeyed on any
   other reply too, even if its body breaks off, within README.md's limits.
-- If a reply has several Retry-After values, the longest counts.
+- If a reply has several Retry-After values, the longest that can be read counts. An empty one can't
+  be read, nor can a date whose zone is missing or is a name such as EST.
+- A date counts from the reply's Date, which is read in the same forms, or else from the machine's.
 - A 414 rejects the address at once. A 400 or 422 does so as README.md says, and until then that
   address isn't sent again in the same run. If a run is killed after its first coordinates or "no
   match" but before it has recorded those rejections, the addresses stay pending.

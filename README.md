@@ -135,9 +135,13 @@ doesn't know its countries, so you need a new one.
   then their places are `unknown`, so `--at-least` refuses them.
 - A key that goes bad partway through a run can still cost ten addresses, which stay `rejected`.
 - A bad address stays `pending` while there's no good one to send in the same run.
+- Retry-After is read if it's a number of seconds, an HTTP date whose zone is `GMT`, `UTC` or an
+  offset such as `+0100`, or a date such as `2027-01-07T12:00:05Z` or `2027-01-07T07:00:05-05:00`.
+  If a 429 or 503 has Retry-After, but no value that can be read, the run says so and acts as if it
+  had said 60, even if the service meant longer. On other replies such a value is ignored.
 - There's no extra pause for a wait that may have been lost. That happens if a reply's headers break
-  off, if a redirect's body does, or if a run is killed before it has recorded the wait. The next
-  request can then follow in a second or two.
+  off or are whole but invalid, if a redirect's body breaks off, or if a run is killed before it has
+  recorded the wait. The next request can then follow in a second or two.
 - Waits and the rate belong to one checkpoint. A run with another checkpoint sends during a wait, as
   does one after the checkpoint is deleted or the machine's date is set forward.
 - Apart from `countrycodes`, a changed GEOCODER_URL isn't refused, so another service needs a new
@@ -204,13 +208,14 @@ Proved:
 
 - After a reply with Retry-After, the rate limiter is paused for at least that long. Every lookup
   then has to wait for its own turn from the limiter.
+- A 429 or 503 that has Retry-After always gets a wait, which is 60 s if no value was read.
 - The whole wait is recorded in the checkpoint, before that reply's answer. If it can't be recorded,
   the run sleeps through it before it exits.
 - Before a run's first lookup, the limiter is paused for what's left of the last recorded wait, by
   the machine's date.
 
-Those cover only a Retry-After that was read. One that isn't a number of seconds or a standard HTTP
-date is ignored, and the limits above say when else a wait can be lost.
+On other replies, those cover only a Retry-After that was read. The limits above say which can be,
+and when else a wait can be lost.
 
 Only tested, against a scripted service:
 

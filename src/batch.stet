@@ -360,6 +360,7 @@ fn settle(service: Geocoder, address: Str, gap: Duration, edit saved: Checkpoint
     // The limiter counts from the turn, but the request left only once there was a connection.
     Pace.pause(max(gap - reply.round_trip, 0s))
 
+    if reply.is_wait_guessed { Log.line("the service's Retry-After can't be read") }
     if reply.verdict is :throttled { throttles += 1 }
     if wait_after(reply, throttles) is some(wait) { begin_wait(wait, edit saved) }
 

@@ -245,11 +245,13 @@ table Move         | status: Int | wait_seconds: Int {
   too_long         | 414         | 0
   throttle         | 429         | 20
   overload         | 503         | 5
+  unreadable_wait  | 503         | 60
   break_down       | 500         | 0
   refuse           | 401         | 0
 }
 
 fn Move.response(self) -> List<Step> {
+  if self is :unreadable_wait { return respond(@status, "retry-after: soon") }
   respond(@status, if @wait_seconds > 0 { "retry-after: {@wait_seconds}" } else { "x-test: 1" })
 }
 

@@ -104,7 +104,8 @@ test "a failure that may pass is told from one that won't" {
 
 test "throttling comes with the whole wait that was asked for" {
   expect reply_to(429) == Reply { verdict: :throttled }
-  expect reply_to(429, headers: [("retry-after", "soon")]) == Reply { verdict: :throttled }
+  expect reply_to(429, headers: [("retry-after", "soon")])
+    == Reply { verdict: :throttled, wait: 60s, is_wait_guessed: true }
   expect reply_to(each(403, 429, 503), headers: [("retry-after", "604800")])
     == Reply { verdict: :throttled, wait: 24h * 7 }
 }
@@ -135,6 +136,11 @@ test "a wait too long for any number type is a century" {
   expect reply_to(429, headers: [("retry-after", "9".repeat(40))]).wait == 24h * 36_525
 }
 
+test "so is one until the last date that can be written" {
+  until = each("Fri, 31 Dec 9999 23:59:59 -2359", "9999-12-31T23:59:59Z")
+  expect reply_to(429, headers: [("retry-after", until)]).wait == 24h * 36_525
+}
+
 test "the wait is the longest that's asked for, in any order or form" (
   asked: List<(u16, Bool)>,
   are_joined: Bool,
@@ -150,7 +156,10 @@ test "the wait is the longest that's asked for, in any order or form" (
   date = time.format_http(now)
   var headers: List<(Str, Str)> = [("date", date)]
   for line in lines { headers.push(("retry-after", line)) }
-  expect reply_to(429, headers: headers).wait == waits.max()
+
+  // Joining no values makes an empty one, which can't be read.
+  expected = if are_joined and asked.is_empty() { some(60s) } else { waits.max() }
+  expect reply_to(429, headers: headers).wait == expected
 }
 
 // ## Values that aren't standard
