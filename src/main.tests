@@ -1151,6 +1151,30 @@ test "such a value is ignored beside one that can be read, or on another reply" 
   })
 }
 
+// ## Where the output goes
+
+test "an output that's a folder, or has none, is refused before anything is sent or created" {
+  output = each("nope/out.csv", "sites", "in/out.csv")
+  with_tool(() => {
+    io.make_folders("sites")
+    names = io.list_names(".")
+    run = run_command("in {output}")
+    expect run.exit_code == 2 and run.stderr.contains(output)
+    expect addresses_sent().is_empty() and io.list_names(".") == names
+  })
+}
+
+test "an earlier output is left as it was by a run that's killed" {
+  with_tool(() => {
+    write_file("out", "earlier")
+    run = start_command("in out")
+    wait(1500ms)
+    run.signal(:kill)
+    _ = run.wait_for_exit(1s)
+    expect addresses_sent().size == 1 and read_file("out") == "earlier"
+  })
+}
+
 // ## The order of writes
 
 // Whether this address's answer has been written, and a sync has succeeded since.
@@ -1246,7 +1270,11 @@ test "a run that gives up still writes every row, and the next one finishes" {
 
 test "an output that can't be saved costs no lookups" {
   with_tool(() => {
-    expect run_command("in missing/out").exit_code == 3
+    io.make_folders("sites")
+    first = start_command("in sites/out")
+    wait(1500ms)
+    io.remove("sites")
+    expect first.wait_for_exit(1m) == 3
     expect run_command("in out").exit_code == 0 and addresses_sent().size == 3
   })
 }
