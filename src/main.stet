@@ -178,6 +178,7 @@ fn run(options: Options) {
   }
 
   claim batch.look_up_all.calls.size <= 1
+  claim if fails Failure.cannot_start(_) { batch.look_up_all never called }
   claim if succeeds or fails Failure.unfinished(_) { save_output returned _ }
 
   codes = countries.parse(options.countries) catch e { fail Failure.cannot_start("{e}") }
@@ -216,6 +217,9 @@ fn run(options: Options) {
 }
 
 fn main() -> u8 {
+  // A run that exits with 2 has sent nothing.
+  claim if result == 2 { batch.look_up_all never called }
+
   options = cli.read<Options>("geocode") catch e { return cli.report(e) }
 
   // The pool is quiet because failed calls are reported here.

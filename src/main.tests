@@ -1164,6 +1164,45 @@ test "an output that's a folder, or has none, is refused before anything is sent
   })
 }
 
+test "whatever the output leads to, it's either saved or refused at the start" {
+  link_count = each(0..=2)
+  (target, can_be_saved) = each<(Path, Bool)>(
+    ("new", true),
+    ("earlier", true),
+    ("sites/new", true),
+    ("sites/../new", true),
+    ("to_sites/new", true),
+    ("sites", false),
+    ("sites/", false),
+    (".", false),
+    ("nope/", false),
+    ("nope/new", false),
+    ("nope/../new", false),
+    ("sites/nope/deeper/new", false),
+    ("to_nope/new", false),
+    ("earlier/", false),
+    ("earlier/new", false),
+  )
+  with_tool(() => {
+    io.make_folders("sites")
+    write_file("earlier", "")
+    file_details.make_symlink("sites", "to_sites")
+    file_details.make_symlink("nope", "to_nope")
+    file_details.make_symlink(target, "link1")
+    file_details.make_symlink("link1", "link2")
+    output: Text = if link_count == 0 { target.display() } else { "link{link_count}" }
+
+    names = io.list_names(".")
+    run = run_command("in {output}")
+    if can_be_saved {
+      expect run.exit_code == 0 and io.read_text(target) == full_output
+    } else {
+      expect run.exit_code == 2 and run.stderr.contains("\"{output}\"")
+      expect addresses_sent().is_empty() and io.list_names(".") == names
+    }
+  })
+}
+
 test "an earlier output is left as it was by a run that's killed" {
   with_tool(() => {
     write_file("out", "earlier")
