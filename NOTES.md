@@ -22,6 +22,7 @@
 13. `--country` never changes the address that's sent.
 14. No row gets coordinates from a placeholder cell, or from an address that's taken for
     coordinates, even by an old checkpoint.
+15. A run that exits with 2 has sent nothing.
 
 ## Other rules that a user would notice
 
@@ -60,6 +61,9 @@ The sheet
   Coordinates are rounded to seven places.
 - The output is saved whole at the end of a run, so an interrupted run leaves the old one. It can't
   be the input or the checkpoint.
+- An output that's a link is checked at the start by where it leads, and is refused if it leads to
+  no file and can't be followed. Other faults, such as a folder that can't be written to, are found
+  only by the save.
 
 Details and fallbacks
 - A rank is a whole number by its value, quoted or not, so 26.0 is 26 and 26.5 is `unknown`.

@@ -68,7 +68,8 @@ such as "40.7 N 74.0 W" or "40,7; -74,0", are looked up.
 | `pending` | The service failed or took no address, or the run gave up first. The next run tries again |
 
 It exits with 0 if no row is pending, and 1 if some are. It writes no output, and exits with 2 if it
-couldn't start, or 3 if it couldn't save the checkpoint or the output.
+couldn't start, or 3 if it couldn't save the checkpoint or the output. An output that's a folder, or
+whose folder is missing or isn't a folder, is refused at the start, before anything is created.
 
 A 400 or 422 can be the key's fault. So it only makes an address `rejected` once the service has
 taken some address in the same run, by giving it coordinates or no match. If it takes none, those
@@ -179,6 +180,7 @@ Proved:
 
 - Whatever its options, a run never sends an address that has an answer, from the checkpoint or from
   that run. One that gets a 400 or 422 isn't sent again in that run.
+- A run that exits with 2 has sent nothing.
 - Each lookup asks the HTTP client for one request, with no retries or redirects.
 - An address is sent only after some row has reached it. Unless the run gives up or the disk fails,
   each address that a row reaches is tried, if it has no answer yet.
@@ -263,7 +265,7 @@ Proved:
 Only tested:
 
 - That valid CSV is accepted, that the options choose the columns, the fallbacks, the details and
-  the separator, and the exit codes.
+  the separator, which outputs are refused, and which exit code a run gets.
 - Which cells are recognized as placeholders, and which addresses as coordinates.
 - What the new columns are named when a usual name is taken.
 - The built program on 500,000 rows, killed halfway and resumed, then with a fallback for each, and

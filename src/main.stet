@@ -6,9 +6,11 @@ import cli
 import client
 import csv
 import error
+import file_details
 import io
 import settings
 import system
+import unix { FileInfo }
 import url { find_param }
 import web
 import ./answers { Level }
@@ -111,6 +113,33 @@ fn refuse_overwriting(output: Path, kept: Path, role: Literal) {
   }
 }
 
+// The lookups can take days, so a mistyped output has to be found before them.
+fn refuse_misplaced(output: Path) {
+  found = io.stat(output) catch e { fail Failure.cannot_start("{e}") }
+  if found?.kind is some(:folder) {
+    fail Failure.cannot_start("{output}: the output is a folder")
+  }
+
+  if found is none and not has_folder(output) {
+    fail Failure.cannot_start("{output}: the output's folder is missing or isn't a folder")
+  }
+}
+
+// Whether the file that a save would create has a folder to go in. Other faults are left to the
+// save.
+fn has_folder(output: Path) -> Bool {
+  // The limits can't allow a link into a folder that's missing, so that one is `denied`.
+  target = file_details.resolve_link(output) catch e {
+    return e.reason is not (:missing | :not_folder | :denied)
+  }
+
+  // A name that ends in a slash has to be a folder itself.
+  if target.display().ends_with("/") { return false }
+
+  // The limits don't list the folder, so `io.stat` can't be asked about it.
+  FileInfo.open_parent(target, :read) is not :failed(:missing | :not_folder)
+}
+
 fn open_checkpoint(options: Options) -> Checkpoint {
   path: Path = options.checkpoint?.path() else "geocode.checkpoint"
   saved = checkpoint.open(path) catch e {
@@ -185,6 +214,7 @@ fn run(options: Options) {
   service = configured_geocoder(codes) catch e { fail Failure.cannot_start("{e}") }
   input = read_sheet(options)
   refuse_overwriting(options.output.path(), options.input.path(), "input")
+  refuse_misplaced(options.output.path())
 
   var saved = open_checkpoint(options)
   search = input.search()

@@ -85,6 +85,7 @@ def main():
 
     check_fallbacks(command, rows)
     check_countries(command, rows, addresses)
+    check_outputs()
 
 
 def check_fallbacks(command, rows):
@@ -126,6 +127,32 @@ def check_countries(command, rows, addresses):
         _, *written = csv.reader(file)
     assert [row[:2] for row in written] == rows
     assert all(row[4:] == [latitude(int(row[2])), "8.0000000", ""] for row in written)
+
+
+def check_outputs():
+    """A fake disk has no devices, and doesn't apply the program's limits to links."""
+    with open("one.csv", "w") as file:
+        file.write("address\n7 Elm Rd\n")
+    os.mkdir("sites")
+    os.symlink("sites/new.csv", "to_new")
+    os.symlink("nope/new.csv", "to_nope")
+
+    def run(output):
+        command = [os.environ["PROGRAM"], "one.csv", output, "--checkpoint", "one.checkpoint"]
+        return subprocess.run(command, capture_output=True, text=True, timeout=120)
+
+    before = (len(lookups), sorted(os.listdir()))
+    for output in ["nope/out.csv", "sites", "one.csv/out.csv", "to_nope", "/dev/null/out.csv"]:
+        refused = run(output)
+        assert refused.returncode == 2 and output in refused.stderr, refused
+        assert (len(lookups), sorted(os.listdir())) == before
+
+    written = f"address,latitude,longitude,reason\n7 Elm Rd,{latitude(7)},8.0000000,\n"
+    for output, printed in [("/dev/stdout", written), ("/dev/null", ""), ("to_new", "")]:
+        saved = run(output)
+        assert (saved.returncode, saved.stdout) == (0, printed), saved
+    with open("sites/new.csv") as file:
+        assert file.read() == written
 
 
 main()
