@@ -51,7 +51,7 @@ pub fn Geocoder.look_up(self, normal_address: Str) -> Reply {
   claim after Geocoder.search(_, _) returned sent {
     if sent is :response(response)
         and response.status is 429 | 503
-        and response.headers.all("retry-after").size > 0 {
+        and response.headers.has("retry-after") {
       result.wait is not none and result.verdict is :throttled
     }
   }

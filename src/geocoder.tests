@@ -226,3 +226,11 @@ test "values that can't be read stand for 60 on a 429 or 503 that has no other, 
 fn reply_with_values(status: u16, values: [Text]) -> Reply {
   reply_to(status, "[]", values.map(value => ("retry-after", value[..])))
 }
+
+test "a byte that isn't UTF-8 spoils one value, and doesn't hide the header" {
+  (start, wait) = each(("5", 60s), ("120, ", 120s))
+  headers = web.Headers { head: concat(["Retry-After: {start}", [0xa0], "\r\n"]) }
+  with Http = web.FakeHttp { replies: [:response(web.Response { status: 429, headers })] } {
+    expect at("https://geo.example").look_up("1 main st").wait == wait
+  }
+}
