@@ -120,8 +120,12 @@ fn wait_asked_by(response: web.Response, now: Moment) -> Duration? {
   // A date is by the service's clock, which may be behind this machine's.
   service_now = date_in(response.header("date") else "", now) else now
 
+  // `Headers.all` would leave out a line that isn't UTF-8.
+  fields = response.headers.raw().filter(field => field.0.equals_no_case_ascii("retry-after"))
+  lines = fields.map(field => field.1.utf8_lossy())
+
   // Several values may be joined by commas, but a date has one too, so each pair of parts is tried.
-  parts = response.headers.all("retry-after").join(",").split(',').map(part => "{part}")
+  parts = lines.join(",").split(',').map(part => "{part}")
   pairs = List.filled_by(parts.size, i => parts[i..].first_items(2).join(","))
   values = parts + pairs
   values.filter_map(value => wait_in(value.trim(), service_now)).max()
@@ -154,7 +158,7 @@ fn offset_of(zone: Str) -> Duration? {
 
 // Such a reply wants a wait, even if it's unclear how long.
 fn insists_on_wait(response: web.Response) -> Bool {
-  response.status is 429 | 503 and not response.headers.all("retry-after").is_empty()
+  response.status is 429 | 503 and response.headers.has("retry-after")
 }
 
 fn verdict_of(status: u16, body: [u8], asks_for_wait: Bool) -> Verdict {
