@@ -208,16 +208,16 @@ Only tested:
 
 Proved:
 
-- After a reply with Retry-After, the rate limiter is paused for at least that long. Every lookup
+- After a Retry-After that was read, the rate limiter is paused for at least that long. Every lookup
   then has to wait for its own turn from the limiter.
-- A 429 or 503 that has Retry-After always gets a wait, which is 60 s if no value was read.
+- If a 429 or 503 has Retry-After but no value was read, that counts as a wait of 60 s.
 - The whole wait is recorded in the checkpoint, before that reply's answer. If it can't be recorded,
   the run sleeps through it before it exits.
 - Before a run's first lookup, the limiter is paused for what's left of the last recorded wait, by
   the machine's date.
 
-On other replies, those cover only a Retry-After that was read. The limits above say which can be,
-and when else a wait can be lost.
+Those cover only a reply that the HTTP client handed over with its headers. The limits above say
+which values are read, and when a wait can be lost.
 
 Only tested, against a scripted service:
 
