@@ -16,47 +16,74 @@ data Lookup { address: Text, at: Moment, authorization: Text?, countries: Text?,
 
 const no_match = FakeResponse { body: "[]" }
 
-// It puts house number N at latitude N, and knows no address without a number.
-// It first uses up the responses in `upcoming`. If it's given `known`, it knows only those
-// addresses. If it's given `atlas`, it answers with the first entry in the lookup's countries.
+// `fields` is the JSON that follows the coordinates.
+fn place_at(degrees: Int, fields: Str) -> FakeResponse {
+  FakeResponse { body: "[\{\"lat\": \"{degrees}\", \"lon\": \"{degrees}\"{fields}}]" }
+}
+
+fn place(degrees: Int, rank: Int, name: Str) -> FakeResponse {
+  place_at(degrees, ", \"place_rank\": {rank}, \"display_name\": {json.quote(name)}")
+}
+
+fn replies_with(statuses: [u16]) -> List<FakeResponse> {
+  statuses.map(status => FakeResponse { status, body: "[]" })
+}
+
+// An entry with no address fits any address, and one with no country fits any search.
+data Entry { address: Text? = none, country: Text? = none, response: FakeResponse }
+
+fn Entry.fits(self, lookup: Lookup) -> Bool {
+  if @address is some(address) and address != lookup.address { return false }
+  country = @country else return true
+  lookup.countries?.split(',').has(country) else true
+}
+
+// It first uses up the responses in `upcoming`. Then it gives the first entry of `atlas` that fits
+// the lookup, or else no match.
 shared type Service {
   lookups: List<Lookup> = [],
   upcoming: List<FakeResponse> = [],
-  known: Map<Text, FakeResponse>? = none,
-  atlas: List<Entry>? = none,
+  atlas: List<Entry> = [],
 }
-
-data Entry { address: Text, country: Text, response: FakeResponse }
 
 Service is Peers {
   fn respond(edit self, request: PeerRequest) -> FakeResponse {
     expect request.route == ["GET", "search"]
-    address = request.query.get("q") else panic("every lookup has an address")
-    countries = request.query.get("countrycodes")
-    @lookups.push(Lookup {
-      address,
+    lookup = Lookup {
+      address: request.query.get("q") else panic("every lookup has an address"),
       at: request.at,
       authorization: request.header("authorization"),
-      countries,
+      countries: request.query.get("countrycodes"),
       key: request.query.get("key"),
-    })
-
-    if not @upcoming.is_empty() { return @upcoming.remove(0) }
-    if @known is some(known) { return known.get(address) else no_match }
-    if @atlas is some(atlas) {
-      return atlas.first_where(
-        entry => entry.address == address and (countries?.split(',').has(entry.country) else true)
-      )?.response else no_match
     }
 
-    number = address.cut(' ').0.to_int() else return no_match
-    FakeResponse { body: "[\{\"lat\": \"{number}\", \"lon\": \"-0.5\"}]" }
+    @lookups.push(lookup)
+    if not @upcoming.is_empty() { return @upcoming.remove(0) }
+    @atlas.first_where(entry => entry.fits(lookup))?.response else no_match
   }
 }
 
 with Peers = Service {}
 
 fn addresses_sent() -> List<Text> { Peers.lookups.map(lookup => copy lookup.address) }
+
+// ## Atlases
+
+// House number N is at latitude N.
+fn houses() -> List<Entry> {
+  ["1 main st", "2 elm rd", "2 oak ave", "3 elm rd", "3 oak ln", "7 park row leeds"].map(
+    address => {
+      body = "[\{\"lat\": \"{address.cut(' ').0}\", \"lon\": \"-0.5\"}]"
+      Entry { address, response: FakeResponse { body } }
+    }
+  )
+}
+
+// Whatever it's sent, it finds this place.
+const one_place = FakeResponse { body: `[{"lat": "1.5", "lon": "-2"}]` }
+const one_place_cells = "1.5000000,-2.0000000,"
+
+fn everywhere() -> List<Entry> { [Entry { response: one_place }] }
 
 // ## Running the tool
 
@@ -71,11 +98,50 @@ const full_output: Text = [
   "e,2 Elm Rd,2.0000000,-0.5000000,\r\n",
 ].join("")
 
-fn with_tool(more_settings: [Str] = [], scene: fn()) {
-  url = "GEOCODER_URL={peer_address("geocoder")}"
-  var variables: List<Str> = [url]
-  variables.extend(more_settings)
-  scenarios.run(main, autostart: false, settings: variables, files: [("in", input)], scene)
+// Starts a machine whose file "in" has `input`. `url_ending` goes after the fake service's address.
+fn with_tool(atlas: [Entry] = houses(), url_ending: Str = "", token: Str? = none, scene: fn()) {
+  var variables: List<Text> = ["GEOCODER_URL={peer_address("geocoder")}{url_ending}"]
+  if token is some(value) { variables.push("GEOCODER_TOKEN={value}") }
+  with_variables(variables, () => {
+    Peers.atlas = copy atlas
+    scene()
+  })
+}
+
+fn with_variables(variables: [Text], scene: fn()) {
+  settings = variables.map(variable => variable[..])
+  scenarios.run(main, autostart: false, settings: settings, files: [("in", input)], scene)
+}
+
+fn write_input(header: Str, rows: [Text]) {
+  write_file("in", "{header}\n{rows.map(row => "{row}\n").join("")}")
+}
+
+// What one run sent, and the countries that all of its lookups had. `gained` is what each row of
+// the output has after the input's cells.
+data Run { exit_code: Int = 0, sent: List<Text> = [], countries: Text? = none, gained: List<Text> }
+
+// The input's cells mustn't have commas.
+fn run_tool(options: Str = "") -> Run {
+  sent_before = Peers.lookups.size
+  exit_code = run_command("in out {options}".trim()).exit_code
+  lookups = Peers.lookups[sent_before..]
+  countries = lookups.first()?.countries
+  expect lookups.all(lookup => lookup.countries == countries)
+
+  width = lines_of("in")[0].split(',').count()
+  gained = lines_of("out")[1..].map(line => line.split(',').list()[width..].join(","))
+  Run { exit_code, sent: addresses_sent()[sent_before..], countries, gained }
+}
+
+fn lines_of(name: Str) -> List<Text> {
+  text = read_file(name) else panic("{name} has been written")
+  text.lines().map(line => "{line}")
+}
+
+// The output's last column, which is empty for a row that has coordinates.
+fn reasons() -> List<Text> {
+  lines_of("out")[1..].map(line => "{line.cut_last(',').1 else line}")
 }
 
 fn refusal(message: Str) -> CommandResult {
@@ -95,13 +161,13 @@ test "every row is written, and duplicates are looked up once" {
 
 test "an address is looked up once, with or without full stops after its letters" {
   with_tool(() => {
-    rows = [
+    rows: List<Text> = [
       `"P.O. Box 12, Albany, N.Y."`,
       `"PO Box 12, Albany, NY"`,
       `"1600 Pennsylvania Ave. N.W., Washington, D.C."`,
       `"1600 Pennsylvania Ave NW, Washington, DC"`,
     ]
-    write_file("in", "address\n{rows.join("\n")}\n")
+    write_input("address", rows)
     Peers.upcoming = [
       FakeResponse { body: `[{"lat": "42", "lon": "-73"}]` },
       FakeResponse { body: `[{"lat": "38", "lon": "-77"}]` },
@@ -131,7 +197,7 @@ test "lookups are spread out at the rate" {
 
 test "the columns and the separator can be chosen" {
   with_tool(() => {
-    write_file("in", "Town;Street\nLeeds;7 Park Row\n")
+    write_input("Town;Street", ["Leeds;7 Park Row"])
     run = run_command("in out --separator semicolon --column street --column town")
     expect run.exit_code == 0 and addresses_sent() == ["7 park row leeds"]
     expect read_file("out")
@@ -141,8 +207,8 @@ test "the columns and the separator can be chosen" {
 
 test "an output that's run as the input gets columns with new names" {
   with_tool(() => {
-    write_file("in", "id,address,latitude,longitude,reason\n7,1 Main St,,,no_match\n")
-    Peers.upcoming = [FakeResponse { body: `[{"lat": "1.5", "lon": "-2"}]` }]
+    write_input("id,address,latitude,longitude,reason", ["7,1 Main St,,,no_match"])
+    Peers.upcoming = [one_place]
     header = "id,address,latitude,longitude,reason,latitude_2,longitude_2,reason_2"
     row = "7,1 Main St,,,no_match,1.5000000,-2.0000000,"
 
@@ -159,15 +225,14 @@ test "an output that's run as the input gets columns with new names" {
 }
 
 test "a token is sent if there is one" {
-  with_tool(["GEOCODER_TOKEN=placeholder"], () => {
+  with_tool(token: "placeholder", () => {
     expect run_command("in out").exit_code == 0
     expect Peers.lookups[0].authorization == "Bearer placeholder"
   })
 }
 
 test "a token for plain http to another machine is refused, with advice to use https" {
-  variables: List<Str> = ["GEOCODER_URL=http://geocoder.example", "GEOCODER_TOKEN=s3cret"]
-  scenarios.run(main, autostart: false, settings: variables, files: [("in", input)], () => {
+  with_variables(["GEOCODER_URL=http://geocoder.example", "GEOCODER_TOKEN=s3cret"], () => {
     expect run_command("in out")
       == refusal("GEOCODER_TOKEN can't be sent over plain http, so use an https GEOCODER_URL")
     expect addresses_sent().is_empty() and read_file("out") is none
@@ -186,9 +251,8 @@ test "any mix of URL and token starts, or is refused by naming the setting to me
   )
   token = each("s3cret", "Bearer s3cret", " s3cret")
   url = "GEOCODER_URL={scheme}://{host}:8080/?key=s3cret"
-  secret = "GEOCODER_TOKEN={token}"
-  variables: List<Str> = [url, secret]
-  scenarios.run(main, autostart: false, settings: variables, files: [("in", "address\n")], () => {
+  with_variables([url, "GEOCODER_TOKEN={token}"], () => {
+    write_input("address", [])
     run = run_command("in out")
     needs_https = scheme != "https" and not is_local
     expect run.exit_code == if needs_https or token != "s3cret" { 2 } else { 0 }
@@ -218,30 +282,18 @@ test "nothing is sent or written if the run can't start" {
 }
 
 test "the service's URL is required" {
-  scenarios.run(main, autostart: false, files: [("in", input)], () => {
+  with_variables([], () => {
     expect run_command("in out") == refusal("GEOCODER_URL isn't set")
   })
 }
 
 // ## A 400 that may be the key's fault
 
-fn write_addresses(addresses: [Text]) { write_file("in", "address\n{addresses.join("\n")}\n") }
-
-// The output's last column, which is empty for a row that has coordinates.
-fn reasons() -> List<Text> {
-  output = read_file("out") else panic("the run wrote an output")
-  output.lines()[1..].map(line => "{line.cut_last(',').1 else line}")
-}
-
-fn replies_with(statuses: [u16]) -> List<FakeResponse> {
-  statuses.map(status => FakeResponse { status, body: "[]" })
-}
-
 const key_advice = "the service took no address, so check GEOCODER_URL and the key"
 
 test "addresses that were sent with a bad key are located once it's mended" {
   with_tool(() => {
-    write_addresses(["1 Main St", "2 Oak Ave", "3 Elm Rd"])
+    write_input("address", ["1 Main St", "2 Oak Ave", "3 Elm Rd"])
     Peers.upcoming = replies_with([400, 400, 400])
     first = run_command("in out")
     expect reasons() == ["pending", "pending", "pending"] and addresses_sent().size == 3
@@ -254,7 +306,7 @@ test "addresses that were sent with a bad key are located once it's mended" {
 
 test "once the service takes an address, a 400 or 422 before or after it is final" {
   with_tool(() => {
-    write_addresses(["1 Main St", "2 Oak Ave", "3 Elm Rd", "4 Ash Ln"])
+    write_input("address", ["1 Main St", "2 Oak Ave", "3 Elm Rd", "4 Ash Ln"])
     Peers.upcoming = [FakeResponse { status: 400, headers: [("retry-after", "2")] }]
       + replies_with([422, 200, 400])
     for _ in 0..2 {
@@ -271,7 +323,7 @@ test "once the service takes an address, a 400 or 422 before or after it is fina
 test "ten bad addresses at the top of a sheet are rejected by the second run" {
   with_tool(() => {
     addresses = List.filled_by(12, i => "{i + 1} main st")
-    write_addresses(addresses)
+    write_input("address", addresses)
     Peers.upcoming = replies_with([400; 10])
     first = run_command("in out")
     expect reasons() == List<Text>.filled(12, "pending") and addresses_sent() == addresses[..10]
@@ -331,7 +383,7 @@ const checkpoint_with_rejection: Text = [
 test "a 414 and an old rejection are final, but neither they nor old coordinates make a 400 so" {
   with_tool(() => {
     write_file("geocode.checkpoint", checkpoint_with_rejection)
-    write_addresses(["1 Main St", "2 Oak Ave", "3 Elm Rd", "4 Ash Ln"])
+    write_input("address", ["1 Main St", "2 Oak Ave", "3 Elm Rd", "4 Ash Ln"])
     Peers.upcoming = replies_with([414, 400, 400])
     for _ in 0..2 {
       run = run_command("in out")
@@ -344,14 +396,8 @@ test "a 414 and an old rejection are final, but neither they nor old coordinates
 
 // ## Details and fallbacks
 
-// `fields` is the JSON that follows the coordinates.
-fn place_at(degrees: Int, fields: Str) -> FakeResponse {
-  FakeResponse { body: "[\{\"lat\": \"{degrees}\", \"lon\": \"{degrees}\"{fields}}]" }
-}
-
-fn place(degrees: Int, rank: Int, name: Str) -> FakeResponse {
-  place_at(degrees, ", \"place_rank\": {rank}, \"display_name\": {json.quote(name)}")
-}
+const town_header = "street,city,zip"
+const town_columns = "--column street --column city"
 
 const town_rows: List<Text> = [
   "12 Main St,Springfield,62701",
@@ -363,32 +409,21 @@ const town_rows: List<Text> = [
   ",,",
 ]
 
-fn write_town_rows(rows: [Text]) { write_file("in", "street,city,zip\n{rows.join("\n")}\n") }
-
 fn with_town(scene: fn()) {
-  with_tool(() => {
-    Peers.known = Map<Text, FakeResponse>.of_pairs([
-      ("12 main st springfield", place(1, 30, "12, Main Street")),
-      ("99 oak ave springfield", place(2, 26, "Oak Avenue")),
-      ("springfield", place(3, 16, "Springfield")),
-      ("62701", place(4, 21, "IL 62701")),
-      ("99 oak ave", place(5, 28, "Oak House")),
-    ])
-    write_town_rows(town_rows)
+  atlas = [
+    Entry { address: "12 main st springfield", response: place(1, 30, "12, Main Street") },
+    Entry { address: "99 oak ave springfield", response: place(2, 26, "Oak Avenue") },
+    Entry { address: "springfield", response: place(3, 16, "Springfield") },
+    Entry { address: "62701", response: place(4, 21, "IL 62701") },
+    Entry { address: "99 oak ave", response: place(5, 28, "Oak House") },
+  ]
+  with_tool(atlas, () => {
+    write_input(town_header, town_rows)
     scene()
   })
 }
 
-// What one run sent, and what each line of its output has after the input's three cells.
-data TownRun { exit_code: Int = 0, sent: List<Text> = [], gained: List<Text> }
-
-fn run_town(options: Str = "") -> TownRun {
-  sent_before = Peers.lookups.size
-  run = run_command("in out --column street --column city {options}".trim())
-  output = read_file("out") else panic("the run wrote an output")
-  gained = output.lines()[1..].map(line => line.split(',').list()[3..].join(","))
-  TownRun { exit_code: run.exit_code, sent: addresses_sent()[sent_before..], gained }
-}
+fn run_town(options: Str = "") -> Run { run_tool("{town_columns} {options}") }
 
 const town_details: List<Text> = [
   `1.0000000,1.0000000,,building,"12, Main Street",0`,
@@ -410,18 +445,15 @@ fn town_details_but(changes: [(Size, Str)]) -> List<Text> {
   lines
 }
 
-fn output_header() -> Text {
-  read_file("out")?.lines().first() else panic("there's an output")
-}
-
 test "a run without details keeps them for a later one" {
   with_town(() => {
     first = run_town()
     expect first.sent.size == 6 and first.gained[0] == "1.0000000,1.0000000,"
-    expect output_header() == "street,city,zip,latitude,longitude,reason"
+    expect lines_of("out")[0] == "street,city,zip,latitude,longitude,reason"
 
-    expect run_town("--details") == TownRun { gained: town_details }
-    expect output_header() == "street,city,zip,latitude,longitude,reason,precision,matched,fallback"
+    expect run_town("--details") == Run { gained: town_details }
+    expect lines_of("out")[0]
+      == "street,city,zip,latitude,longitude,reason,precision,matched,fallback"
   })
 }
 
@@ -429,7 +461,7 @@ test "a rank gives the precision, and a bad one or none is unknown" {
   ranks = ["28", `"30"`, "27", "25", "13", "12", "0", "31", "-1", "26.5", "null"]
   levels = ["building", "building", "street", "locality", "locality", "region", "region"]
   with_town(() => {
-    write_town_rows(List.filled_by(12, i => "{i} Elm St,,"))
+    write_input(town_header, List.filled_by(12, i => "{i} Elm St,,"))
     Peers.upcoming = ranks.map(rank => place_at(1, ", \"place_rank\": {rank}")) + [place_at(1, "")]
     expect run_town("--details").gained
       == (levels[..] + ["unknown"; 5]).map(level => "1.0000000,1.0000000,,{level},,0")
@@ -462,11 +494,11 @@ const checkpoint_without_details: Text = [
 test "a place from an old checkpoint is unknown, and isn't sent again" {
   with_town(() => {
     write_file("geocode.checkpoint", checkpoint_without_details)
-    write_town_rows(town_rows[..1])
-    expect run_town("--details") == TownRun { gained: ["1.0000000,1.0000000,,unknown,,0"] }
-    expect run_town("--at-least region") == TownRun { gained: [",,too_coarse,unknown,,0"] }
+    write_input(town_header, town_rows[..1])
+    expect run_town("--details") == Run { gained: ["1.0000000,1.0000000,,unknown,,0"] }
+    expect run_town("--at-least region") == Run { gained: [",,too_coarse,unknown,,0"] }
     expect run_town("--at-least region --fallback city+zip --fallback zip")
-      == TownRun { sent: ["springfield 62701", "62701"], gained: [by_zip] }
+      == Run { sent: ["springfield 62701", "62701"], gained: [by_zip] }
   })
 }
 
@@ -475,10 +507,10 @@ test "rows with no match fall back, and send only what's new" {
     options = "--fallback city --fallback zip"
     gained = town_details_but([(3, by_city), (4, by_zip)])
     _ = run_town()
-    expect run_town(options) == TownRun { sent: ["atlantis", "62701"], gained }
+    expect run_town(options) == Run { sent: ["atlantis", "62701"], gained }
 
     afresh = run_town("{options} --checkpoint new")
-    expect afresh.sent.size == 8 and afresh == TownRun { sent: afresh.sent, gained }
+    expect afresh.sent.size == 8 and afresh == Run { sent: afresh.sent, gained }
   })
 }
 
@@ -487,7 +519,7 @@ test "a place that's too coarse sends its row on, and is shown if there's none b
     _ = run_town()
     _ = run_town("--fallback city --fallback zip")
     coarse_main = ",,too_coarse,locality,Springfield,0"
-    expect run_town("--fallback city --fallback zip --at-least street") == TownRun {
+    expect run_town("--fallback city --fallback zip --at-least street") == Run {
       gained: town_details_but([
         (3, ",,too_coarse,locality,Springfield,1"),
         (4, ",,too_coarse,locality,IL 62701,2"),
@@ -495,7 +527,7 @@ test "a place that's too coarse sends its row on, and is shown if there's none b
       ]),
     }
 
-    expect run_town("--at-least building --fallback street") == TownRun {
+    expect run_town("--at-least building --fallback street") == Run {
       sent: ["99 oak ave", "5 lost rd", "6 lost rd", "8 lost rd"],
       gained: town_details_but([
         (2, "5.0000000,5.0000000,,building,Oak House,1"),
@@ -507,17 +539,17 @@ test "a place that's too coarse sends its row on, and is shown if there's none b
 
 test "a 400 that isn't final leaves its row pending, though its fallback has a place" {
   with_town(() => {
-    write_town_rows([",Springfield,"])
+    write_input(town_header, [",Springfield,"])
     expect run_town().sent == ["springfield"]
 
-    write_town_rows([town_rows[2]])
+    write_input(town_header, [town_rows[2]])
     Peers.upcoming = replies_with([400])
     expect run_town("--fallback city")
-      == TownRun { exit_code: 1, sent: ["5 lost rd springfield"], gained: [",,pending,,,"] }
+      == Run { exit_code: 1, sent: ["5 lost rd springfield"], gained: [",,pending,,,"] }
 
-    write_town_rows([town_rows[2], town_rows[0]])
+    write_input(town_header, [town_rows[2], town_rows[0]])
     Peers.upcoming = [place(1, 30, "12, Main Street"), FakeResponse { status: 400 }]
-    expect run_town("--fallback city") == TownRun {
+    expect run_town("--fallback city") == Run {
       sent: ["12 main st springfield", "5 lost rd springfield"],
       gained: [by_city, town_details[0]],
     }
@@ -527,17 +559,17 @@ test "a 400 that isn't final leaves its row pending, though its fallback has a p
 test "a fallback keeps to a wait, and goes before addresses that have failed" {
   with_town(() => {
     bad_rows = List.filled_by(10, i => "{i + 1} Bad St,,")
-    write_town_rows(bad_rows)
+    write_input(town_header, bad_rows)
     Peers.upcoming = replies_with([400; 10])
     first = run_town()
     expect first.gained == List<Text>.filled(10, ",,pending")
 
-    write_town_rows(bad_rows + [town_rows[2]])
+    write_input(town_header, bad_rows + [town_rows[2]])
     Peers.upcoming = [
       FakeResponse { ..no_match, headers: [("retry-after", "2")] },
       place(3, 16, "Springfield"),
     ] + replies_with([400; 10])
-    expect run_town("--fallback city") == TownRun {
+    expect run_town("--fallback city") == Run {
       sent: ["5 lost rd springfield", "springfield"] + first.sent,
       gained: List<Text>.filled(10, ",,rejected,,,") + [by_city],
     }
@@ -548,7 +580,7 @@ test "a fallback keeps to a wait, and goes before addresses that have failed" {
 
 test "a fallback can have a new column's name, and isn't looked up for a long row" {
   with_town(() => {
-    write_file("in", "address,Matched\n,Springfield\nAtlantis,Oak,x\n")
+    write_input("address,Matched", [",Springfield", "Atlantis,Oak,x"])
     expect run_command("in out --fallback town")
       == refusal("\"in\": there's no column named town (see --fallback)")
     expect run_command("in out --at-least house").exit_code == 2
@@ -564,7 +596,7 @@ test "a fallback can have a new column's name, and isn't looked up for a long ro
     ]
 
     expect run_command("in out").exit_code == 0
-    expect output_header() == "address,Matched,latitude,longitude,reason"
+    expect lines_of("out")[0] == "address,Matched,latitude,longitude,reason"
   })
 }
 
@@ -576,7 +608,7 @@ fn has_its_checksum(line: Str) -> Bool {
 test "whatever fails in a run with fallbacks, the next one finishes and resends no answer" {
   with_town(() => {
     options = "--fallback city --fallback zip"
-    _ = simulate(() => run_command("in out --column street --column city {options}"))
+    _ = simulate(() => run_command("in out {town_columns} {options}"))
     lines = (read_file("geocode.checkpoint") else "").lines()
     recorded = lines.filter(line => is_whole_answer(line) and has_its_checksum(line)).join("\n")
 
@@ -588,46 +620,37 @@ test "whatever fails in a run with fallbacks, the next one finishes and resends 
 
 // ## Cells that aren't addresses
 
-// Whatever this service is sent, it finds a place.
-fn with_eager_service(scene: fn()) {
-  with_tool(() => {
-    Peers.upcoming = List.filled(10, FakeResponse { body: `[{"lat": "1.5", "lon": "-2"}]` })
-    scene()
-  })
-}
-
-const eager_place = "1.5000000,-2.0000000,"
-
 test "a placeholder is an empty address, and other words aren't" {
-  with_eager_service(() => {
+  with_tool(everywhere(), () => {
     empty: List<Text> = ["#N/A", " null ", "n / a", "#REF!", "#div/0!"]
     places: List<Text> = ["NA", "None", "1 Null Rd"]
-    write_addresses(empty + places)
+    write_input("address", empty + places)
     expect run_command("in out").exit_code == 0
     expect addresses_sent() == ["na", "none", "1 null rd"]
     expect csv.rows(read_file("out") else "", ',')[1..].map(cells => cells.join(","))
-      == empty.map(cell => "{cell},,,empty_address") + places.map(cell => "{cell},{eager_place}")
+      == empty.map(cell => "{cell},,,empty_address")
+        + places.map(cell => "{cell},{one_place_cells}")
   })
 }
 
 test "a placeholder is left out of an address of several columns, and of a fallback" {
-  with_eager_service(() => {
-    write_town_rows([
+  with_tool(everywhere(), () => {
+    write_input("street,city,zip", [
       "12 Main St,NULL,75001",
       "12 Main St,,75001",
       "#N/A,#N/A,10001",
       "NULL,N/A,#VALUE!",
     ])
-    expect run_town("--fallback zip") == TownRun {
+    expect run_tool("--column street --column city --fallback zip") == Run {
       sent: ["12 main st", "10001"],
-      gained: [0, 0, 1].map(n => "{eager_place},unknown,,{n}") + [",,empty_address,,,"],
+      gained: [0, 0, 1].map(n => "{one_place_cells},unknown,,{n}") + [",,empty_address,,,"],
     }
   })
 }
 
 test "an address that's taken for coordinates is skipped, and other numbers are looked up" {
-  with_eager_service(() => {
-    write_zip_rows([
+  with_tool(everywhere(), () => {
+    write_input("address,zip", [
       `"40.7,-74.0",`,
       "(33 . 86; -151 . 2),",
       `"40.7,74.0",10001`,
@@ -636,12 +659,12 @@ test "an address that's taken for coordinates is skipped, and other numbers are 
     ])
     run = run_command("in out --fallback zip")
     expect addresses_sent() == ["10001", "01 310-100", "km 1 5 ruta 2 3"] and run.exit_code == 0
-    expect (read_file("out") else "").lines()[1..] == [
+    expect lines_of("out")[1..] == [
       `"40.7,-74.0",,,,not_an_address,,,`,
       "(33 . 86; -151 . 2),,,,not_an_address,,,",
-      "\"40.7,74.0\",10001,{eager_place},unknown,,1",
-      ",01.310-100,{eager_place},unknown,,1",
-      "Km 1.5 Ruta 2.3,,{eager_place},unknown,,0",
+      "\"40.7,74.0\",10001,{one_place_cells},unknown,,1",
+      ",01.310-100,{one_place_cells},unknown,,1",
+      "Km 1.5 Ruta 2.3,,{one_place_cells},unknown,,0",
     ]
   })
 }
@@ -655,9 +678,9 @@ const checkpoint_with_non_addresses: Text = [
 ].join("\n")
 
 test "an old checkpoint gives no place to a placeholder or to coordinates" {
-  with_eager_service(() => {
+  with_tool(everywhere(), () => {
     write_file("geocode.checkpoint", checkpoint_with_non_addresses)
-    write_addresses(["#N/A", `"40.7,-74.0"`, "1 Main St"])
+    write_input("address", ["#N/A", `"40.7,-74.0"`, "1 Main St"])
     expect run_command("in out").exit_code == 0 and addresses_sent().is_empty()
     expect reasons() == ["empty_address", "not_an_address", ""]
   })
@@ -667,39 +690,19 @@ test "an old checkpoint gives no place to a placeholder or to coordinates" {
 
 const zip_rows: List<Text> = ["12 Main Street,75001", "75001,", "12 MAIN ST.,"]
 
-fn write_zip_rows(rows: [Text]) { write_file("in", "address,zip\n{rows.join("\n")}\n") }
-
-// `query` ends GEOCODER_URL.
-fn with_atlas(query: Str = "", more_settings: [Str] = [], scene: fn()) {
-  url = "GEOCODER_URL={peer_address("geocoder")}{query}"
-  var variables: List<Str> = [url]
-  variables.extend(more_settings)
-  scenarios.run(main, autostart: false, settings: variables, () => {
-    Peers.atlas = [
-      Entry { address: "75001", country: "fr", response: place(1, 21, "Paris") },
-      Entry { address: "75001", country: "us", response: place(2, 21, "Addison") },
-      Entry { address: "12 main st", country: "ca", response: place(3, 30, "Main Street") },
-    ]
-    write_zip_rows(zip_rows)
+fn with_zips(url_ending: Str = "", token: Str? = none, scene: fn()) {
+  atlas = [
+    Entry { address: "75001", country: "fr", response: place(1, 21, "Paris") },
+    Entry { address: "75001", country: "us", response: place(2, 21, "Addison") },
+    Entry { address: "12 main st", country: "ca", response: place(3, 30, "Main Street") },
+  ]
+  with_tool(atlas, url_ending, token, () => {
+    write_input("address,zip", zip_rows)
     scene()
   })
 }
 
-// Each address that one run sent, with its countries, and what each row has after its two cells.
-data ZipRun { exit_code: Int = 0, sent: List<(Text, Text?)> = [], gained: List<Text> }
-
-fn run_zips(options: Str = "") -> ZipRun {
-  sent_before = Peers.lookups.size
-  run = run_command("in out {options}".trim())
-  output = read_file("out") else panic("the run wrote an output")
-  gained = output.lines()[1..].map(line => line.split(',').list()[2..].join(","))
-  sent = Peers.lookups[sent_before..].map(lookup => (copy lookup.address, copy lookup.countries))
-  ZipRun { exit_code: run.exit_code, sent, gained }
-}
-
-fn both_sent_with(countries: Text?) -> List<(Text, Text?)> {
-  [("12 main st", countries), ("75001", countries)]
-}
+const both_addresses: List<Text> = ["12 main st", "75001"]
 
 const paris = "1.0000000,1.0000000,"
 const addison = "2.0000000,2.0000000,"
@@ -707,37 +710,38 @@ const main_street = "3.0000000,3.0000000,"
 const in_the_us: List<Text> = [",,no_match", addison, ",,no_match"]
 
 test "with no --country, the whole world is searched" {
-  with_atlas(() => {
-    expect run_zips()
-      == ZipRun { sent: both_sent_with(none), gained: [main_street, paris, main_street] }
+  with_zips(() => {
+    expect run_tool() == Run { sent: both_addresses, gained: [main_street, paris, main_street] }
   })
 }
 
 test "--country limits each lookup, with or without a token, and its answers are kept" {
-  with_atlas("", each<List<Str>>([], ["GEOCODER_TOKEN=placeholder"]), () => {
-    expect run_zips("--country US") == ZipRun { sent: both_sent_with("us"), gained: in_the_us }
-    expect output_header() == "address,zip,latitude,longitude,reason"
+  with_zips(token: each<Str?>(none, "placeholder"), () => {
+    expect run_tool("--country US")
+      == Run { sent: both_addresses, countries: "us", gained: in_the_us }
+    expect lines_of("out")[0] == "address,zip,latitude,longitude,reason"
 
     first = read_file("out")
-    expect run_zips("--country US") == ZipRun { gained: in_the_us } and read_file("out") == first
+    expect run_tool("--country US") == Run { gained: in_the_us } and read_file("out") == first
   })
 }
 
 test "several countries are one parameter, whatever their case, order or repeats" {
-  with_atlas(() => {
+  with_zips(() => {
     gained: List<Text> = [main_street, addison, main_street]
-    expect run_zips("--country us --country CA --country Us")
-      == ZipRun { sent: both_sent_with("ca,us"), gained }
-    expect run_zips("--country ca --country US") == ZipRun { gained }
+    expect run_tool("--country us --country CA --country Us")
+      == Run { sent: both_addresses, countries: "ca,us", gained }
+    expect run_tool("--country ca --country US") == Run { gained }
   })
 }
 
 test "a fallback and a retry have the countries too" {
-  with_atlas(() => {
-    write_zip_rows(zip_rows[..1])
+  with_zips(() => {
+    write_input("address,zip", zip_rows[..1])
     Peers.upcoming = [no_match, FakeResponse { status: 429, headers: [("retry-after", "1")] }]
-    expect run_zips("--country us --fallback zip") == ZipRun {
-      sent: [("12 main st", "us"), ("75001", "us"), ("75001", "us")],
+    expect run_tool("--country us --fallback zip") == Run {
+      sent: ["12 main st", "75001", "75001"],
+      countries: "us",
       gained: ["{addison},locality,Addison,1"],
     }
 
@@ -746,7 +750,7 @@ test "a fallback and a retry have the countries too" {
 }
 
 test "a bad code is refused before anything is sent or written" {
-  with_atlas(() => {
+  with_zips(() => {
     names = io.list_names(".")
     for code in ["usa", "u", "u1", "us,ca", "üs", ""] {
       shown: Text = if code is "usa" | "u" | "u1" { code } else { "\"{code}\"" }
@@ -761,16 +765,17 @@ test "a bad code is refused before anything is sent or written" {
 }
 
 test "no other code is checked against a list" {
-  with_atlas(() => {
-    expect run_zips("--country zz")
-      == ZipRun { sent: both_sent_with("zz"), gained: List<Text>.filled(3, ",,no_match") }
+  with_zips(() => {
+    expect run_tool("--country zz")
+      == Run { sent: both_addresses, countries: "zz", gained: List<Text>.filled(3, ",,no_match") }
   })
 }
 
 test "the URL's other parameters are kept, even if they look like countrycodes" {
   more = each("", "&x=countrycodes", "&my_countrycodes=fr", "&x=a%26countrycodes%3Dfr")
-  with_atlas("?key=abc{more}", [], () => {
-    expect run_zips("--country us") == ZipRun { sent: both_sent_with("us"), gained: in_the_us }
+  with_zips("?key=abc{more}", () => {
+    expect run_tool("--country us")
+      == Run { sent: both_addresses, countries: "us", gained: in_the_us }
     expect Peers.lookups.all(lookup => lookup.key == "abc")
   })
 }
@@ -784,7 +789,7 @@ test "--country is refused if the URL has countrycodes" {
     "?%63ountrycodes=fr",
     "?key=a?b&countrycodes=fr",
   )
-  with_atlas(query, [], () => {
+  with_zips(query, () => {
     names = io.list_names(".")
     expect run_command("in out --country us")
       == refusal("GEOCODER_URL has countrycodes, so take that out and use --country")
@@ -793,7 +798,7 @@ test "--country is refused if the URL has countrycodes" {
 }
 
 test "so is a run without --country, and its message doesn't show the key" {
-  with_atlas("?key=s3cret&countrycodes=fr", [], () => {
+  with_zips("?key=s3cret&countrycodes=fr", () => {
     names = io.list_names(".")
     run = run_command("in out")
     expect run.exit_code == 2 and addresses_sent().is_empty() and io.list_names(".") == names
@@ -802,9 +807,9 @@ test "so is a run without --country, and its message doesn't show the key" {
 }
 
 test "the run works once the country has moved from the URL to --country" {
-  with_atlas("?key=s3cret", [], () => {
-    expect run_zips("--country fr")
-      == ZipRun { sent: both_sent_with("fr"), gained: [",,no_match", paris, ",,no_match"] }
+  with_zips("?key=s3cret", () => {
+    expect run_tool("--country fr")
+      == Run { sent: both_addresses, countries: "fr", gained: [",,no_match", paris, ",,no_match"] }
   })
 }
 
@@ -821,7 +826,7 @@ test "whatever the URL has, an answer is recorded with the countries that the se
   params: [Param; 2],
   scope: Scope,
 ) {
-  with_atlas("?{params.map(param => param.text).join("&")}", [], () => {
+  with_zips("?{params.map(param => param.text).join("&")}", () => {
     run = run_command("in out{scope.options}")
     expect (run.exit_code, Peers.lookups.size) is (0, 2) | (2, 0)
 
@@ -868,22 +873,22 @@ test "Paris is never shown for a search of the US, and the address isn't sent ag
     ("--country fr", "only in fr"),
     ("--country us --country fr", "only in fr,us"),
   )
-  with_atlas(() => {
-    write_zip_rows(["75001,"])
-    expect run_zips(first).gained == [paris]
+  with_zips(() => {
+    write_input("address,zip", ["75001,"])
+    expect run_tool(first).gained == [paris]
 
     expect run_command("in again --country us") == countries_refusal("75001", searched)
     expect addresses_sent() == ["75001"] and read_file("again") is none
 
-    expect run_zips(first) == ZipRun { gained: [paris] }
-    expect run_zips("--country us --checkpoint us")
-      == ZipRun { sent: [("75001", "us")], gained: [addison] }
+    expect run_tool(first) == Run { gained: [paris] }
+    expect run_tool("--country us --checkpoint us")
+      == Run { sent: ["75001"], countries: "us", gained: [addison] }
   })
 }
 
 test "nor is no match in the US shown for a wider search" {
-  with_atlas(() => {
-    _ = run_zips("--country us")
+  with_zips(() => {
+    _ = run_tool("--country us")
     output = read_file("out")
     expect run_command(each("in out", "in out --country us --country ca"))
       == countries_refusal("12 main st", "only in us")
@@ -900,46 +905,46 @@ test "an answer from an earlier version is one from a run without --country" {
 }
 
 test "a 400 that becomes final is kept with the run's countries" {
-  with_atlas(() => {
+  with_zips(() => {
     Peers.upcoming = replies_with([400])
     gained: List<Text> = [",,rejected", addison, ",,rejected"]
-    expect run_zips("--country us") == ZipRun { sent: both_sent_with("us"), gained }
-    expect run_zips("--country us") == ZipRun { gained }
+    expect run_tool("--country us") == Run { sent: both_addresses, countries: "us", gained }
+    expect run_tool("--country us") == Run { gained }
   })
 }
 
 test "sheets can share a checkpoint with different countries, until they share an address" {
-  with_atlas(() => {
-    write_zip_rows(["75001,"])
-    expect run_zips("--country fr").gained == [paris]
+  with_zips(() => {
+    write_input("address,zip", ["75001,"])
+    expect run_tool("--country fr").gained == [paris]
 
     // The zip might be needed, until the main address has a place that's good enough.
-    write_zip_rows(zip_rows[..1])
+    write_input("address,zip", zip_rows[..1])
     refused = countries_refusal("75001", "only in fr")
     expect run_command("in out --country ca --fallback zip") == refused
-    expect run_zips("--country ca")
-      == ZipRun { sent: [("12 main st", "ca")], gained: [main_street] }
-    expect run_zips("--country ca --fallback zip")
-      == ZipRun { gained: ["{main_street},building,Main Street,0"] }
+    expect run_tool("--country ca")
+      == Run { sent: ["12 main st"], countries: "ca", gained: [main_street] }
+    expect run_tool("--country ca --fallback zip")
+      == Run { gained: ["{main_street},building,Main Street,0"] }
   })
 }
 
 test "whatever fails in a run with --country, no recorded answer loses its countries" {
-  with_atlas(() => {
+  with_zips(() => {
     _ = simulate(() => run_command("in out --country us"))
     lines = (read_file("geocode.checkpoint") else "").lines()
     recorded = lines.filter(line => is_whole_answer(line) and has_its_checksum(line)).join("\n")
     if not recorded.is_empty() { expect run_command("in other").exit_code == 2 }
 
-    run = run_zips("--country us")
+    run = run_tool("--country us")
     expect run.exit_code == 0 and run.gained == in_the_us
     expect Peers.lookups.all(lookup => lookup.countries == "us")
-    for (address, _) in run.sent { expect not recorded.contains("\"address\":\"{address}\"") }
+    for address in run.sent { expect not recorded.contains("\"address\":\"{address}\"") }
   })
 }
 
 test "of two runs at once with different countries, one is refused" {
-  with_atlas(() => {
+  with_zips(() => {
     codes: List<Text> = ["fr", "us"]
     runs = simulate(
       only: [],
@@ -1044,9 +1049,9 @@ fn Asked.might_reach(self, row: [Word; 3], foreign: [Word], answered: [Word]) ->
 
 fn check_runs(rows: [[Word; 3]], runs: [Asked]) {
   lines = rows.map(row => row.map(word => word.cell()).join(","))
-  with_tool(() => {
-    Peers.known = Map<Text, FakeResponse>.of(Word.all, word => ("{word.name}", word.response()))
-    write_file("in", "c0,c1,c2\n{lines.join("\n")}\n")
+  atlas = Word.all.map(word => Entry { address: word.name, response: word.response() })
+  with_tool(atlas, () => {
+    write_input("c0,c1,c2", lines)
 
     var answered = List<Word>(), failed = List<Word>(), scopes = Map<Word, Scope>()
     for asked in runs {
@@ -1079,7 +1084,7 @@ fn check_runs(rows: [[Word; 3]], runs: [Asked]) {
       failed.append(tried.filter(word => not answered.has(word)))
       expect asked.waiting(rows, answered, tried).is_empty()
       expect run.exit_code == if asked.waiting(rows, answered, []).is_empty() { 0 } else { 1 }
-      expect (read_file("out") else "").lines()[1..].map(line => "{line}")
+      expect lines_of("out")[1..]
         == List.filled_by(rows.size, i => "{lines[i]},{asked.walk(rows[i], answered).0}")
     }
   })
@@ -1292,7 +1297,7 @@ test "a wait that can't be recorded is over before the next run can start" {
 test "a run that gives up still writes every row, and the next one finishes" {
   with_tool(() => {
     Peers.upcoming = [FakeResponse { body: "[]" }, FakeResponse { status: 401 }]
-    write_file("in", "address\nAtlantis\n1 Main St\n2 Elm Rd\n")
+    write_input("address", ["Atlantis", "1 Main St", "2 Elm Rd"])
     run = run_command("in out")
     expect run.exit_code == 1 and run.stderr.contains("status 401")
     expect read_file("out")?.lines() == [
@@ -1321,7 +1326,7 @@ test "an output that can't be saved costs no lookups" {
 test "after the input is edited, only its new addresses are sent" {
   with_tool(() => {
     expect run_command("in out --checkpoint saved").exit_code == 0
-    write_file("in", "address\n3 Oak Ln\n2 elm road\n")
+    write_input("address", ["3 Oak Ln", "2 elm road"])
     expect run_command("in out --checkpoint saved").exit_code == 0
     expect addresses_sent()[3..] == ["3 oak ln"]
     expect read_file("out")?.lines().last() == "2 elm road,2.0000000,-0.5000000,"
@@ -1340,7 +1345,7 @@ const older_checkpoint: Text = [
 test "an address whose normalized form has changed is sent once, unless that form is answered" {
   with_tool(() => {
     write_file("geocode.checkpoint", older_checkpoint)
-    write_file("in", "address\nP.O. Box 12\nP.O. Box 9\n")
+    write_input("address", ["P.O. Box 12", "P.O. Box 9"])
     for output in ["first", "second"] {
       expect run_command("in {output}").exit_code == 0
       expect addresses_sent() == ["po box 9"]
@@ -1414,7 +1419,7 @@ test "the lookups stop as soon as an answer can't be recorded" {
 
 test "a checkpoint that's a link is refused until the file it points to is there" {
   with_tool(() => {
-    write_addresses(["1 Main St", "3 Elm Rd"])
+    write_input("address", ["1 Main St", "3 Elm Rd"])
     file_details.make_symlink("kept.checkpoint", "geocode.checkpoint")
     names = io.list_names(".")
     expect run_command("in out")
