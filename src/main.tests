@@ -144,6 +144,17 @@ fn reasons() -> List<Text> {
   lines_of("out")[1..].map(line => "{line.cut_last(',').1 else line}")
 }
 
+// The addresses that have an answer in the checkpoint, found without the program's own reader. A
+// power cut can tear a line's checksum and leave the rest, and then it was never recorded.
+fn addresses_recorded() -> List<Text> {
+  (read_file("geocode.checkpoint") else "").lines().filter_map(line => {
+    (sum, some(payload)) = line.cut(' ') else return none
+    if sum != Int(crc.crc32(0, payload)).hex(8) { return none }
+    some(:answered(answered)) = json.try_decode<checkpoint.Event>(payload) else return none
+    answered.address
+  })
+}
+
 fn refusal(message: Str) -> CommandResult {
   CommandResult { exit_code: 2, stderr: "geocode: {message}\n" }
 }
@@ -600,21 +611,15 @@ test "a fallback can have a new column's name, and isn't looked up for a long ro
   })
 }
 
-// A power cut can tear a line's checksum and leave the rest, and then it was never recorded.
-fn has_its_checksum(line: Str) -> Bool {
-  line.cut(' ') is (sum, some(payload)) and sum == Int(crc.crc32(0, payload)).hex(8)
-}
-
 test "whatever fails in a run with fallbacks, the next one finishes and resends no answer" {
   with_town(() => {
     options = "--fallback city --fallback zip"
     _ = simulate(() => run_command("in out {town_columns} {options}"))
-    lines = (read_file("geocode.checkpoint") else "").lines()
-    recorded = lines.filter(line => is_whole_answer(line) and has_its_checksum(line)).join("\n")
+    recorded = addresses_recorded()
 
     run = run_town(options)
     expect run.exit_code == 0 and run.gained == town_details_but([(3, by_city), (4, by_zip)])
-    for address in run.sent { expect not recorded.contains("\"address\":\"{address}\"") }
+    for address in run.sent { expect not recorded.has(address) }
   })
 }
 
@@ -932,14 +937,13 @@ test "sheets can share a checkpoint with different countries, until they share a
 test "whatever fails in a run with --country, no recorded answer loses its countries" {
   with_zips(() => {
     _ = simulate(() => run_command("in out --country us"))
-    lines = (read_file("geocode.checkpoint") else "").lines()
-    recorded = lines.filter(line => is_whole_answer(line) and has_its_checksum(line)).join("\n")
+    recorded = addresses_recorded()
     if not recorded.is_empty() { expect run_command("in other").exit_code == 2 }
 
     run = run_tool("--country us")
     expect run.exit_code == 0 and run.gained == in_the_us
     expect Peers.lookups.all(lookup => lookup.countries == "us")
-    for address in run.sent { expect not recorded.contains("\"address\":\"{address}\"") }
+    for address in run.sent { expect not recorded.has(address) }
   })
 }
 
@@ -1363,24 +1367,16 @@ test "whatever fails, no recorded address is sent again, and the next run finish
     _ = simulate(() => run_command("in out"))
 
     // There's never a part of an output, nor one that shows an answer that isn't recorded.
-    recorded = read_file("geocode.checkpoint") else ""
+    recorded = addresses_recorded()
     if read_file("out") is some(output) {
       expect output.lines().size == 6 and output.ends_with("\r\n")
-      expect recorded.contains("2 elm rd") or not output.contains("2.0000000")
+      expect recorded.has("2 elm rd") or not output.contains("2.0000000")
     }
 
-    sent_before = Peers.lookups.size
-    expect run_command("in out").exit_code == 0
-    expect read_file("out") == full_output
-    for address in addresses_sent()[sent_before..] {
-      expect not recorded.lines().any(line => line.contains(address) and is_whole_answer(line))
-    }
+    run = run_tool()
+    expect run.exit_code == 0 and read_file("out") == full_output
+    for address in run.sent { expect not recorded.has(address) }
   })
-}
-
-fn is_whole_answer(line: Str) -> Bool {
-  line.cut(' ').1 is some(payload)
-    and json.try_decode<checkpoint.Event>(payload) is some(:answered(_))
 }
 
 test "two runs at once never send the same address" {
