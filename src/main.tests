@@ -937,9 +937,10 @@ test "sheets can share a checkpoint with different countries, until they share a
 test "whatever fails in a run with --country, no recorded answer loses its countries" {
   with_zips(() => {
     _ = simulate(() => run_command("in out --country us"))
-    recorded = addresses_recorded()
-    if not recorded.is_empty() { expect run_command("in other").exit_code == 2 }
+    if not addresses_recorded().is_empty() { expect run_command("in other").exit_code == 2 }
 
+    // `simulate` may cut the power after that command, and undo a line whose sync had failed.
+    recorded = addresses_recorded()
     run = run_tool("--country us")
     expect run.exit_code == 0 and run.gained == in_the_us
     expect Peers.lookups.all(lookup => lookup.countries == "us")
