@@ -37,7 +37,7 @@ test "letters with full stops are one word" {
   expect normalize(typed) == normal
 }
 
-test "other letters stay apart" {
+test "letters stay apart unless each is a word by itself with its own full stop" {
   (typed, normal) = each(
     ("100 N. E St", "100 n e st"),
     ("P.O Box 7", "p o box 7"),
@@ -147,7 +147,7 @@ test "normalizing again, or changing case, makes no difference" (
   expect_settled(any_text)
 }
 
-test "that holds for every character of Unicode" {
+test "normalizing again, or changing case, makes no difference to any character of Unicode" {
   set_time_limit(120s)
   for code in 0..0x11_0000 {
     c = Char.of(u32(code)) else continue
@@ -157,7 +157,7 @@ test "that holds for every character of Unicode" {
 }
 
 // The proofs leave out how case and accents interact outside ASCII.
-test "that holds for Latin, Greek and Cyrillic letters under two marks" {
+test "renormalizing or recasing makes no difference to Latin, Greek or Cyrillic under two marks" {
   set_time_limit(120s)
   marks: List<Str> = [
     "",

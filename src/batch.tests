@@ -73,7 +73,7 @@ test "the time that it takes to connect doesn't come out of the next gap" {
   expect 100 <= run.gap_ms(1) <= 115 and 100 <= run.gap_ms(2) <= 115
 }
 
-test "nor does it if an address's last try gets no reply" {
+test "the time to connect doesn't come out of the gap after a last try that gets no reply" {
   run = run_batch(["a", "b"], List.filled(5, hang_up()), [0, 0, 0, 0, 300])
   expect run.sent()[5] == "b" and run.gap_ms(5) >= 100
 }
@@ -169,7 +169,7 @@ test "rejections end a run only if ten come in a row, and are never sent again" 
   expect run_batch(numbered(21)).sent() == ["20"]
 }
 
-test "failures, 400s, 414s and 422s all count toward the ten" {
+test "failures, 400s, 414s and 422s all count toward the ten in a row that end a run" {
   script = List.filled(5, respond(500)) + List.filled_by(9, i => respond([400, 414, 422][i % 3]))
   run = run_batch(numbered(11), script)
   expect run.sent()[4..] == numbered(10) and run.answered == ["2", "5", "8"]
@@ -230,7 +230,7 @@ test "an address that has failed waits for all others, whether or not either is 
   expect run.sent() == ["a", "b", "old1", "x", "old2", "old3", "y"]
 }
 
-test "fallbacks count toward the ten" {
+test "fallbacks count toward the ten in a row that end a run" {
   run = run_chains([numbered(11)], List.filled(11, respond(414)))
   expect run.sent() == numbered(10) and run.gave_up is not none
 }
@@ -288,7 +288,9 @@ test "whatever the service does, it's never asked too soon or after it has answe
 
 // The proofs stop at the limiter's calls, so this times the requests themselves. A new run begins
 // as soon as the one before has ended, and has one more address.
-test "that holds from each run to the next" (moves: List<Move>) {
+test "from one run to the next, the service is never asked too soon or after it has answered" (
+  moves: List<Move>,
+) {
   script = moves.map(move => move.response())
   var sent = 0, answered = List<Text>(), owed_ms = 0
   for count in 1..=4 {

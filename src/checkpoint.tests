@@ -17,7 +17,7 @@ fn record_all(events: [Event]) {
 
 fn saved_addresses() -> List<Text> { open("saved").progress.answers.keys() }
 
-test "the format stays the same" {
+test "the checkpoint's format stays the same" {
   place = Place { latitude: 1.5, longitude: -2 }
   record_all([:answered(Answered { address: "1 main st", answer: :found(place) })])
   expect io.read_text("saved").lines() == [
@@ -53,7 +53,7 @@ fn wait_between(from_ms: Int, until_ms: Int) -> Event {
   :wait(Wait { from: Moment.from_ms(from_ms), until: Moment.from_ms(until_ms) })
 }
 
-test "what's left of a wait" {
+test "what's left of a wait is never more than the whole, or less than nothing" {
   var progress = Progress {}
   expect progress.remaining_wait(Moment.epoch()) == 0s
 
@@ -103,7 +103,7 @@ test "an intact line that isn't understood is refused" {
   expect saved_addresses() fails Problem.unknown_event(2)
 }
 
-test "some other file is left alone" {
+test "a file that isn't a checkpoint is refused and left alone" {
   contents = each("", "id,address\n1,Main St")
   io.save("saved", contents)
   expect saved_addresses() fails Problem.not_a_checkpoint
@@ -139,7 +139,7 @@ test "whatever the name leads to, it opens as a checkpoint or the disk is left a
   expect (io.list_names("."), Fs.files) == before
 }
 
-test "only one run can have it open" {
+test "only one run can have a checkpoint open" {
   var first = open("saved")
   expect saved_addresses() fails io.Error { reason: :busy, .. }
   first.record(no_match("a"))

@@ -18,7 +18,9 @@ test "uk is refused in any case" {
 // These are in alphabetical order.
 type Sample = ca | de | fr | gb | us | za
 
-test "neither case, order nor repeats make a difference" (named: List<(Sample, Bool)>) {
+test "neither the codes' case, their order nor repeats make a difference" (
+  named: List<(Sample, Bool)>,
+) {
   given = named.map(((code, is_upper)) => {
     if is_upper { code.name.upper_ascii() } else { "{code.name}" }
   })
@@ -68,6 +70,6 @@ test "any kind of answer from other countries clashes, if a row might get that f
   expect clash_for([["us house"], [before, other, "us house"]]) == other
 }
 
-test "one that no row can reach doesn't" {
+test "an answer from other countries doesn't clash if no row can reach it" {
   expect clash_for([["unanswered", "us house", "world house"], ["", "us town"]]) is none
 }

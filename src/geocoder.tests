@@ -62,17 +62,17 @@ test "a bad rank is left out, and doesn't cost the coordinates" {
   expect place_with("place_rank", value) == :found(bare_place)
 }
 
-test "nor does a name that isn't text" {
+test "a name that isn't text is left out, and doesn't cost the coordinates" {
   value = each("7", "null", "true", `["Oak"]`, `{"en": "Oak"}`)
   expect place_with("display_name", value) == :found(bare_place)
 }
 
-test "nor does a name with a broken character" {
+test "a name with a broken character doesn't cost the coordinates" {
   value = each(concat([`"Pe`, [0xf1], `a"`]), concat([`"Pe\ud800a"`]))
   expect place_with("display_name", value) == :found(Place { ..bare_place, name: "Pe\u{fffd}a" })
 }
 
-test "no match and a rejection are answers too" {
+test "no match and a 414 are answers" {
   expect reply_to(200, "[]").verdict == :answered(:no_match)
   expect reply_to(414).verdict == :answered(:rejected)
 }
@@ -120,7 +120,7 @@ test "a wait until a date is measured by the service's clock" {
   expect reply_to(429, headers: headers).wait == 2m
 }
 
-test "an answer can ask for a wait too" {
+test "a reply with an answer can ask for a wait" {
   expect reply_to(200, "[]", [("retry-after", "3")])
     == Reply { verdict: :answered(:no_match), wait: 3s }
 }
@@ -136,7 +136,7 @@ test "a wait too long for any number type is a century" {
   expect reply_to(429, headers: [("retry-after", "9".repeat(40))]).wait == 24h * 36_525
 }
 
-test "so is one until the last date that can be written" {
+test "a wait until the last date that can be written is a century" {
   until = each("Fri, 31 Dec 9999 23:59:59 -2359", "9999-12-31T23:59:59Z")
   expect reply_to(429, headers: [("retry-after", until)]).wait == 24h * 36_525
 }

@@ -59,7 +59,7 @@ test "several countries are one parameter, whatever their case, order or repeats
   })
 }
 
-test "a fallback and a retry have the countries too" {
+test "a fallback and a retry are limited to the run's countries" {
   with_zips(() => {
     write_input("address,zip", zip_rows[..1])
     Peers.upcoming = [no_match, FakeResponse { status: 429, headers: [("retry-after", "1")] }]
@@ -88,7 +88,7 @@ test "a bad code is refused before anything is sent or written" {
   })
 }
 
-test "no other code is checked against a list" {
+test "a code that's no country's is sent as it is" {
   with_zips(() => {
     expect run_tool("--country zz")
       == Run { sent: both_addresses, countries: "zz", gained: List<Text>.filled(3, ",,no_match") }
@@ -121,7 +121,7 @@ test "--country is refused if the URL has countrycodes" {
   })
 }
 
-test "so is a run without --country, and its message doesn't show the key" {
+test "a URL with countrycodes is refused without --country, and the message doesn't show the key" {
   with_zips("?key=s3cret&countrycodes=fr", () => {
     names = io.list_names(".")
     run = run_command("in out")
@@ -210,7 +210,7 @@ test "Paris is never shown for a search of the US, and the address isn't sent ag
   })
 }
 
-test "nor is no match in the US shown for a wider search" {
+test "no match in the US is never shown for a wider search" {
   with_zips(() => {
     _ = run_tool("--country us")
     output = read_file("out")

@@ -57,7 +57,7 @@ fn town_details_but(changes: [(Size, Str)]) -> List<Text> {
   lines
 }
 
-test "a run without details keeps them for a later one" {
+test "a run without --details keeps each place's details for a later one" {
   with_town(() => {
     first = run_town()
     expect first.sent.size == 6 and first.gained[0] == "1.0000000,1.0000000,"

@@ -138,7 +138,10 @@ test "however the options change between runs, the requests and the rows follow 
   check_runs(rows, runs.map(asked => Asked { ..asked, scope: runs[0].scope }))
 }
 
-test "and so they do if the countries change too" (rows: [[Word; 3]; 2], runs: [Asked; 4]) {
+test "however the countries and options change, the requests and the rows follow the rules" (
+  rows: [[Word; 3]; 2],
+  runs: [Asked; 4],
+) {
   set_time_limit(120s)
   check_runs(rows, runs)
 }

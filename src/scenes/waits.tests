@@ -48,7 +48,7 @@ test "a 429 or 503 whose wait can't be read holds up this run or the next for a 
   })
 }
 
-test "such a value is ignored beside one that can be read, or on another reply" {
+test "a Retry-After that can't be read is ignored beside one that can, or on a 200" {
   (reply, gap) = each((reply_with_waits(429, ["soon", "3"]), 3), (reply_with_waits(200, ["-1"]), 0))
   with_tool(() => {
     Peers.upcoming = [reply]
