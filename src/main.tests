@@ -2,8 +2,8 @@
 // command, with a file for each subject.
 import server/scenarios { CommandResult, FakeResponse, Peers, read_file, run_command, write_file }
 import ./scenes/harness {
-  Service, addresses_sent, full_output, input, one_place, refusal, with_tool, with_variables,
-  write_input,
+  Service, addresses_sent, everywhere, full_output, input, lines_of, one_place, reasons, refusal,
+  with_tool, with_variables, write_input,
 }
 
 with scenarios, Peers = Service {}
@@ -65,6 +65,18 @@ test "the columns and the separator can be chosen" {
   })
 }
 
+test "with --separator tab, the output has tabs, and a cell with a comma isn't quoted" {
+  with_tool(everywhere(), () => {
+    write_input("id\taddress", ["1\t12 Main St, Leeds"])
+    expect run_command("in out --rate 1000 --separator tab").exit_code == 0
+    expect addresses_sent() == ["12 main st leeds"]
+    expect lines_of("out") == [
+      "id\taddress\tlatitude\tlongitude\treason",
+      "1\t12 Main St, Leeds\t1.5000000\t-2.0000000\t",
+    ]
+  })
+}
+
 test "an output that's run as the input gets columns with new names" {
   with_tool(() => {
     write_input("id,address,latitude,longitude,reason", ["7,1 Main St,,,no_match"])
@@ -81,6 +93,45 @@ test "an output that's run as the input gets columns with new names" {
       == "{header},latitude_3,longitude_3,reason_3\r\n{row},1.5000000,-2.0000000,\r\n"
     expect second.exit_code == 0 and second.stderr.contains("latitude_3, longitude_3, reason_3")
     expect addresses_sent() == ["1 main st"]
+  })
+}
+
+// ## What a run reports
+
+test "progress is reported after every thousand lookups" {
+  set_time_limit(120s)
+  with_tool(everywhere(), () => {
+    write_input("address", List.filled_by(2001, i => "{i} Main St"))
+    expect run_command("in out --rate 1000").stderr.lines() == [
+      "distinct addresses: 2001, to look up: 2001",
+      "1000 of 2001 done",
+      "2000 of 2001 done",
+      "rows written: 2001, with coordinates: 2001",
+    ]
+  })
+}
+
+test "a failure, a wait and giving up are each reported, and then what's pending" {
+  with_tool(() => {
+    write_input("address", ["1 Main St", "2 Elm Rd", "3 Oak Ave", "2 ELM ROAD"])
+    Peers.upcoming = [
+      FakeResponse { status: 500 },
+      FakeResponse { status: 429, headers: [("retry-after", "3")] },
+      one_place,
+      FakeResponse { status: 401 },
+    ]
+
+    run = run_command("in out --rate 1000")
+    expect addresses_sent() == ["1 main st", "1 main st", "1 main st", "2 elm rd"]
+    expect run.exit_code == 1 and reasons() == ["", "pending", "pending", "pending"]
+    expect run.stderr.lines() == [
+      "distinct addresses: 3, to look up: 3",
+      "a lookup failed (try 1 of 5): it replied with status 500",
+      "the service asked for a wait, so pausing for 3s",
+      "giving up on the service: it replied with status 401",
+      "rows written: 4, with coordinates: 1",
+      "geocode: addresses still pending: 2. Run it again to retry them",
+    ]
   })
 }
 
@@ -146,5 +197,34 @@ test "nothing is sent or written if the run can't start" {
 test "the service's URL is required" {
   with_variables([], () => {
     expect run_command("in out") == refusal("GEOCODER_URL isn't set")
+  })
+}
+
+fn expect_refusal(command: Str, reason: Str) {
+  names = io.list_names(".")
+  run = run_command(command)
+  expect run.exit_code == 2 and run.stderr.contains(reason)
+  expect addresses_sent().is_empty() and io.list_names(".") == names
+}
+
+// A machine's variables can't change, so the URL is mended by starting another.
+test "--country is checked first, and then the URL, the input, the output and the checkpoint" {
+  is_url_mended = each(false, true)
+  with_tool(url_ending: if is_url_mended { "" } else { "?countrycodes=fr" }, () => {
+    write_file("in.csv", "")
+    write_file("geocode.checkpoint", "junk")
+    command = "in.csv nope/out.csv --rate 1000 --country"
+    if not is_url_mended {
+      expect_refusal("{command} uk", "use --country gb")
+      expect_refusal("{command} gb", "GEOCODER_URL has countrycodes")
+      return
+    }
+
+    expect_refusal("{command} gb", "there's no header row")
+    write_file("in.csv", input)
+    expect_refusal("{command} gb", "the output's folder is missing")
+    io.make_folders("nope")
+    expect_refusal("{command} gb", "it isn't a checkpoint")
+    expect io.list_names("nope").is_empty()
   })
 }

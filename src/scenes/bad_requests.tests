@@ -3,8 +3,8 @@ import server/scenarios {
   FakeResponse, Peers, read_file, run_command, start_command, wait, write_file,
 }
 import ./harness {
-  Service, addresses_sent, checkpoint_with_rejection, full_output, reasons, replies_with, with_tool,
-  write_input,
+  Service, addresses_sent, checkpoint_with_rejection, everywhere, full_output, reasons,
+  replies_with, run_tool, with_tool, write_input,
 }
 
 with scenarios, Peers = Service {}
@@ -79,6 +79,20 @@ test "an address that got a 400 goes last even if its run is killed" {
 
     expect run_command("in out").exit_code == 0 and read_file("out") == full_output
     expect addresses_sent() == ["1 main st", "atlantis", "2 elm rd", "1 main st"]
+  })
+}
+
+test "addresses that got a 400 go last, and the one that got the most goes last of all" {
+  with_tool(everywhere(), () => {
+    Peers.upcoming = replies_with([400; 3])
+    write_input("address", ["1 Main St"])
+    expect run_tool("--rate 1000").exit_code == 1
+    write_input("address", ["1 Main St", "2 Elm Rd"])
+    expect run_tool("--rate 1000").exit_code == 1 and Peers.upcoming.is_empty()
+
+    write_input("address", ["1 Main St", "2 Elm Rd", "3 Oak Ave"])
+    run = run_tool("--rate 1000")
+    expect run.exit_code == 0 and run.sent == ["3 oak ave", "2 elm rd", "1 main st"]
   })
 }
 

@@ -7,8 +7,8 @@ import server/scenarios {
   write_file,
 }
 import ./harness {
-  Service, addresses_recorded, addresses_sent, checkpoint_with_rejection, full_output, input,
-  refusal, run_tool, with_tool, write_input,
+  Service, addresses_recorded, addresses_sent, checkpoint_with_rejection, everywhere, full_output,
+  input, lines_of, refusal, run_tool, with_tool, write_input,
 }
 
 with scenarios, Peers = Service {}
@@ -137,6 +137,24 @@ test "a second run is refused while the first is going" {
 }
 
 // ## The checkpoint's file
+
+test "a damaged line stops a run, and once it's deleted only its address is sent again" {
+  with_tool(everywhere(), () => {
+    write_input("address", ["1 Main St", "2 Elm Rd", "3 Oak Ave"])
+    expect run_tool("--rate 1000").exit_code == 0
+
+    var lines = lines_of("geocode.checkpoint").map(line => line.replace("2 elm", "9 elm"))
+    write_file("geocode.checkpoint", "{lines.join("\n")}\n")
+    expect run_command("in out --rate 1000")
+      == refusal("\"geocode.checkpoint\": line 3 is damaged, so delete that line to go on")
+    expect addresses_sent().size == 3
+
+    lines.remove(2)
+    write_file("geocode.checkpoint", "{lines.join("\n")}\n")
+    run = run_tool("--rate 1000")
+    expect run.exit_code == 0 and run.sent == ["2 elm rd"]
+  })
+}
 
 test "a checkpoint that's a link is refused until the file it points to is there" {
   with_tool(() => {

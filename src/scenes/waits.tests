@@ -1,8 +1,11 @@
 // The waits that the service asks for.
 import server/scenarios {
-  FakeResponse, Peers, read_file, run_command, set_disk_fault, start_command, wait,
+  FakeResponse, Peers, read_file, run_command, set_disk_fault, start_command, wait, write_file,
 }
-import ./harness { Service, full_output, no_match, with_tool }
+import ./harness {
+  Service, addresses_sent, everywhere, full_output, lines_of, no_match, one_place, run_tool,
+  with_tool, write_input,
+}
 
 with scenarios, Peers = Service {}
 
@@ -83,5 +86,44 @@ test "a wait that can't be recorded is over before the next run can start" {
     set_disk_fault(:ok)
     expect run_command("in out").exit_code == 0
     expect Peers.lookups[1].at - Peers.lookups[0].at >= 10m
+  })
+}
+
+test "a wait that comes with the last answer holds up only a run that has something to send" {
+  with_tool(everywhere(), () => {
+    write_input("address", ["1 Main St"])
+    Peers.upcoming = [FakeResponse { ..one_place, headers: [("retry-after", "5")] }]
+    for _ in 0..2 {
+      expect run_command("in out --rate 1000").exit_code == 0 and addresses_sent() == ["1 main st"]
+      expect Clock.now() - Peers.lookups[0].at < 1s
+    }
+
+    write_input("address", ["1 Main St", "2 Elm Rd"])
+    run = run_command("in out --rate 1000")
+    expect run.exit_code == 0 and run.stderr.contains("as the service asked an earlier run to")
+    expect addresses_sent() == ["1 main st", "2 elm rd"] and first_gap() >= 5
+  })
+}
+
+test "an absurd wait is cleared by deleting its line from the checkpoint" {
+  with_tool(everywhere(), () => {
+    write_input("address", ["1 Main St", "2 Elm Rd"])
+    Peers.upcoming = [
+      one_place,
+      FakeResponse { status: 429, headers: [("retry-after", "1800000000")] },
+    ]
+    first = start_command("in out --rate 1000")
+    wait(1m)
+    first.signal(:kill)
+    _ = first.wait_for_exit(1s)
+
+    lines = lines_of("geocode.checkpoint")
+    kept = lines.filter(line => not line.contains(`"event":"wait"`))
+    expect kept.size == lines.size - 1
+    write_file("geocode.checkpoint", "{kept.join("\n")}\n")
+
+    started = Clock.now()
+    run = run_tool("--rate 1000")
+    expect run.exit_code == 0 and run.sent == ["2 elm rd"] and Clock.now() - started < 1s
   })
 }
