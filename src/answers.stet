@@ -47,3 +47,13 @@ pub spec fn Place.is_as_exact_as(self, at_least: Level?) -> Bool {
 // wouldn't take the address as a query.
 pub type Answer = found(Place) | no_match | rejected
 pub Answer is Json
+
+// What a search is limited to, as the value of `countrycodes`, such as "ca,us". Where it's
+// optional, none is the whole world.
+pub type Countries = Text
+
+// An answer holds only for the countries that were searched, so it's kept with them.
+pub data Recorded { answer: Answer, countries: Countries? = none }
+
+// What has been recorded for each normalized address.
+pub type Answers = Map<Text, Recorded>

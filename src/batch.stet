@@ -6,6 +6,7 @@ import backoff
 import io
 import rate_limit
 import system
+import ./answers { Countries, Recorded }
 import ./chain { Search }
 import ./checkpoint { Answered, Checkpoint, Failed, Progress, Wait }
 import ./geocoder { Geocoder, Reply, Verdict }
@@ -41,10 +42,7 @@ pub fn look_up_all(service: Geocoder, search: Search, rate: Rate, edit saved: Ch
 
   // Each new answer is kept with the countries that its search was limited to.
   claim before Geocoder.look_up(used, _) { used.countries == service.countries }
-  claim if not fails io.Error(_) {
-    keeps_answers(old saved.progress, saved.progress)
-      and adds_countries(service.countries, old saved.progress, saved.progress)
-  }
+  claim saved.progress.has_grown_from(old saved.progress, service.countries)
 
   // The turns are evenly spaced, since the service throttles bursts. The extra tenth allows for
   // delays on the way.
@@ -86,7 +84,7 @@ fn settle_all(service: Geocoder, search: Search, gap: Duration, edit saved: Chec
     every Geocoder.look_up(_, sent) returned reply {
       if reply.verdict is :bad_request {
         if has_taken_an_address() {
-          saved.progress.answers.get(sent) is some(:rejected)
+          saved.progress.answers.get(sent)?.answer is some(:rejected)
         } else {
           not saved.progress.answers.has(sent)
         }
@@ -104,11 +102,8 @@ fn settle_all(service: Geocoder, search: Search, gap: Duration, edit saved: Chec
     }
   }
 
-  claim keeps_answers(old saved.progress, saved.progress)
+  claim saved.progress.has_grown_from(old saved.progress, service.countries)
   claim before Geocoder.look_up(used, _) { used.countries == service.countries }
-  claim if not fails io.Error(_) {
-    adds_countries(service.countries, old saved.progress, saved.progress)
-  }
 
   // Before any request, the limiter has been paused for what's left of an earlier run's wait, and
   // for each wait that this run was asked for. The request's turn came after all of those pauses.
@@ -166,8 +161,8 @@ fn settle_all(service: Geocoder, search: Search, gap: Duration, edit saved: Chec
     }
 
     invariant gave_up is none
-    invariant saved.is_on_disk() and keeps_answers(old saved.progress, saved.progress)
-    invariant adds_countries(service.countries, old saved.progress, saved.progress)
+    invariant saved.is_on_disk()
+      and saved.progress.has_grown_from(old saved.progress, service.countries)
     invariant has_paused_for_every_reply()
 
     // Each address that got a 400 or 422 is held until the settings work, and then is rejected.
@@ -178,7 +173,8 @@ fn settle_all(service: Geocoder, search: Search, gap: Duration, edit saved: Chec
     invariant every other in held { has_replied(other, :bad_request) }
     invariant every Geocoder.look_up(_, sent) returned reply {
       if reply.verdict is :bad_request {
-        held.has(sent) or (do_settings_work and saved.progress.answers.get(sent) is some(:rejected))
+        held.has(sent)
+          or (do_settings_work and saved.progress.answers.get(sent)?.answer is some(:rejected))
       }
     }
 
@@ -234,25 +230,20 @@ fn reason_to_give_up(verdict: Verdict, misses: Int) -> GaveUp? {
   GaveUp { why: "{misses} addresses in a row failed or were rejected" }
 }
 
-fn reject_all(addresses: [Text], countries: Text?, edit saved: Checkpoint) {
+fn reject_all(addresses: [Text], countries: Countries?, edit saved: Checkpoint) {
   proved require saved.is_on_disk()
   claim if succeeds { saved.is_on_disk() }
 
   // It rejects each of those addresses, and changes no other answer or the wait.
   claim if succeeds {
-    every address in addresses { saved.progress.answers.get(address) is some(:rejected) }
+    every address in addresses {
+      saved.progress.answers.get(address) == Recorded { answer: :rejected, countries }
+    }
   }
 
   claim every other: Text {
     addresses.has(other)
       or saved.progress.answers.get(other) == (old saved.progress.answers).get(other)
-  }
-
-  claim if succeeds {
-    every other: Text {
-      saved.progress.countries.get(other)
-        == if addresses.has(other) { countries } else { (old saved.progress.countries).get(other) }
-    }
   }
 
   claim saved.progress.last_wait == old saved.progress.last_wait
@@ -264,14 +255,8 @@ fn reject_all(addresses: [Text], countries: Text?, edit saved: Checkpoint) {
 
   for done, address in addresses {
     invariant saved.is_on_disk()
-    invariant every i in 0..done { saved.progress.answers.get(addresses[i]) is some(:rejected) }
-    invariant every other: Text {
-      saved.progress.countries.get(other)
-        == if addresses[..done].has(other) {
-          countries
-        } else {
-          (old saved.progress.countries).get(other)
-        }
+    invariant every i in 0..done {
+      saved.progress.answers.get(addresses[i]) == Recorded { answer: :rejected, countries }
     }
 
     saved.record(:answered(Answered { address, answer: :rejected, countries }))
@@ -296,7 +281,9 @@ fn settle(service: Geocoder, address: Str, gap: Duration, edit saved: Checkpoint
   // The service's answer is always recorded, and only under the address that was sent.
   claim if succeeds {
     every Geocoder.look_up(_, _) returned reply {
-      if reply.verdict is :answered(answer) { saved.progress.answers.get(address) == answer }
+      if reply.verdict is :answered(answer) {
+        saved.progress.answers.get(address)?.answer == answer
+      }
     }
   }
 
@@ -304,11 +291,8 @@ fn settle(service: Geocoder, address: Str, gap: Duration, edit saved: Checkpoint
     other == address or (old saved.progress.answers).has(other)
   }
 
-  claim keeps_answers(old saved.progress, saved.progress)
+  claim saved.progress.has_grown_from(old saved.progress, service.countries)
   claim before Geocoder.look_up(used, _) { used.countries == service.countries }
-  claim if succeeds {
-    adds_countries(service.countries, old saved.progress, saved.progress)
-  }
 
   claim if succeeds and result is not :answered(_) { not saved.progress.answers.has(address) }
 
@@ -349,9 +333,8 @@ fn settle(service: Geocoder, address: Str, gap: Duration, edit saved: Checkpoint
   loop {
     invariant has_paused_for_every_reply()
     invariant has_recorded_every_wait()
-    invariant keeps_answers(old saved.progress, saved.progress)
+    invariant saved.progress.has_grown_from(old saved.progress, service.countries)
     invariant every other, _ in saved.progress.answers { (old saved.progress.answers).has(other) }
-    invariant adds_countries(service.countries, old saved.progress, saved.progress)
     invariant saved.is_on_disk()
 
     rate_limit.wait_for_turn(Pace) catch _ { panic("nothing cancels the lookups") }
@@ -412,18 +395,6 @@ fn begin_wait(wait: Duration, edit saved: Checkpoint) {
 }
 
 // ## Terms for the claims
-
-pub spec fn keeps_answers(earlier: Progress, later: Progress) -> Bool {
-  every address, answer in earlier.answers { later.answers.get(address) == answer }
-}
-
-// Each new answer has these countries, and each earlier one keeps its own.
-pub spec fn adds_countries(countries: Text?, earlier: Progress, later: Progress) -> Bool {
-  every address, _ in later.answers {
-    later.countries.get(address)
-      == if earlier.answers.has(address) { earlier.countries.get(address) } else { countries }
-  }
-}
 
 spec fn has_replied(address: Str, verdict: Verdict) -> Bool {
   any Geocoder.look_up(_, sent) returned reply { sent == address and reply.verdict == verdict }

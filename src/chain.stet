@@ -1,5 +1,5 @@
 // How a row goes through its addresses, and what it ends up with.
-import ./answers { Answer, Level, Place }
+import ./answers { Answer, Answers, Level, Place }
 
 // A row's normalized addresses: the main one, and then each fallback. One that has no words, or
 // is taken for coordinates, is empty, so that the others keep their numbers.
@@ -14,14 +14,14 @@ pub data Match { place: read Place, fallback: Size }
 pub type Outcome = located(Match) | too_coarse(Match) | unlocated(Reason)
 
 // Returns where the row stops: at a place that's good enough, or at an address with no answer.
-fn stop_in(chain: Chain, at_least: Level?, known: Map<Text, Answer>) -> Size? {
+fn stop_in(chain: Chain, at_least: Level?, known: Answers) -> Size? {
   claim every address in chain[..result else chain.size] { is_passed(address, at_least, known) }
   claim if result is some(stop) {
     stop < chain.size and not is_passed(chain[stop], at_least, known)
   }
 
   chain.find_where(
-    address => not address.is_empty() and match known.get(address) {
+    address => not address.is_empty() and match known.get(address)?.answer {
       some(:found(place)) => place.is_good_enough(at_least)
       some(:no_match | :rejected) => false
       none => true
@@ -29,26 +29,26 @@ fn stop_in(chain: Chain, at_least: Level?, known: Map<Text, Answer>) -> Size? {
   )
 }
 
-pub fn outcome_of(chain: Chain, at_least: Level?, known: Map<Text, Answer>) -> Outcome {
+pub fn outcome_of(chain: Chain, at_least: Level?, known: Answers) -> Outcome {
   claim is_outcome_of(result, chain, at_least, known)
 
   if stop_in(chain, at_least, known) is some(fallback) {
-    some(:found(place)) = known.get(chain[fallback]) else return :unlocated(:pending)
+    some(:found(place)) = known.get(chain[fallback])?.answer else return :unlocated(:pending)
     return :located(Match { place, fallback })
   }
 
   for fallback, address in chain {
-    if not address.is_empty() and known.get(address) is some(:found(place)) {
+    if not address.is_empty() and known.get(address)?.answer is some(:found(place)) {
       return :too_coarse(Match { place, fallback })
     }
   }
 
   first = chain.find_where(address => not address.is_empty()) else return :unlocated(:empty_address)
-  :unlocated(if known.get(chain[first]) is some(:rejected) { :rejected } else { :no_match })
+  :unlocated(if known.get(chain[first])?.answer is some(:rejected) { :rejected } else { :no_match })
 }
 
 // Returns the addresses that the row has come to, including the one where it stops.
-pub fn reached_in(chain: Chain, at_least: Level?, known: Map<Text, Answer>) -> [Text] {
+pub fn reached_in(chain: Chain, at_least: Level?, known: Answers) -> [Text] {
   from chain
   claim every address: Text {
     (address != "" and result.has(address)) == reaches(chain, address, at_least, known)
@@ -61,7 +61,7 @@ pub fn reached_in(chain: Chain, at_least: Level?, known: Map<Text, Answer>) -> [
 pub data Search { chains: List<Chain>, at_least: Level? = none }
 
 // Returns each address that some row has come to, once and in the rows' order.
-pub fn Search.reached(self, known: Map<Text, Answer>) -> Set<Text> {
+pub fn Search.reached(self, known: Answers) -> Set<Text> {
   claim every address: Text { result.has(address) == @has_reached(address, known) }
 
   var reached = Set<Text>()
@@ -85,10 +85,10 @@ fn add_addresses(edit set: Set<Text>, addresses: [Text]) {
 // ## Terms for the claims
 
 // A row goes past an address only if it's empty, or has a recorded answer that isn't good enough.
-spec fn is_passed(address: Str, at_least: Level?, known: Map<Text, Answer>) -> Bool {
+spec fn is_passed(address: Str, at_least: Level?, known: Answers) -> Bool {
   address == ""
-    or known.get(address) is some(:no_match | :rejected)
-    or (known.get(address) is some(:found(place)) and not place.is_as_exact_as(at_least))
+    or known.get(address)?.answer is some(:no_match | :rejected)
+    or (known.get(address)?.answer is some(:found(place)) and not place.is_as_exact_as(at_least))
 }
 
 pub spec fn Search.has_address(self, address: Str) -> Bool {
@@ -96,18 +96,13 @@ pub spec fn Search.has_address(self, address: Str) -> Bool {
   address != "" and any chain in @chains { chain.has(address) }
 }
 
-pub spec fn reaches(
-  chain: Chain,
-  address: Str,
-  at_least: Level?,
-  known: Map<Text, Answer>,
-) -> Bool {
+pub spec fn reaches(chain: Chain, address: Str, at_least: Level?, known: Answers) -> Bool {
   address != "" and any i, other in chain {
     other == address and every j in 0..i { is_passed(chain[j], at_least, known) }
   }
 }
 
-pub spec fn Search.has_reached(self, address: Str, known: Map<Text, Answer>) -> Bool {
+pub spec fn Search.has_reached(self, address: Str, known: Answers) -> Bool {
   opaque
 
   claim if result { @has_address(address) }
@@ -116,11 +111,7 @@ pub spec fn Search.has_reached(self, address: Str, known: Map<Text, Answer>) -> 
 }
 
 // The later answers are the earlier ones, and perhaps some for the settled addresses.
-pub spec fn adds_only(
-  settled: [Text],
-  earlier: Map<Text, Answer>,
-  later: Map<Text, Answer>,
-) -> Bool {
+pub spec fn adds_only(settled: [Text], earlier: Answers, later: Answers) -> Bool {
   every address: Text {
     later.get(address) == earlier.get(address)
       or (settled.has(address) and not earlier.has(address))
@@ -132,8 +123,8 @@ pub proof fn reach_grows(
   search: Search,
   address: Str,
   settled: [Text],
-  earlier: Map<Text, Answer>,
-  later: Map<Text, Answer>,
+  earlier: Answers,
+  later: Answers,
 ) {
   require adds_only(settled, earlier, later)
   claim if search.has_reached(address, earlier) { search.has_reached(address, later) }
@@ -144,20 +135,20 @@ pub proof fn reach_grows(
   }
 }
 
-spec fn has_place(address: Str, known: Map<Text, Answer>) -> Bool {
-  address != "" and known.get(address) is some(:found(_))
+spec fn has_place(address: Str, known: Answers) -> Bool {
+  address != "" and known.get(address)?.answer is some(:found(_))
 }
 
-spec fn Match.is_from(self, chain: Chain, known: Map<Text, Answer>) -> Bool {
+spec fn Match.is_from(self, chain: Chain, known: Answers) -> Bool {
   @fallback < chain.size
     and chain[@fallback] != ""
-    and known.get(chain[@fallback]) is some(:found(place))
+    and known.get(chain[@fallback])?.answer is some(:found(place))
     and place == @place
 }
 
-spec fn is_first_answer(answer: Answer, chain: Chain, known: Map<Text, Answer>) -> Bool {
+spec fn is_first_answer(answer: Answer, chain: Chain, known: Answers) -> Bool {
   any i, address in chain {
-    address != "" and known.get(address) == answer and every j in 0..i { chain[j] == "" }
+    address != "" and known.get(address)?.answer == answer and every j in 0..i { chain[j] == "" }
   }
 }
 
@@ -165,7 +156,7 @@ pub spec fn is_outcome_of(
   outcome: Outcome,
   chain: Chain,
   at_least: Level?,
-  known: Map<Text, Answer>,
+  known: Answers,
 ) -> Bool {
   runs_out = every address in chain { is_passed(address, at_least, known) }
   meets_no_place = runs_out and every address in chain { not has_place(address, known) }

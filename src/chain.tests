@@ -2,14 +2,15 @@ fn place(rank: answers.Rank?) -> Answer { :found(Place { latitude: 1, longitude:
 
 // Says what a row ends up with if it has to be at least as exact as a street.
 fn outcome_for(chain: Chain) -> Text {
-  known = Map<Text, Answer>.of_pairs([
+  given: List<(Text, Answer)> = [
     ("house", place(30)),
     ("road", place(26)),
     ("town", place(16)),
     ("somewhere", place(none)),
     ("nowhere", :no_match),
     ("junk", :rejected),
-  ])
+  ]
+  known = Answers.of(given, ((address, answer)) => (address, answers.Recorded { answer }))
   match outcome_of(chain, :street, known) {
     :located(found) => "located by {found.fallback}"
     :too_coarse(found) => "too coarse at {found.fallback}"

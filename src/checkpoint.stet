@@ -5,16 +5,14 @@ part proofs/checkpoint
 import crc
 import io
 import json { Json }
-import ./answers { Answer }
+import ./answers { Answer, Answers, Countries, Recorded }
 
 const heading = "geocode checkpoint 1\n"
 
 // `failed` means that a run gave up on an address, which is still to be looked up.
 pub type Event = answered(Answered) | failed(Failed) | wait(Wait)
 
-// `countries` is what the search was limited to, such as "ca,us", if the run named any.
-pub data Answered { address: Text, answer: Answer, countries: Text? = none }
-
+pub data Answered { address: Text, answer: Answer, countries: Countries? = none }
 pub data Failed { address: Text }
 pub data Wait { from: Moment, until: Moment }
 
@@ -27,34 +25,27 @@ pub spec fn Event.answers(self, address: Str) -> Bool {
   self is :answered(answered) and answered.address == address
 }
 
+pub spec fn Answered.recorded(self) -> Recorded {
+  Recorded { answer: @answer, countries: @countries }
+}
+
 // What the events add up to.
 pub data Progress {
-  answers: Map<Text, Answer> = Map(),
-  countries: Map<Text, Text> = Map(),  // of each address whose answer has any
+  answers: Answers = Map(),
   failures: Map<Text, Int> = Map(),
   last_wait: Wait? = none,
 }
 
-// Each address has its latest answer among these events, with that answer's countries, and the wait
-// is their latest too.
+// Each address has its latest answer among these events, and the wait is their latest too.
 pub spec fn Progress.sums_up(self, events: [Event]) -> Bool {
   (every address: Text { @answers.get(address) == last_answer_in(events, address) })
-    and (every address: Text {
-      @countries.get(address) == last_countries_in(events, address)
-    })
     and @last_wait == last_wait_in(events)
 }
 
-spec fn last_answer_in(events: [Event], address: Str) -> Answer? {
+spec fn last_answer_in(events: [Event], address: Str) -> Recorded? {
   event = try events.last()
-  if event is :answered(answered) and answered.address == address { return answered.answer }
+  if event is :answered(answered) and answered.address == address { return answered.recorded() }
   last_answer_in(events[..events.size - 1], address)
-}
-
-spec fn last_countries_in(events: [Event], address: Str) -> Text? {
-  event = try events.last()
-  if event is :answered(answered) and answered.address == address { return answered.countries }
-  last_countries_in(events[..events.size - 1], address)
 }
 
 spec fn last_wait_in(events: [Event]) -> Wait? {
@@ -66,38 +57,30 @@ fn Progress.apply(edit self, take event: Event) {
   // No answer is ever forgotten.
   claim every address, _ in old @answers { @answers.has(address) }
   claim every address, _ in @answers { (old @answers).has(address) or (old event).answers(address) }
-  claim if old event is :answered(answered) { @answers.get(answered.address) == answered.answer }
+  claim if old event is :answered(answered) {
+    @answers.get(answered.address) == answered.recorded()
+  }
+
   claim every address: Text {
     (old event).answers(address) or @answers.get(address) == (old @answers).get(address)
   }
 
   claim @last_wait == if old event is :wait(wait) { some(wait) } else { old @last_wait }
-  claim has_countries_after(old event, old @countries, @countries)
 
   match event {
-    :answered(answered) => {
-      if answered.countries is some(countries) {
-        @countries[answered.address] = countries
-      } else {
-        _ = @countries.swap_remove(answered.address)
-      }
-
-      @answers[answered.address] = answered.answer
+    :answered(Answered { address, answer, countries }) => {
+      @answers[address] = Recorded { answer, countries }
     }
     :failed(failed) => @failures.increment(failed.address)
     :wait(wait) => @last_wait = wait
   }
 }
 
-// An answer's address has exactly that answer's countries, and every other address keeps its own.
-spec fn has_countries_after(
-  event: Event,
-  earlier: Map<Text, Text>,
-  later: Map<Text, Text>,
-) -> Bool {
-  (if event is :answered(answered) { later.get(answered.address) == answered.countries })
-    and every address: Text {
-      event.answers(address) or later.get(address) == earlier.get(address)
+// Each earlier answer is kept as it was, and each new one is for these countries.
+pub spec fn Progress.has_grown_from(self, earlier: Progress, countries: Countries?) -> Bool {
+  (every address, recorded in earlier.answers { @answers.get(address) == recorded })
+    and every address, recorded in @answers {
+      earlier.answers.has(address) or recorded.countries == countries
     }
 }
 
@@ -352,16 +335,12 @@ pub fn Checkpoint.record(edit self, take event: Event) {
   claim if fails { identical(@progress, old @progress) }
 
   claim if succeeds and old event is :answered(answered) {
-    @progress.answers.get(answered.address) == answered.answer
+    @progress.answers.get(answered.address) == answered.recorded()
   }
 
   claim if succeeds {
     @progress.last_wait
       == if old event is :wait(wait) { some(wait) } else { old @progress.last_wait }
-  }
-
-  claim if succeeds {
-    has_countries_after(old event, old @progress.countries, @progress.countries)
   }
 
   // No other address gets an answer, or loses one.
@@ -399,10 +378,6 @@ pub proof fn reads_back(saved: Checkpoint, found: [u8]) {
   claim replay(found) succeeds
   claim every address: Text {
     replay(found).progress.answers.get(address) == saved.progress.answers.get(address)
-  }
-
-  claim every address: Text {
-    replay(found).progress.countries.get(address) == saved.progress.countries.get(address)
   }
 
   claim replay(found).progress.last_wait == saved.progress.last_wait

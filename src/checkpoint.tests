@@ -30,14 +30,17 @@ test "a place's rank and name are kept with its coordinates" {
   place = Place { latitude: 1.5, longitude: -2, rank: 30, name: "1, \"Main\"\nSt" }
   record_all([:answered(Answered { address: "1 main st", answer: :found(place) })])
   expect io.read_text("saved").ends_with(`-2.0000000,"rank":30,"name":"1, \"Main\"\nSt"}}}` + "\n")
-  expect open("saved").progress.answers["1 main st"] == :found(place)
+  expect open("saved").progress.answers["1 main st"].answer == :found(place)
 }
 
 test "an answer is kept with the countries that were searched, if there were any" {
   limited = Answered { address: "b", answer: :no_match, countries: "ca,us" }
   record_all([no_match("a"), :answered(limited)])
   expect io.read_text("saved").ends_with(`"b","answer":"no_match","countries":"ca,us"}` + "\n")
-  expect open("saved").progress.countries == Map<Text, Text>.of_pairs([("b", "ca,us")])
+  expect open("saved").progress.answers == Answers.of_pairs([
+    ("a", Recorded { answer: :no_match }),
+    ("b", Recorded { answer: :no_match, countries: "ca,us" }),
+  ])
 }
 
 test "if two checkpoints are joined, an answer never has the countries of another" {
@@ -45,8 +48,7 @@ test "if two checkpoints are joined, an answer never has the countries of anothe
     :answered(Answered { address: "a", answer: :rejected, countries: "us" }),
     no_match("a"),
   ])
-  saved = open("saved")
-  expect saved.progress.answers["a"] == :no_match and saved.progress.countries.is_empty()
+  expect open("saved").progress.answers["a"] == Recorded { answer: :no_match, countries: none }
 }
 
 fn wait_between(from_ms: Int, until_ms: Int) -> Event {

@@ -1,6 +1,5 @@
 // The countries that a search is limited to.
-import ./answers { Level }
-import ./batch
+import ./answers { Countries, Level }
 import ./chain { Chain, Search }
 import ./checkpoint { Progress }
 import ./sheet { Sheet }
@@ -16,8 +15,8 @@ Problem is Shown {
   }
 }
 
-// Returns the value for `countrycodes`, such as "ca,us", or none to search the whole world.
-pub fn parse(given: [Text]) -> Text? {
+// Returns none to search the whole world.
+pub fn parse(given: [Text]) -> Countries? {
   claim succeeds == every code in given { is_code(code) }
   claim if succeeds { (result is none) == given.is_empty() }
 
@@ -55,7 +54,7 @@ spec fn is_code(code: Str) -> Bool {
 
 // Returns an address that some row might reach, and that was answered for other countries. A run
 // could neither use that answer nor send the address again.
-pub fn first_clash(search: Search, countries: Text?, progress: Progress) -> Text? {
+pub fn first_clash(search: Search, countries: Countries?, progress: Progress) -> Text? {
   claim (result is none) == can_serve(progress, search, countries)
 
   for addresses in search.chains {
@@ -66,15 +65,20 @@ pub fn first_clash(search: Search, countries: Text?, progress: Progress) -> Text
 }
 
 // An address with no answer yet may get no match, so only a place that's good enough ends this.
-fn clash_in(addresses: Chain, at_least: Level?, countries: Text?, progress: Progress) -> Text? {
+fn clash_in(
+  addresses: Chain,
+  at_least: Level?,
+  countries: Countries?,
+  progress: Progress,
+) -> Text? {
   claim (result is none) == can_serve_row(progress, addresses, at_least, countries)
 
   for address in addresses {
     if address.is_empty() { continue }
 
-    answer = progress.answers.get(address) else continue
-    if progress.countries.get(address) != countries { return address }
-    if answer is :found(place) and place.is_good_enough(at_least) { break }
+    recorded = progress.answers.get(address) else continue
+    if recorded.countries != countries { return address }
+    if recorded.answer is :found(place) and place.is_good_enough(at_least) { break }
   }
 
   none
@@ -82,7 +86,7 @@ fn clash_in(addresses: Chain, at_least: Level?, countries: Text?, progress: Prog
 
 // ## Terms for the claims
 
-pub spec fn can_serve(progress: Progress, search: Search, countries: Text?) -> Bool {
+pub spec fn can_serve(progress: Progress, search: Search, countries: Countries?) -> Bool {
   every addresses in search.chains {
     can_serve_row(progress, addresses, search.at_least, countries)
   }
@@ -93,34 +97,38 @@ spec fn can_serve_row(
   progress: Progress,
   addresses: Chain,
   at_least: Level?,
-  countries: Text?,
+  countries: Countries?,
 ) -> Bool {
   every i, address in addresses {
     address == ""
       or not progress.answers.has(address)
-      or progress.countries.get(address) == countries
+      or has_answer_for(countries, address, progress)
       or any j in 0..i {
         addresses[j] != ""
-          and progress.answers.get(addresses[j]) is some(:found(place))
+          and progress.answers.get(addresses[j])?.answer is some(:found(place))
           and place.is_as_exact_as(at_least)
       }
   }
 }
 
+spec fn has_answer_for(countries: Countries?, address: Str, progress: Progress) -> Bool {
+  progress.answers.get(address) is some(recorded) and recorded.countries == countries
+}
+
 // Each row that has coordinates has them from an answer that was recorded for these countries.
-pub spec fn is_located_only_in(countries: Text?, input: Sheet, progress: Progress) -> Bool {
+pub spec fn is_located_only_in(countries: Countries?, input: Sheet, progress: Progress) -> Bool {
   every row in input.rows {
     if row.query is :addresses(addresses)
         and row.outcome(input.choices.at_least, progress.answers) is :located(found) {
       addresses.get(found.fallback) is some(address)
-        and progress.countries.get(address) == countries
+        and has_answer_for(countries, address, progress)
     }
   }
 }
 
 // If no answer clashed before the lookups, none that they add can take a row to one that does.
 pub proof fn rows_stay_inside(
-  countries: Text?,
+  countries: Countries?,
   input: Sheet,
   search: Search,
   earlier: Progress,
@@ -131,6 +139,6 @@ pub proof fn rows_stay_inside(
     if row.query is :addresses(addresses) { search.chains.has(addresses) }
   }
 
-  require batch.keeps_answers(earlier, later), batch.adds_countries(countries, earlier, later)
+  require later.has_grown_from(earlier, countries)
   claim is_located_only_in(countries, input, later)
 }

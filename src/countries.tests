@@ -1,3 +1,5 @@
+import ./answers { Answers, Recorded }
+
 test "the codes are in lower case, in order, and there once each" {
   expect parse([]) is none
   expect parse(["US"]) == "us"
@@ -36,22 +38,15 @@ fn place(rank: answers.Rank) -> answers.Answer {
 }
 
 // Each address says what was searched for it, and a row has to be at least as exact as a street.
-fn clash_for(chains: List<Chain>, countries: Text? = "us") -> Text? {
+fn clash_for(chains: List<Chain>, countries: Countries? = "us") -> Text? {
   progress = Progress {
-    answers: Map<Text, answers.Answer>.of_pairs([
-      ("us house", place(30)),
-      ("us town", place(16)),
-      ("us junk", :rejected),
-      ("world house", place(30)),
-      ("fr nowhere", :no_match),
-      ("fr junk", :rejected),
-    ]),
-    countries: Map<Text, Text>.of_pairs([
-      ("us house", "us"),
-      ("us town", "us"),
-      ("us junk", "us"),
-      ("fr nowhere", "fr"),
-      ("fr junk", "fr"),
+    answers: Answers.of_pairs([
+      ("us house", Recorded { answer: place(30), countries: "us" }),
+      ("us town", Recorded { answer: place(16), countries: "us" }),
+      ("us junk", Recorded { answer: :rejected, countries: "us" }),
+      ("world house", Recorded { answer: place(30) }),
+      ("fr nowhere", Recorded { answer: :no_match, countries: "fr" }),
+      ("fr junk", Recorded { answer: :rejected, countries: "fr" }),
     ]),
   }
 

@@ -2,15 +2,15 @@
 import json
 import time
 import web
-import ./answers { Answer, Degrees, Latitude, Longitude, Place, Rank }
+import ./answers { Answer, Countries, Degrees, Latitude, Longitude, Place, Rank }
 
-// Every search is limited to `countries`, such as "ca,us", if there are any.
-pub type Geocoder { api: web.Client, pub readonly countries: Text? }
+// Every search is limited to `countries`, if there are any.
+pub type Geocoder { api: web.Client, pub readonly countries: Countries? }
 
 const time_limit = 30s
 
 // Nominatim's usage policy asks each client to name itself.
-pub fn at(url: Url, take auth: web.Auth? = none, take countries: Text? = none) -> Geocoder {
+pub fn at(url: Url, take auth: web.Auth? = none, take countries: Countries? = none) -> Geocoder {
   headers: List<(Text, Text)> = [("user-agent", "batch-geocode/1")]
   api = web.Client { site: web.site(url), auth, headers, timeout: time_limit }
   Geocoder { api, countries }

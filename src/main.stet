@@ -13,7 +13,7 @@ import system
 import unix { FileInfo }
 import url { find_param }
 import web
-import ./answers { Level }
+import ./answers { Countries, Level }
 import ./batch
 import ./chain { Search }
 import ./checkpoint { Checkpoint, Progress }
@@ -58,7 +58,7 @@ table Separator | symbol: csv.Separator {
 // The ways that a run can fail. Each one holds the message for the user.
 type Failure = unfinished(LogLine) | cannot_start(LogLine) | cannot_save(LogLine)
 
-fn configured_geocoder(codes: Text?) -> Geocoder {
+fn configured_geocoder(codes: Countries?) -> Geocoder {
   url = settings.url("GEOCODER_URL") else fail error.bad_request("GEOCODER_URL isn't set")
 
   // The checkpoint wouldn't know which countries its answers came from.
@@ -154,11 +154,11 @@ fn open_checkpoint(options: Options) -> Checkpoint {
   saved
 }
 
-fn refuse_other_countries(search: Search, named: Text?, progress: Progress) {
+fn refuse_other_countries(search: Search, named: Countries?, progress: Progress) {
   claim succeeds == countries.can_serve(progress, search, named)
 
   address = countries.first_clash(search, named, progress) else return
-  searched: LogLine = if progress.countries.get(address) is some(codes) {
+  searched: LogLine = if progress.answers[address].countries is some(codes) {
     "only in {system.unquoted_line(codes)}"
   } else {
     "without --country"

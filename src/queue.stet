@@ -1,5 +1,5 @@
 // The addresses that rows have reached and that are still to be sent, in the order to send them.
-import ./answers { Answer }
+import ./answers { Answers }
 import ./chain { Search }
 import ./checkpoint { Progress }
 
@@ -72,7 +72,7 @@ pub fn Queue.go_past(
   settled: [Text],
   search: Search,
   progress: Progress,
-  earlier: ProofOnly<Map<Text, Answer>>,
+  earlier: ProofOnly<Answers>,
 ) {
   proved require @is_up_to_date(search, earlier)
   proved require chain.adds_only(settled, earlier, progress.answers)
@@ -162,7 +162,7 @@ fn Queue.add(edit self, addresses: [Text], progress: Progress) {
 pub spec fn Queue.is_waiting(self, address: Str) -> Bool { @waiting.items().has(address) }
 
 // It has reached just what the rows have, going by these answers.
-pub spec fn Queue.is_up_to_date(self, search: Search, known: Map<Text, Answer>) -> Bool {
+pub spec fn Queue.is_up_to_date(self, search: Search, known: Answers) -> Bool {
   is_index_of(@chains_through, search)
     and has_no_repeats(@waiting.items())
     and (every address: Text { @reached.has(address) == search.has_reached(address, known) })
@@ -190,7 +190,7 @@ spec fn is_listed(chains_through: Map<Text, List<Size>>, address: Str, index: In
 }
 
 // Each address that's newly reached is waiting unless it has an answer, and no other has joined.
-pub spec fn Queue.has_grown_from(self, earlier: Queue, known: Map<Text, Answer>) -> Bool {
+pub spec fn Queue.has_grown_from(self, earlier: Queue, known: Answers) -> Bool {
   every address: Text {
     if earlier.reached.has(address) {
       @reached.has(address) and @is_waiting(address) == earlier.is_waiting(address)

@@ -2,7 +2,7 @@
 import csv
 import unicode
 import ./address
-import ./answers { Answer, Level }
+import ./answers { Answers, Level }
 import ./chain { Chain, Match, Outcome, Search }
 
 const byte_order_mark = "\u{feff}"
@@ -258,7 +258,7 @@ spec fn are_free(names: [Text], header: [Text]) -> Bool {
   }
 }
 
-pub fn Row.outcome(self, at_least: Level?, known: Map<Text, Answer>) -> Outcome {
+pub fn Row.outcome(self, at_least: Level?, known: Answers) -> Outcome {
   claim match @query {
     :addresses(addresses) => chain.is_outcome_of(result, addresses, at_least, known)
     :not_an_address => result is :unlocated(:not_an_address)
@@ -295,7 +295,7 @@ fn as_plain_text(name: Str) -> Text {
 
 // The new cells go under their headings, so a short row is padded before them, and a long row's
 // extra cells come after them.
-fn Row.output_cells(self, width: Size, choices: Choices, known: Map<Text, Answer>) -> List<Text> {
+fn Row.output_cells(self, width: Size, choices: Choices, known: Answers) -> List<Text> {
   kept = min(@cells.size, width)
   var cells = copy @cells[..kept]
   cells.grow_to(width, "")
@@ -306,7 +306,7 @@ fn Row.output_cells(self, width: Size, choices: Choices, known: Map<Text, Answer
   cells
 }
 
-fn Sheet.output_table(self, known: Map<Text, Answer>) -> List<List<Text>> {
+fn Sheet.output_table(self, known: Answers) -> List<List<Text>> {
   // Every input row is in the output once, in its place, with its own cells and its own outcome.
   claim result.size == @rows.size + 1
   claim result[0] == @header + @new_headings()
@@ -324,7 +324,7 @@ spec fn Choices.added_count(self) -> Int {
   if @details or @at_least is not none or @fallbacks.size > 0 { 6 } else { 3 }
 }
 
-spec fn Sheet.is_output_for(self, output: [List<u8>], row: Row, known: Map<Text, Answer>) -> Bool {
+spec fn Sheet.is_output_for(self, output: [List<u8>], row: Row, known: Answers) -> Bool {
   width = @header.size
   added = @choices.added_count()
   outcome = row.outcome(@choices.at_least, known)
@@ -367,7 +367,7 @@ spec fn shows_details(added: [List<u8>], outcome: Outcome) -> Bool {
   added == [precision, guard + name, "{found.fallback}"]
 }
 
-pub fn Sheet.render(self, known: Map<Text, Answer>) -> Text {
+pub fn Sheet.render(self, known: Answers) -> Text {
   claim @is_written_as(result, known)
 
   // No line of the file is blank, or is anything but a row.
@@ -393,7 +393,7 @@ pub fn Sheet.render(self, known: Map<Text, Answer>) -> Text {
 }
 
 // What a reader of CSV finds in the output.
-pub spec fn Sheet.is_written_as(self, text: [u8], known: Map<Text, Answer>) -> Bool {
+pub spec fn Sheet.is_written_as(self, text: [u8], known: Answers) -> Bool {
   table = csv.table_of(csv.without_bom(text, true), @separator)
   text.starts_with("\u{feff}") == @has_byte_order_mark
     and table.size == @rows.size + 1

@@ -1,10 +1,10 @@
-import ./answers { Place }
+import ./answers { Place, Recorded }
 
-fn known_places() -> Map<Text, Answer> {
-  var known = Map<Text, Answer>()
-  known["1 main st"] = :found(Place { latitude: 51.5, longitude: -0.0000001 })
-  known["nowhere"] = :no_match
-  known["junk"] = :rejected
+fn known_places() -> Answers {
+  var known = Answers()
+  known["1 main st"] = Recorded { answer: :found(Place { latitude: 51.5, longitude: -0.0000001 }) }
+  known["nowhere"] = Recorded { answer: :no_match }
+  known["junk"] = Recorded { answer: :rejected }
   known
 }
 
@@ -71,7 +71,7 @@ test "whichever names are taken, the header only gains the first three that are 
 
 // ## Details
 
-fn detailed_output(input: Str, known: Map<Text, Answer> = known_places()) -> Text {
+fn detailed_output(input: Str, known: Answers = known_places()) -> Text {
   parse(input, ',', ["address"], Choices { details: true }).render(known)
 }
 
@@ -96,8 +96,8 @@ test "with details, all six columns share a suffix" {
 }
 
 fn matched_cell(name: Str) -> Text {
-  var known = Map<Text, Answer>()
-  known["a"] = :found(Place { latitude: 1, longitude: 2, name })
+  var known = Answers()
+  known["a"] = Recorded { answer: :found(Place { latitude: 1, longitude: 2, name }) }
   csv.rows(detailed_output("address\na\n", known), ',')[1][5]
 }
 
@@ -114,8 +114,8 @@ test "a name that a spreadsheet would run gets an apostrophe, and no other does"
 test "a place keeps its coordinates only if it's at least as exact as is asked" {
   (at_least, lowest) = each((Level.building, 28), (:street, 26), (:locality, 13), (:region, 0))
   rank = answers.Rank.of(each(-1..=30))
-  var known = Map<Text, Answer>()
-  known["a"] = :found(Place { latitude: 1, longitude: 2, rank })
+  var known = Answers()
+  known["a"] = Recorded { answer: :found(Place { latitude: 1, longitude: 2, rank }) }
 
   output = parse("address\na\n", ',', ["address"], Choices { at_least }).render(known)
   is_exact = rank is some(number) and number >= lowest
@@ -234,7 +234,8 @@ test "a cell is left out exactly when it's a placeholder, in any column, case or
 
 // The row's reason, if each address that's looked up has no match.
 fn Sheet.reason(self) -> Text {
-  known = Map<Text, Answer>.of(@search().chains.flat_map(chain => copy chain), a => (a, :no_match))
+  sent = @search().chains.flat_map(chain => copy chain)
+  known = Answers.of(sent, normal => (normal, Recorded { answer: :no_match }))
   csv.rows(@render(known), ',')[1][5]
 }
 

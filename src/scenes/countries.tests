@@ -155,8 +155,10 @@ test "whatever the URL has, an answer is recorded with the countries that the se
     expect (run.exit_code, Peers.lookups.size) is (0, 2) | (2, 0)
 
     saved = checkpoint.open("geocode.checkpoint")
-    recorded = saved.progress.countries
-    for lookup in Peers.lookups { expect lookup.countries == recorded.get(lookup.address) }
+    recorded = saved.progress.answers
+    for lookup in Peers.lookups {
+      expect lookup.countries == recorded[lookup.address].countries
+    }
   })
 }
 
