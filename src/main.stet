@@ -17,7 +17,7 @@ import ./answers { Countries, Level }
 import ./batch
 import ./chain { Search }
 import ./checkpoint { Checkpoint, Progress }
-import ./countries
+import ./country_filter
 import ./geocoder { Geocoder }
 import ./sheet { Sheet }
 
@@ -36,7 +36,7 @@ data Options {
   details: Bool,  // add each place's precision and name, and which address it came from
   at_least: Level?,  // give no coordinates that are less exact than this
   fallbacks: List<Text>,  // the columns of another address to try, such as city+zip
-  countries: List<Text>,  // a country to limit the search to, as a two-letter code such as us
+  country_codes: List<Text>,  // a country to limit the search to, as a two-letter code such as us
 }
 
 Options is cli.Cli {
@@ -46,7 +46,7 @@ Options is cli.Cli {
   separator as "--separator",
   at_least as "--at-least LEVEL",
   fallbacks as "--fallback COLUMNS",
-  countries as "--country CODE"
+  country_codes as "--country CODE"
 }
 
 table Separator | symbol: csv.Separator {
@@ -58,7 +58,7 @@ table Separator | symbol: csv.Separator {
 // The ways that a run can fail. Each one holds the message for the user.
 type Failure = unfinished(LogLine) | cannot_start(LogLine) | cannot_save(LogLine)
 
-fn configured_geocoder(codes: Countries?) -> Geocoder {
+fn configured_geocoder(countries: Countries?) -> Geocoder {
   url = settings.url("GEOCODER_URL") else fail error.bad_request("GEOCODER_URL isn't set")
 
   // The checkpoint wouldn't know which countries its answers came from.
@@ -66,7 +66,7 @@ fn configured_geocoder(codes: Countries?) -> Geocoder {
     fail error.bad_request("GEOCODER_URL has countrycodes, so take that out and use --country")
   }
 
-  if not settings.has("GEOCODER_TOKEN") { return geocoder.at(url, countries: codes) }
+  if not settings.has("GEOCODER_TOKEN") { return geocoder.at(url, countries: countries) }
 
   // `bearer_from_env` would refuse the same URLs, but its advice is for programmers.
   _ = web.origin_for_secrets(url) catch _ {
@@ -75,7 +75,7 @@ fn configured_geocoder(codes: Countries?) -> Geocoder {
     )
   }
 
-  geocoder.at(url, web.bearer_from_env("GEOCODER_TOKEN", url), codes)
+  geocoder.at(url, web.bearer_from_env("GEOCODER_TOKEN", url), countries)
 }
 
 // A URL from the settings has no fragment.
@@ -154,12 +154,12 @@ fn open_checkpoint(options: Options) -> Checkpoint {
   saved
 }
 
-fn refuse_other_countries(search: Search, named: Countries?, progress: Progress) {
-  claim succeeds == countries.can_serve(progress, search, named)
+fn refuse_other_countries(search: Search, countries: Countries?, progress: Progress) {
+  claim succeeds == country_filter.can_serve(progress, search, countries)
 
-  address = countries.first_clash(search, named, progress) else return
-  searched: LogLine = if progress.answers[address].countries is some(codes) {
-    "only in {system.unquoted_line(codes)}"
+  address = country_filter.first_clash(search, countries, progress) else return
+  searched: LogLine = if progress.answers[address].countries is some(others) {
+    "only in {system.unquoted_line(others)}"
   } else {
     "without --country"
   }
@@ -196,22 +196,25 @@ fn run(options: Options) {
   // The service is asked about the named countries, and a row has coordinates only from an answer
   // that was recorded for exactly those.
   claim before batch.look_up_all(service, _, _, _) {
-    last countries.parse(given) returned codes
-      and given == options.countries
-      and service.countries == codes
+    last country_filter.parse(given) returned countries
+      and given == options.country_codes
+      and service.countries == countries
   }
 
   claim before save_output(_, written, state) {
-    last countries.parse returned codes
-      and countries.is_located_only_in(codes, written, state.progress)
+    last country_filter.parse returned countries
+      and country_filter.is_located_only_in(countries, written, state.progress)
   }
 
   claim batch.look_up_all.calls.size <= 1
   claim if fails Failure.cannot_start(_) { batch.look_up_all never called }
   claim if succeeds or fails Failure.unfinished(_) { save_output returned _ }
 
-  codes = countries.parse(options.countries) catch e { fail Failure.cannot_start("{e}") }
-  service = configured_geocoder(codes) catch e { fail Failure.cannot_start("{e}") }
+  countries = country_filter.parse(options.country_codes) catch e {
+    fail Failure.cannot_start("{e}")
+  }
+
+  service = configured_geocoder(countries) catch e { fail Failure.cannot_start("{e}") }
   input = read_sheet(options)
   refuse_overwriting(options.output.path(), options.input.path(), "input")
   refuse_misplaced(options.output.path())
@@ -227,7 +230,7 @@ fn run(options: Options) {
     }
   }
 
-  proof countries.rows_stay_inside(codes, input, search, earlier, saved.progress)
+  proof country_filter.rows_stay_inside(countries, input, search, earlier, saved.progress)
   save_output(options.output.path(), input, saved)
 
   headings = input.new_headings()

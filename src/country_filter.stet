@@ -1,4 +1,4 @@
-// The countries that a search is limited to.
+// Reads --country, and keeps a run from using an answer that was recorded for other countries.
 import ./answers { Countries, Level }
 import ./chain { Chain, Search }
 import ./checkpoint { Progress }
