@@ -1,6 +1,8 @@
-// Settles the spelling of an address, so that duplicates are looked up once.
+// Settles the spelling of an address, so that duplicates are looked up once. It also recognizes two
+// things that aren't addresses, and that sheet.stet leaves out: a placeholder for a missing value,
+// such as "#N/A", and a pair of coordinates.
 //
-// The checkpoint files each answer under its normalized address. So after a change to these rules,
+// The checkpoint files each answer under its normalized address. So after a change to normalizing,
 // any address whose normalized form is different will be looked up again.
 part proofs/address
 

@@ -32,7 +32,7 @@ fn Run.gap_ms(self, request: Size) -> Int {
 
 // Runs a batch at ten lookups a second. Once the script runs out, the service answers "no match".
 // `dials_ms` says how long each of the first connections takes to make.
-fn run_chains(chains: [List<Text>], script: [List<Step>] = [], dials_ms: [Int] = []) -> Run {
+fn run_chains(chains: [chain.Chain], script: [List<Step>] = [], dials_ms: [Int] = []) -> Run {
   service = geocoder.at("http://geocoder:80")
   dials = (dials_ms + [0]).map(ms => fake_net.ConnectOutcome.delay(ms))
   var arrivals = List<Arrival>()
@@ -63,7 +63,7 @@ fn run_chains(chains: [List<Text>], script: [List<Step>] = [], dials_ms: [Int] =
 
 // The same, for rows that have no fallbacks.
 fn run_batch(addresses: [Text], script: [List<Step>] = [], dials_ms: [Int] = []) -> Run {
-  run_chains(addresses.map(address => List<Text>.filled(1, address)), script, dials_ms)
+  run_chains(addresses.map(address => chain.Chain([address])), script, dials_ms)
 }
 
 // ## The rate
@@ -219,7 +219,7 @@ test "a fallback that fails gets five tries, however many rows reach it, and hol
 }
 
 test "a row goes past a 400 once it's final, in the same run" {
-  chains: List<List<Text>> = [["a", "x"], ["b", "y"]]
+  chains: List<chain.Chain> = [["a", "x"], ["b", "y"]]
   expect run_chains(chains, [respond(400), respond(422)]).sent() == ["a", "b"]
   expect run_chains(chains, [respond(400), find_place()]).sent() == ["a", "b", "x"]
 }

@@ -1,12 +1,12 @@
 // How a row goes through its addresses, and what it ends up with.
 import ./answers { Answer, Answers, Level, Place }
 
-// A row's normalized addresses: the main one, and then each fallback. One that has no words, or
-// is taken for coordinates, is empty, so that the others keep their numbers.
-pub type Chain = List<Text>
+// A row's normalized addresses: the main one, and then each fallback. One that's skipped is empty,
+// so that the others keep their numbers. A row whose addresses are all skipped has no chain.
+pub type Chain = List<Text> where it.any(address => not address.is_empty())
 
-// Why a row has no place at all. The output has these names.
-pub type Reason = no_match | rejected | empty_address | not_an_address | extra_cells | pending
+// Why a chain gives no place at all. The output has these names.
+pub type Reason = no_match | rejected | pending
 
 // `fallback` says which of the row's addresses the place is for. The main one is 0.
 pub data Match { place: read Place, fallback: Size }
@@ -43,7 +43,7 @@ pub fn outcome_of(chain: Chain, at_least: Level?, known: Answers) -> Outcome {
     }
   }
 
-  first = chain.find_where(address => not address.is_empty()) else return :unlocated(:empty_address)
+  first = chain.find_where(address => not address.is_empty()) else panic("a chain has an address")
   :unlocated(if known.get(chain[first])?.answer is some(:rejected) { :rejected } else { :no_match })
 }
 
@@ -174,7 +174,5 @@ pub spec fn is_outcome_of(
     }
     :unlocated(:no_match) => meets_no_place and is_first_answer(:no_match, chain, known)
     :unlocated(:rejected) => meets_no_place and is_first_answer(:rejected, chain, known)
-    :unlocated(:empty_address) => every address in chain { address == "" }
-    :unlocated(:not_an_address | :extra_cells) => false
   }
 }

@@ -34,5 +34,4 @@ test "a row that runs out has the first place that it met" {
 test "a row that meets no place has the reason of its first address with words" {
   expect outcome_for(["", "junk", "nowhere"]) == "rejected"
   expect outcome_for(["", "nowhere", "junk"]) == "no_match"
-  expect outcome_for(["", ""]) == "empty_address"
 }

@@ -119,7 +119,7 @@ spec fn has_answer_for(countries: Countries?, address: Str, progress: Progress) 
 pub spec fn is_located_only_in(countries: Countries?, input: Sheet, progress: Progress) -> Bool {
   every row in input.rows {
     if row.query is :addresses(addresses)
-        and row.outcome(input.choices.at_least, progress.answers) is :located(found) {
+        and row.outcome(input.choices.at_least, progress.answers) is :searched(:located(found)) {
       addresses.get(found.fallback) is some(address)
         and has_answer_for(countries, address, progress)
     }

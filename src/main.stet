@@ -62,7 +62,7 @@ fn configured_geocoder(countries: Countries?) -> Geocoder {
   url = settings.url("GEOCODER_URL") else fail error.bad_request("GEOCODER_URL isn't set")
 
   // The checkpoint wouldn't know which countries its answers came from.
-  if find_param(query_of(url), "countrycodes") is not none {
+  if has_countrycodes(url) {
     fail error.bad_request("GEOCODER_URL has countrycodes, so take that out and use --country")
   }
 
@@ -79,7 +79,9 @@ fn configured_geocoder(countries: Countries?) -> Geocoder {
 }
 
 // A URL from the settings has no fragment.
-fn query_of(url: Str) -> Str { url.cut('?').1 else "" }
+fn has_countrycodes(url: Str) -> Bool {
+  url.cut('?').1 is some(params) and find_param(params, "countrycodes") is not none
+}
 
 fn read_sheet(options: Options) -> Sheet {
   claim if succeeds { last sheet.parse returned parsed and parsed == result }
@@ -239,8 +241,9 @@ fn run(options: Options) {
     Log.line("a usual name was taken, so the new columns are {names}")
   }
 
-  located =
-    input.rows.count(row => row.outcome(options.at_least, saved.progress.answers) is :located(_))
+  located = input.rows.count(
+    row => row.outcome(options.at_least, saved.progress.answers) is :searched(:located(_))
+  )
   Log.line("rows written: {input.rows.size}, with coordinates: {located}")
 
   pending = saved.progress.pending(search.reached(saved.progress.answers)).size

@@ -3,12 +3,15 @@ import csv
 import unicode
 import ./address
 import ./answers { Answers, Level }
-import ./chain { Chain, Match, Outcome, Search }
+import ./chain { Chain, Match, Search }
 
 const byte_order_mark = "\u{feff}"
 
-// A row has either addresses to go through, or the reason that none is looked up.
-pub type Query = addresses(Chain) | not_an_address | extra_cells
+// Why none of a row's addresses is looked up. The output has these names.
+pub type Skip = empty_address | not_an_address | extra_cells
+
+pub type Query = addresses(Chain) | skipped(Skip)
+pub type Outcome = searched(chain.Outcome) | skipped(Skip)
 pub data Row { cells: List<Text>, query: Query }
 
 pub data Sheet {
@@ -142,43 +145,43 @@ fn find_column(header: [Text], name: Str) -> Size {
   keys.find(key) else fail Problem.no_such_column(name)
 }
 
-fn query_of(cells: [Text], width: Size, columns: [List<Size>]) -> Query {
-  claim (result is :extra_cells) == (cells.size > width)
-  claim (result is :not_an_address)
-    == (cells.size <= width and has_only_coordinates(cells, columns))
+// ## What a row looks up
 
-  claim if result is :addresses(normals) {
-    normals.size == columns.size and every i, parts in columns {
-      typed = address_in(cells, parts)
-      if address.is_coordinates(typed) {
-        normals[i] == ""
-      } else {
-        normals[i] == address.normalize(typed)
-      }
-    }
+// This is the one place that decides whether an address, or a whole row, is skipped.
+fn query_of(cells: [Text], width: Size, columns: [List<Size>]) -> Query {
+  spec has_coordinates = any parts in columns { address.is_coordinates(address_in(cells, parts)) }
+  spec has_none_to_send = every parts in columns { is_sent_as("", address_in(cells, parts)) }
+
+  claim (result is :skipped(:extra_cells)) == (cells.size > width)
+  claim match result {
+    :skipped(:extra_cells) => true
+    :skipped(:not_an_address) => has_none_to_send and has_coordinates
+    :skipped(:empty_address) => has_none_to_send and not has_coordinates
+    :addresses(normals) => not has_none_to_send
+      and normals.size == columns.size
+      and every i, parts in columns { is_sent_as(normals[i], address_in(cells, parts)) }
   }
 
   // A separator that wasn't quoted has probably split a cell, so part of the address may be
   // elsewhere. Looking up the rest could give a place in the wrong town.
-  if cells.size > width { return :extra_cells }
+  if cells.size > width { return :skipped(:extra_cells) }
 
-  typed = columns.map(parts => address_in(cells, parts))
-  normals: Chain =
-    typed.map(text => if address.is_coordinates(text) { "" } else { address.normalize(text) })
-  if normals.all(normal => normal.is_empty()) and typed.any(text => address.is_coordinates(text)) {
-    return :not_an_address
+  var normals = List<Text>.filled(columns.size, ""), reason = Skip.empty_address
+  for i, parts in columns {
+    typed = address_in(cells, parts)
+    if address.is_coordinates(typed) {
+      reason = :not_an_address
+    } else {
+      normals[i] = address.normalize(typed)
+    }
   }
 
-  :addresses(normals)
+  if normals.all(normal => normal.is_empty()) { :skipped(reason) } else { :addresses(normals) }
 }
 
-// Each of the row's addresses is empty or taken for coordinates, and at least one is the latter.
-spec fn has_only_coordinates(cells: [Text], columns: [List<Size>]) -> Bool {
-  (any parts in columns { address.is_coordinates(address_in(cells, parts)) })
-    and every parts in columns {
-      typed = address_in(cells, parts)
-      address.is_coordinates(typed) or address.normalize(typed) == ""
-    }
+// "" stands for an address that's skipped.
+spec fn is_sent_as(normal: Str, typed: Str) -> Bool {
+  if address.is_coordinates(typed) { normal == "" } else { normal == address.normalize(typed) }
 }
 
 // A short row may lack some of the columns, and a placeholder counts as a missing cell.
@@ -260,28 +263,28 @@ spec fn are_free(names: [Text], header: [Text]) -> Bool {
 
 pub fn Row.outcome(self, at_least: Level?, known: Answers) -> Outcome {
   claim match @query {
-    :addresses(addresses) => chain.is_outcome_of(result, addresses, at_least, known)
-    :not_an_address => result is :unlocated(:not_an_address)
-    :extra_cells => result is :unlocated(:extra_cells)
+    :addresses(addresses) =>
+      result is :searched(outcome) and chain.is_outcome_of(outcome, addresses, at_least, known)
+    :skipped(reason) => result is :skipped(given) and given == reason
   }
 
   match @query {
-    :addresses(addresses) => chain.outcome_of(addresses, at_least, known)
-    :not_an_address => :unlocated(:not_an_address)
-    :extra_cells => :unlocated(:extra_cells)
+    :addresses(addresses) => :searched(chain.outcome_of(addresses, at_least, known))
+    :skipped(reason) => :skipped(reason)
   }
 }
 
 fn outcome_cells(outcome: Outcome) -> List<Text> {
   match outcome {
-    :located(Match { place, .. }) => ["{place.latitude}", "{place.longitude}", ""]
-    :too_coarse(_) => ["", "", "too_coarse"]
-    :unlocated(reason) => ["", "", "{reason.name}"]
+    :searched(:located(Match { place, .. })) => ["{place.latitude}", "{place.longitude}", ""]
+    :searched(:too_coarse(_)) => ["", "", "too_coarse"]
+    :searched(:unlocated(reason)) => ["", "", "{reason.name}"]
+    :skipped(reason) => ["", "", "{reason.name}"]
   }
 }
 
 fn detail_cells(outcome: Outcome) -> List<Text> {
-  :located(found) | :too_coarse(found) = outcome else return ["", "", ""]
+  :searched(:located(found) | :too_coarse(found)) = outcome else return ["", "", ""]
   precision = found.place.precision()?.name else "unknown"
   ["{precision}", as_plain_text(found.place.name else ""), "{found.fallback}"]
 }
@@ -340,20 +343,20 @@ spec fn Sheet.is_output_for(self, output: [List<u8>], row: Row, known: Answers) 
 // The first three new cells have the coordinates of the row's place, or else the reason for none.
 spec fn shows_outcome(added: [List<u8>], outcome: Outcome) -> Bool {
   match outcome {
-    :located(found) => added == ["{found.place.latitude}", "{found.place.longitude}", ""]
-    :too_coarse(_) => added == ["", "", "too_coarse"]
-    :unlocated(:no_match) => added == ["", "", "no_match"]
-    :unlocated(:rejected) => added == ["", "", "rejected"]
-    :unlocated(:pending) => added == ["", "", "pending"]
-    :unlocated(:empty_address) => added == ["", "", "empty_address"]
-    :unlocated(:not_an_address) => added == ["", "", "not_an_address"]
-    :unlocated(:extra_cells) => added == ["", "", "extra_cells"]
+    :searched(:located(found)) => added == ["{found.place.latitude}", "{found.place.longitude}", ""]
+    :searched(:too_coarse(_)) => added == ["", "", "too_coarse"]
+    :searched(:unlocated(:no_match)) => added == ["", "", "no_match"]
+    :searched(:unlocated(:rejected)) => added == ["", "", "rejected"]
+    :searched(:unlocated(:pending)) => added == ["", "", "pending"]
+    :skipped(:empty_address) => added == ["", "", "empty_address"]
+    :skipped(:not_an_address) => added == ["", "", "not_an_address"]
+    :skipped(:extra_cells) => added == ["", "", "extra_cells"]
   }
 }
 
 // The next three have that place's precision, name and address, and are empty if there's none.
 spec fn shows_details(added: [List<u8>], outcome: Outcome) -> Bool {
-  :located(found) | :too_coarse(found) = outcome else return added == ["", "", ""]
+  :searched(:located(found) | :too_coarse(found)) = outcome else return added == ["", "", ""]
   precision = match found.place.rank {
     some(28..=30) => "building"
     some(26..=27) => "street"

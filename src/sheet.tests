@@ -138,6 +138,12 @@ test "a fallback is joined from its own columns, and keeps its number" {
     == ",Main Street,1,51.5000000,-0.0000001,,unknown,,2"
 }
 
+test "a row whose main address and fallback have no words is skipped as empty" {
+  sheet = parse("address,zip\n,?\n", ',', ["address"], Choices { fallbacks: [["zip"]] })
+  expect sheet.render(Map()).lines()[1] == ",?,,,empty_address,,,"
+  expect sheet.search().chains.is_empty()
+}
+
 test "a fallback's column has to be in the header just once" {
   choices = Choices { fallbacks: [["address", "zip"]] }
   expect parse("address\n", ',', ["address"], choices) fails Problem.no_such_fallback("zip")
@@ -226,7 +232,8 @@ test "a cell is left out exactly when it's a placeholder, in any column, case or
 ) {
   typed = cells.map(cell => cell.text())
   kept = cells.map(cell => if cell.filler.is_placeholder { "" } else { cell.text() })
-  query = Query.addresses([address.normalize("{kept[0]}, {kept[1]}"), address.normalize(kept[2])])
+  normals: List<Text> = [address.normalize("{kept[0]}, {kept[1]}"), address.normalize(kept[2])]
+  query: Query = if normals == ["", ""] { :skipped(:empty_address) } else { :addresses(normals) }
   expect sheet_of(typed).rows == [Row { cells: typed, query }]
 }
 
