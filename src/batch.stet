@@ -343,7 +343,10 @@ fn settle(service: Geocoder, address: Str, gap: Duration, edit saved: Checkpoint
     // The limiter counts from the turn, but the request left only once there was a connection.
     Pace.pause(max(gap - reply.round_trip, 0s))
 
-    if reply.is_wait_guessed { Log.line("the service's Retry-After can't be read") }
+    if reply.retry_after is some(:unreadable) {
+      Log.line("the service's Retry-After can't be read")
+    }
+
     if reply.verdict is :throttled { throttles += 1 }
     if wait_after(reply, throttles) is some(wait) { begin_wait(wait, edit saved) }
 
@@ -375,10 +378,10 @@ fn settle(service: Geocoder, address: Str, gap: Duration, edit saved: Checkpoint
 // A service that keeps throttling gets longer and longer waits, even if it names none.
 fn wait_after(reply: Reply, throttles: Int) -> Duration? {
   // The wait is never shorter than what was asked for.
-  claim if reply.wait is some(asked) { result is some(wait) and wait >= asked }
+  claim if reply.wait() is some(asked) { result is some(wait) and wait >= asked }
 
-  if reply.verdict is not :throttled { return reply.wait }
-  max(reply.wait else 0s, backoff.delay_after(throttles, 1s, 1m))
+  if reply.verdict is not :throttled { return reply.wait() }
+  max(reply.wait() else 0s, backoff.delay_after(throttles, 1s, 1m))
 }
 
 fn begin_wait(wait: Duration, edit saved: Checkpoint) {
@@ -410,7 +413,7 @@ spec fn has_paused_for(wait: Duration) -> Bool {
 
 spec fn has_paused_for_every_reply() -> Bool {
   after Geocoder.look_up(_, _) returned reply {
-    if reply.wait is some(asked) { has_paused_for(asked) }
+    if reply.wait() is some(asked) { has_paused_for(asked) }
   }
 }
 
@@ -423,20 +426,20 @@ spec fn has_recorded(asked: Duration) -> Bool {
 
 spec fn has_recorded_every_wait() -> Bool {
   after Geocoder.look_up(_, _) returned reply {
-    if reply.wait is some(asked) { has_recorded(asked) }
+    if reply.wait() is some(asked) { has_recorded(asked) }
   }
 }
 
 spec fn every_wait_outlives_the_run() -> Bool {
   after Geocoder.look_up(_, _) returned reply {
-    if reply.wait is some(asked) {
+    if reply.wait() is some(asked) {
       has_recorded(asked) or any Timer.sleep(length) returned _ { length >= asked }
     }
   }
 }
 
 spec fn has_last_wait(progress: Progress) -> Bool {
-  if last Geocoder.look_up returned reply and reply.wait is some(asked) {
+  if last Geocoder.look_up returned reply and reply.wait() is some(asked) {
     progress.last_wait is some(wait) and wait.until >= wait.from + asked
   }
 }

@@ -1,8 +1,8 @@
 // The geocoding service, which speaks Nominatim's search API.
 import json
-import time
 import web
 import ./answers { Answer, Countries, Degrees, Latitude, Longitude, Place, Rank }
+import ./retry_after { RetryAfter }
 
 // Every search is limited to `countries`, if there are any.
 pub type Geocoder { api: web.Client, pub readonly countries: Countries? }
@@ -22,28 +22,18 @@ pub type Verdict = answered(Answer) | bad_request | throttled | failed(Text) | r
 
 // A reply of any kind can ask for a wait. `round_trip` is how long it took to start coming once the
 // request was sent, or 0s if that isn't known.
-pub data Reply {
-  verdict: Verdict,
-  wait: Duration? = none,
-  is_wait_guessed: Bool = false,  // because its Retry-After can't be read
-  round_trip: Duration = 0s,
-}
+pub data Reply { verdict: Verdict, retry_after: RetryAfter? = none, round_trip: Duration = 0s }
 
-const guessed_wait = 60s
+pub fn Reply.wait(self) -> Duration? { @retry_after?.wait() }
 
 // Sends one request.
 pub fn Geocoder.look_up(self, normal_address: Str) -> Reply {
   claim Geocoder.search.calls.size == 1
 
-  // Whatever its status, a response's Retry-After is passed on. If none was read, there's no wait
-  // unless it's a 429 or 503 that has the header, which counts as 60 s.
+  // Whatever its status, a response's Retry-After is passed on.
   claim after Geocoder.search(_, _) returned sent {
     if sent is :response(response) {
-      any Clock.now() returned now {
-        asked = wait_asked_by(response, now)
-        result.is_wait_guessed == (asked is none and insists_on_wait(response))
-          and result.wait == if result.is_wait_guessed { some(60s) } else { asked }
-      }
+      any Clock.now() returned now { result.retry_after == retry_after.of(response, now) }
     }
   }
 
@@ -52,7 +42,7 @@ pub fn Geocoder.look_up(self, normal_address: Str) -> Reply {
     if sent is :response(response)
         and response.status is 429 | 503
         and response.headers.has("retry-after") {
-      result.wait is not none and result.verdict is :throttled
+      result.wait() is not none and result.verdict is :throttled
     }
   }
 
@@ -72,11 +62,9 @@ pub fn Geocoder.look_up(self, normal_address: Str) -> Reply {
   sent = @search(normal_address)
   match sent {
     :response(response) => {
-      asked = wait_asked_by(response, Clock.now())
-      is_wait_guessed = asked is none and insists_on_wait(response)
-      wait: Duration? = if is_wait_guessed { guessed_wait } else { asked }
-      verdict = verdict_of(response.status, response.body, wait is not none)
-      Reply { verdict, wait, is_wait_guessed, round_trip: response.timing.first_byte }
+      asked = retry_after.of(response, Clock.now())
+      verdict = verdict_of(response.status, response.body, asked is not none)
+      Reply { verdict, retry_after: asked, round_trip: response.timing.first_byte }
     }
     // The client has kept nothing but the status.
     :too_large(status, _) | :truncated(status, _) => Reply {
@@ -110,55 +98,6 @@ fn whole_body(edit call: web.Call) -> List<u8> {
   var body = List<u8>(), piece = List<u8>()
   while call.next(edit piece) { body.extend(piece) }
   body
-}
-
-// A century is as good as forever, and its end is a date that can be saved.
-const longest_wait = 24h * 36_525
-
-// Returns the longest wait in Retry-After, since a gateway may have added its own.
-fn wait_asked_by(response: web.Response, now: Moment) -> Duration? {
-  // A date is by the service's clock, which may be behind this machine's.
-  service_now = date_in(response.header("date") else "", now) else now
-
-  // `Headers.all` would leave out a line that isn't UTF-8.
-  fields = response.headers.raw().filter(field => field.0.equals_no_case_ascii("retry-after"))
-  lines = fields.map(field => field.1.utf8_lossy())
-
-  // Several values may be joined by commas, but a date has one too, so each pair of parts is tried.
-  parts = lines.join(",").split(',').map(part => "{part}")
-  pairs = List.filled_by(parts.size, i => parts[i..].first_items(2).join(","))
-  values = parts + pairs
-  values.filter_map(value => wait_in(value.trim(), service_now)).max()
-}
-
-fn wait_in(value: Str, service_now: Moment) -> Duration? {
-  if date_in(value, service_now) is some(until) {
-    return min(max(until - service_now, 0s), longest_wait)
-  }
-
-  time.parse_retry_after(value, service_now, longest_wait)
-}
-
-// Reads an HTTP date, whose zone may be UTC or an offset in place of GMT, or an RFC 3339 one. Other
-// zones' names are left unread, since one such as CST can mean several offsets.
-fn date_in(text: Str, now: Moment) -> Moment? {
-  if (time.parse_http(text, now) else time.parse(text)) is some(date) { return date }
-
-  (local, some(zone)) = text.cut_last(' ') else return none
-  (try time.parse_http("{local} GMT", now)) - (try offset_of(zone))
-}
-
-// Returns how far ahead of UTC the zone is.
-fn offset_of(zone: Str) -> Duration? {
-  if zone.equals_no_case_ascii("UTC") { return 0s }
-
-  // The library reads an offset only as the end of a timestamp.
-  Moment.epoch() - (try time.parse("1970-01-01T00:00:00{zone}"))
-}
-
-// Such a reply wants a wait, even if it's unclear how long.
-fn insists_on_wait(response: web.Response) -> Bool {
-  response.status is 429 | 503 and response.headers.has("retry-after")
 }
 
 fn verdict_of(status: u16, body: [u8], asks_for_wait: Bool) -> Verdict {
