@@ -6,19 +6,18 @@ import cli
 import client
 import csv
 import error
-import file_details
 import io
 import settings
 import system
-import unix { FileInfo }
 import url { find_param }
 import web
-import ./answers { Countries, Level }
+import ./answers { Answers, Countries, Level }
 import ./batch
 import ./chain { Search }
 import ./checkpoint { Checkpoint, Progress }
 import ./country_filter
 import ./geocoder { Geocoder }
+import ./output_checks
 import ./sheet { Sheet }
 
 // There's no way to the service but the batch, and no way to change a file but these.
@@ -57,6 +56,8 @@ table Separator | symbol: csv.Separator {
 
 // The ways that a run can fail. Each one holds the message for the user.
 type Failure = unfinished(LogLine) | cannot_start(LogLine) | cannot_save(LogLine)
+
+// ## Starting
 
 fn configured_geocoder(countries: Countries?) -> Geocoder {
   url = settings.url("GEOCODER_URL") else fail error.bad_request("GEOCODER_URL isn't set")
@@ -107,53 +108,14 @@ fn read_sheet(options: Options) -> Sheet {
   }
 }
 
-// Saving the output replaces whatever file has its name.
-fn refuse_overwriting(output: Path, kept: Path, role: Literal) {
-  is_same = io.is_same_file(output, kept) catch e { fail Failure.cannot_start("{e}") }
-  if is_same {
-    fail Failure.cannot_start("the output would replace the {role}")
-  }
-}
-
-// The lookups can take days, so a mistyped output has to be found before them.
-fn refuse_misplaced(output: Path) {
-  found = io.stat(output) catch e { fail Failure.cannot_start("{e}") }
-  if found?.kind is some(:folder) {
-    fail Failure.cannot_start("{output}: the output is a folder")
-  }
-
-  if found is none and not has_folder(output) {
-    fail Failure.cannot_start("{output}: the output's folder is missing or isn't a folder")
-  }
-}
-
-// Whether the file that a save would create has a folder to go in. Other faults are left to the
-// save.
-fn has_folder(output: Path) -> Bool {
-  // The limits can't allow a link into a folder that's missing, so that one is `denied`.
-  target = file_details.resolve_link(output) catch e {
-    return e.reason is not (:missing | :not_folder | :denied)
-  }
-
-  // A name that ends in a slash has to be a folder itself.
-  if target.display().ends_with("/") { return false }
-
-  // The limits don't list the folder, so `io.stat` can't be asked about it.
-  FileInfo.open_parent(target, :read) is not :failed(:missing | :not_folder)
-}
-
-fn open_checkpoint(options: Options) -> Checkpoint {
-  path: Path = options.checkpoint?.path() else "geocode.checkpoint"
-  saved = checkpoint.open(path) catch e {
+fn open_checkpoint(path: Path) -> Checkpoint {
+  checkpoint.open(path) catch e {
     fail Failure.cannot_start(match e {
       io.Error { reason: :busy, .. } => "{path}: another run is using this checkpoint"
       io.Error(cause) => "{cause}"
       checkpoint.Problem(problem) => "{path}: {problem}"
     })
   }
-
-  refuse_overwriting(options.output.path(), path, "checkpoint")
-  saved
 }
 
 fn refuse_other_countries(search: Search, countries: Countries?, progress: Progress) {
@@ -171,6 +133,47 @@ fn refuse_other_countries(search: Search, countries: Countries?, progress: Progr
   )
 }
 
+// What a run works on, once it has passed every check.
+data Job { service: Geocoder, input: Sheet, search: Search, saved: Checkpoint }
+
+fn prepare(options: Options) -> Job {
+  countries = country_filter.parse(options.country_codes) catch e {
+    fail Failure.cannot_start("{e}")
+  }
+
+  service = configured_geocoder(countries) catch e { fail Failure.cannot_start("{e}") }
+  input = read_sheet(options)
+
+  output = options.output.path()
+  output_checks.before_checkpoint(output, options.input.path()) catch e {
+    fail Failure.cannot_start("{e}")
+  }
+
+  checkpoint_path: Path = options.checkpoint?.path() else "geocode.checkpoint"
+  saved = open_checkpoint(checkpoint_path)
+  output_checks.after_checkpoint(output, checkpoint_path) catch e {
+    fail Failure.cannot_start("{e}")
+  }
+
+  search = input.search()
+  refuse_other_countries(search, countries, saved.progress)
+  Job { service, input, search, saved }
+}
+
+// ## Running
+
+// Giving up on the service isn't a failure here, since the output is still written.
+fn look_up(service: Geocoder, search: Search, rate: batch.Rate, edit saved: Checkpoint) {
+  proved require saved.is_on_disk()
+
+  batch.look_up_all(service, search, rate, edit saved) catch e {
+    match e {
+      batch.GaveUp(stop) => Log.line("giving up on the service: {system.unquoted_line(stop.why)}")
+      io.Error(cause) => fail Failure.cannot_save("can't add to the checkpoint: {cause}")
+    }
+  }
+}
+
 fn save_output(path: Path, input: Sheet, saved: Checkpoint) {
   // The output shows only answers that are safe in the checkpoint.
   proved require saved.is_on_disk()
@@ -183,6 +186,18 @@ fn save_output(path: Path, input: Sheet, saved: Checkpoint) {
   io.save(path, input.render(saved.progress.answers)) catch e {
     fail Failure.cannot_save("can't save the output: {e}")
   }
+}
+
+fn log_summary(input: Sheet, known: Answers) {
+  headings = input.new_headings()
+  if headings != input.usual_headings() {
+    names = system.unquoted_line(headings.join(", "))
+    Log.line("a usual name was taken, so the new columns are {names}")
+  }
+
+  at_least = input.choices.at_least
+  located = input.rows.count(row => row.outcome(at_least, known) is :searched(:located(_)))
+  Log.line("rows written: {input.rows.size}, with coordinates: {located}")
 }
 
 fn run(options: Options) {
@@ -212,39 +227,13 @@ fn run(options: Options) {
   claim if fails Failure.cannot_start(_) { batch.look_up_all never called }
   claim if succeeds or fails Failure.unfinished(_) { save_output returned _ }
 
-  countries = country_filter.parse(options.country_codes) catch e {
-    fail Failure.cannot_start("{e}")
-  }
-
-  service = configured_geocoder(countries) catch e { fail Failure.cannot_start("{e}") }
-  input = read_sheet(options)
-  refuse_overwriting(options.output.path(), options.input.path(), "input")
-  refuse_misplaced(options.output.path())
-
-  var saved = open_checkpoint(options)
-  search = input.search()
-  refuse_other_countries(search, service.countries, saved.progress)
+  var Job { service, input, search, saved } = prepare(options)
   spec earlier = saved.progress
-  batch.look_up_all(service, search, options.rate, edit saved) catch e {
-    match e {
-      batch.GaveUp(stop) => Log.line("giving up on the service: {system.unquoted_line(stop.why)}")
-      io.Error(cause) => fail Failure.cannot_save("can't add to the checkpoint: {cause}")
-    }
-  }
+  look_up(service, search, options.rate, edit saved)
 
-  proof country_filter.rows_stay_inside(countries, input, search, earlier, saved.progress)
+  proof country_filter.rows_stay_inside(service.countries, input, search, earlier, saved.progress)
   save_output(options.output.path(), input, saved)
-
-  headings = input.new_headings()
-  if headings != input.usual_headings() {
-    names = system.unquoted_line(headings.join(", "))
-    Log.line("a usual name was taken, so the new columns are {names}")
-  }
-
-  located = input.rows.count(
-    row => row.outcome(options.at_least, saved.progress.answers) is :searched(:located(_))
-  )
-  Log.line("rows written: {input.rows.size}, with coordinates: {located}")
+  log_summary(input, saved.progress.answers)
 
   pending = saved.progress.pending(search.reached(saved.progress.answers)).size
   if pending > 0 {
