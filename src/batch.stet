@@ -6,7 +6,8 @@ import backoff
 import io
 import rate_limit
 import system
-import ./answers { Countries, Recorded }
+import ./answers { Answers }
+import ./bad_requests { BadRequests }
 import ./chain { Search }
 import ./checkpoint { Answered, Checkpoint, Failed, Progress, Wait }
 import ./geocoder { Geocoder, Reply, Verdict }
@@ -135,9 +136,7 @@ fn settle_all(service: Geocoder, search: Search, gap: Duration, edit saved: Chec
 
   Pace.pause(owed + gap)
 
-  // A bad key can get a 400 or 422 for a good address. So those addresses are `held` until the
-  // service takes one in this run, which shows that the settings work.
-  var held = List<Text>(), do_settings_work = false
+  var bad_requests = BadRequests()
   var done = 0, misses = 0, gave_up: GaveUp? = none
   while queue.next() is some(address) {
     // Each address that's been reached is waiting, or was answered before, or has been sent.
@@ -146,9 +145,7 @@ fn settle_all(service: Geocoder, search: Search, gap: Duration, edit saved: Chec
       if queue.is_waiting(other) { not saved.progress.answers.has(other) }
     }
 
-    invariant every Geocoder.look_up(_, sent) returned _ {
-      queue.reached.has(sent) and not queue.is_waiting(sent)
-    }
+    invariant every Geocoder.look_up(_, sent) returned _ { queue.is_done_with(sent) }
 
     invariant every other in queue.reached {
       queue.is_waiting(other)
@@ -165,18 +162,7 @@ fn settle_all(service: Geocoder, search: Search, gap: Duration, edit saved: Chec
       and saved.progress.has_grown_from(old saved.progress, service.countries)
     invariant has_paused_for_every_reply()
 
-    // Each address that got a 400 or 422 is held until the settings work, and then is rejected.
-    invariant do_settings_work == has_taken_an_address()
-    invariant not do_settings_work or held.is_empty()
-    invariant every other in held { queue.reached.has(other) and not queue.is_waiting(other) }
-    invariant every other in held { not saved.progress.answers.has(other) }
-    invariant every other in held { has_replied(other, :bad_request) }
-    invariant every Geocoder.look_up(_, sent) returned reply {
-      if reply.verdict is :bad_request {
-        held.has(sent)
-          or (do_settings_work and saved.progress.answers.get(sent)?.answer is some(:rejected))
-      }
-    }
+    invariant holds_each_bad_request(bad_requests, queue, saved.progress.answers)
 
     if done > 0 and done % lookups_per_report == 0 {
       Log.line("{done} of {done + 1 + queue.waiting.size} done")
@@ -185,42 +171,26 @@ fn settle_all(service: Geocoder, search: Search, gap: Duration, edit saved: Chec
     done += 1
 
     // This address has just left the queue, so it has been neither sent nor answered.
-    prove queue.reached.has(address) and not queue.is_waiting(address)
+    prove queue.is_done_with(address)
     prove not saved.progress.answers.has(address)
     prove queue.is_up_to_date(search, saved.progress.answers)
     spec earlier = saved.progress.answers
     verdict = settle(service, address, gap, edit saved)
-    is_taken = verdict is :answered(:found(_) | :no_match)
-    if is_taken { do_settings_work = true }
-
-    if verdict is :bad_request {
-      held.push(address)
-
-      // However this run ends, the next one will try the other addresses first.
-      if not do_settings_work { saved.record(:failed(Failed { address })) }
-    }
-
-    var settled: List<Text> = [address]
-    if do_settings_work {
-      reject_all(held, service.countries, edit saved)
-      settled.append(replace(edit held, []))
-    }
+    rejected = bad_requests.note(address, verdict, service.countries, edit saved)
 
     // Only the settled addresses have new answers, so only their rows can have moved on.
+    settled: List<Text> = [address] + rejected
     prove chain.adds_only(settled, earlier, saved.progress.answers)
-    prove every other in settled { queue.reached.has(other) and not queue.is_waiting(other) }
+    prove every other in settled { queue.is_done_with(other) }
     queue.go_past(settled, search, saved.progress, proof_only(earlier))
 
     // A run of rejections counts too, since a wrong URL can get one for every address.
-    misses = if is_taken { 0 } else { misses + 1 }
+    misses = if verdict.is_taken() { 0 } else { misses + 1 }
     gave_up = reason_to_give_up(verdict, misses)
     if gave_up is not none { break }
   }
 
-  if not held.is_empty() {
-    Log.line("the service took no address, so check GEOCODER_URL and the key")
-  }
-
+  bad_requests.advise_if_held()
   if gave_up is some(stop) { fail stop }
 }
 
@@ -230,41 +200,8 @@ fn reason_to_give_up(verdict: Verdict, misses: Int) -> GaveUp? {
   GaveUp { why: "{misses} addresses in a row failed or were rejected" }
 }
 
-fn reject_all(addresses: [Text], countries: Countries?, edit saved: Checkpoint) {
-  proved require saved.is_on_disk()
-  claim if succeeds { saved.is_on_disk() }
-
-  // It rejects each of those addresses, and changes no other answer or the wait.
-  claim if succeeds {
-    every address in addresses {
-      saved.progress.answers.get(address) == Recorded { answer: :rejected, countries }
-    }
-  }
-
-  claim every other: Text {
-    addresses.has(other)
-      or saved.progress.answers.get(other) == (old saved.progress.answers).get(other)
-  }
-
-  claim saved.progress.last_wait == old saved.progress.last_wait
-  claim before Checkpoint.record(_, event) {
-    event is :answered(answered)
-      and answered.answer is :rejected
-      and addresses.has(answered.address)
-  }
-
-  for done, address in addresses {
-    invariant saved.is_on_disk()
-    invariant every i in 0..done {
-      saved.progress.answers.get(addresses[i]) == Recorded { answer: :rejected, countries }
-    }
-
-    saved.record(:answered(Answered { address, answer: :rejected, countries }))
-  }
-}
-
 // Asks about one address for as long as that may help, and returns the last reply's verdict.
-// It records an answer or a failure, and leaves a `bad_request` to its caller.
+// It records an answer or a failure, and leaves a `bad_request` to `BadRequests`.
 fn settle(service: Geocoder, address: Str, gap: Duration, edit saved: Checkpoint) -> Verdict {
   proved require saved.is_on_disk()
   claim if not fails io.Error(_) { saved.is_on_disk() }
@@ -398,6 +335,19 @@ fn begin_wait(wait: Duration, edit saved: Checkpoint) {
 }
 
 // ## Terms for the claims
+
+// Each address that got a 400 or 422 is held until the settings work, and then is rejected.
+spec fn holds_each_bad_request(bad: BadRequests, queue: Queue, known: Answers) -> Bool {
+  bad.do_settings_work == has_taken_an_address()
+    and (not bad.do_settings_work or bad.held.is_empty())
+    and (every address in bad.held { queue.is_done_with(address) and not known.has(address) })
+    and (every address in bad.held { has_replied(address, :bad_request) })
+    and every Geocoder.look_up(_, sent) returned reply {
+      if reply.verdict is :bad_request {
+        bad.held.has(sent) or (bad.do_settings_work and known.get(sent)?.answer is some(:rejected))
+      }
+    }
+}
 
 spec fn has_replied(address: Str, verdict: Verdict) -> Bool {
   any Geocoder.look_up(_, sent) returned reply { sent == address and reply.verdict == verdict }

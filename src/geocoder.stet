@@ -20,6 +20,9 @@ pub fn at(url: Url, take auth: web.Auth? = none, take countries: Countries? = no
 // `failed` may go better next time. `refused` won't, until the user mends a setting.
 pub type Verdict = answered(Answer) | bad_request | throttled | failed(Text) | refused(Text)
 
+// Whether the service took the address as a query, which shows that the URL and the key work.
+pub fn Verdict.is_taken(self) -> Bool { self is :answered(:found(_) | :no_match) }
+
 // A reply of any kind can ask for a wait. `round_trip` is how long it took to start coming once the
 // request was sent, or 0s if that isn't known.
 pub data Reply { verdict: Verdict, retry_after: RetryAfter? = none, round_trip: Duration = 0s }

@@ -161,6 +161,11 @@ fn Queue.add(edit self, addresses: [Text], progress: Progress) {
 
 pub spec fn Queue.is_waiting(self, address: Str) -> Bool { @waiting.items().has(address) }
 
+// It won't give out this address again in this run.
+pub spec fn Queue.is_done_with(self, address: Str) -> Bool {
+  @reached.has(address) and not @is_waiting(address)
+}
+
 // It has reached just what the rows have, going by these answers.
 pub spec fn Queue.is_up_to_date(self, search: Search, known: Answers) -> Bool {
   is_index_of(@chains_through, search)
