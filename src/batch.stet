@@ -53,6 +53,7 @@ pub fn look_up_all(service: Geocoder, search: Search, rate: Rate, edit saved: Ch
   }
 }
 
+// Sends each address as it comes up in the queue, until none is left or the run gives up.
 fn settle_all(service: Geocoder, search: Search, gap: Duration, edit saved: Checkpoint) {
   proved require saved.is_on_disk() and gap >= 0s
   claim if not fails io.Error(_) { saved.is_on_disk() }
@@ -127,52 +128,19 @@ fn settle_all(service: Geocoder, search: Search, gap: Duration, edit saved: Chec
 
   var queue = Queue(search, saved.progress)
   Log.line("distinct addresses: {queue.reached.size}, to look up: {queue.waiting.size}")
+  resume_wait(saved.progress, gap)
 
-  // An earlier run may have been asked to wait, or have only just sent a request.
-  owed = saved.progress.remaining_wait(Clock.now())
-  if owed > 0s {
-    Log.line("waiting {owed} more, as the service asked an earlier run to")
-  }
-
-  Pace.pause(owed + gap)
-
-  var bad_requests = BadRequests()
-  var done = 0, misses = 0, gave_up: GaveUp? = none
+  var bad_requests = BadRequests(), tally = Tally {}
   while queue.next() is some(address) {
-    // Each address that's been reached is waiting, or was answered before, or has been sent.
+    invariant saved.is_on_disk() and tally.gave_up is none
+    invariant saved.progress.has_grown_from(old saved.progress, service.countries)
     invariant queue.is_up_to_date(search, saved.progress.answers)
-    invariant every other: Text {
-      if queue.is_waiting(other) { not saved.progress.answers.has(other) }
-    }
-
-    invariant every Geocoder.look_up(_, sent) returned _ { queue.is_done_with(sent) }
-
-    invariant every other in queue.reached {
-      queue.is_waiting(other)
-        or (old saved.progress.answers).has(other)
-        or Geocoder.look_up(normal_address: other) called
-    }
-
-    invariant every other, _ in saved.progress.answers {
-      (old saved.progress.answers).has(other) or queue.reached.has(other)
-    }
-
-    invariant gave_up is none
-    invariant saved.is_on_disk()
-      and saved.progress.has_grown_from(old saved.progress, service.countries)
+    invariant accounts_for_each_address(queue, old saved.progress.answers, saved.progress.answers)
+    invariant holds_each_bad_request(bad_requests, queue, saved.progress.answers)
     invariant has_paused_for_every_reply()
 
-    invariant holds_each_bad_request(bad_requests, queue, saved.progress.answers)
-
-    if done > 0 and done % lookups_per_report == 0 {
-      Log.line("{done} of {done + 1 + queue.waiting.size} done")
-    }
-
-    done += 1
-
     // This address has just left the queue, so it has been neither sent nor answered.
-    prove queue.is_done_with(address)
-    prove not saved.progress.answers.has(address)
+    prove queue.is_done_with(address) and not saved.progress.answers.has(address)
     prove queue.is_up_to_date(search, saved.progress.answers)
     spec earlier = saved.progress.answers
     verdict = settle(service, address, gap, edit saved)
@@ -184,14 +152,26 @@ fn settle_all(service: Geocoder, search: Search, gap: Duration, edit saved: Chec
     prove every other in settled { queue.is_done_with(other) }
     queue.go_past(settled, search, saved.progress, proof_only(earlier))
 
-    // A run of rejections counts too, since a wrong URL can get one for every address.
-    misses = if verdict.is_taken() { 0 } else { misses + 1 }
-    gave_up = reason_to_give_up(verdict, misses)
-    if gave_up is not none { break }
+    tally.add(verdict)
+    if tally.gave_up is not none { break }
+    tally.report_progress(queue.waiting.size)
   }
 
   bad_requests.advise_if_held()
-  if gave_up is some(stop) { fail stop }
+  if tally.gave_up is some(stop) { fail stop }
+}
+
+// ## Progress, and giving up
+
+// `misses` counts the addresses since the last one that the service took.
+type Tally { done: Int = 0, misses: Int = 0, gave_up: GaveUp? = none }
+
+fn Tally.add(edit self, verdict: Verdict) {
+  @done += 1
+
+  // A run of rejections counts too, since a wrong URL can get one for every address.
+  @misses = if verdict.is_taken() { 0 } else { @misses + 1 }
+  @gave_up = reason_to_give_up(verdict, @misses)
 }
 
 fn reason_to_give_up(verdict: Verdict, misses: Int) -> GaveUp? {
@@ -199,6 +179,14 @@ fn reason_to_give_up(verdict: Verdict, misses: Int) -> GaveUp? {
   if misses < max_misses_in_a_row { return none }
   GaveUp { why: "{misses} addresses in a row failed or were rejected" }
 }
+
+fn Tally.report_progress(self, waiting: Size) {
+  if waiting > 0 and @done % lookups_per_report == 0 {
+    Log.line("{@done} of {@done + waiting} done")
+  }
+}
+
+// ## One address
 
 // Asks about one address for as long as that may help, and returns the last reply's verdict.
 // It records an answer or a failure, and leaves a `bad_request` to `BadRequests`.
@@ -312,6 +300,18 @@ fn settle(service: Geocoder, address: Str, gap: Duration, edit saved: Checkpoint
   }
 }
 
+// ## Waits
+
+// An earlier run may have been asked to wait, or have only just sent a request.
+fn resume_wait(progress: Progress, gap: Duration) {
+  owed = progress.remaining_wait(Clock.now())
+  if owed > 0s {
+    Log.line("waiting {owed} more, as the service asked an earlier run to")
+  }
+
+  Pace.pause(owed + gap)
+}
+
 // A service that keeps throttling gets longer and longer waits, even if it names none.
 fn wait_after(reply: Reply, throttles: Int) -> Duration? {
   // The wait is never shorter than what was asked for.
@@ -335,6 +335,21 @@ fn begin_wait(wait: Duration, edit saved: Checkpoint) {
 }
 
 // ## Terms for the claims
+
+// Each address that's been reached is waiting, or had an answer at the start, or has been sent.
+// None that's waiting has been sent or answered.
+spec fn accounts_for_each_address(queue: Queue, at_start: Answers, known: Answers) -> Bool {
+  (every address in queue.reached {
+    queue.is_waiting(address)
+      or at_start.has(address)
+      or Geocoder.look_up(normal_address: address) called
+  })
+    and (every Geocoder.look_up(_, sent) returned _ { queue.is_done_with(sent) })
+    and (every address: Text {
+      if queue.is_waiting(address) { not known.has(address) }
+    })
+    and every address, _ in known { at_start.has(address) or queue.reached.has(address) }
+}
 
 // Each address that got a 400 or 422 is held until the settings work, and then is rejected.
 spec fn holds_each_bad_request(bad: BadRequests, queue: Queue, known: Answers) -> Bool {
