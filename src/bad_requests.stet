@@ -44,16 +44,16 @@ fn reject_all(addresses: [Text], countries: Countries?, edit saved: Checkpoint) 
   proved require saved.is_on_disk()
   claim if succeeds { saved.is_on_disk() }
 
+  spec rejection = Recorded { answer: :rejected, countries }
+
   // It rejects each of those addresses, and changes no other answer or the wait.
   claim if succeeds {
-    every address in addresses {
-      saved.progress.answers.get(address) == Recorded { answer: :rejected, countries }
-    }
+    every address in addresses { saved.progress.answers.get(address) == rejection }
   }
 
   claim every other: Text {
-    addresses.has(other)
-      or saved.progress.answers.get(other) == (old saved.progress.answers).get(other)
+    saved.progress.answers.get(other) == (old saved.progress.answers).get(other)
+      or (addresses.has(other) and saved.progress.answers.get(other) == rejection)
   }
 
   claim saved.progress.last_wait == old saved.progress.last_wait
@@ -65,9 +65,7 @@ fn reject_all(addresses: [Text], countries: Countries?, edit saved: Checkpoint) 
 
   for done, address in addresses {
     invariant saved.is_on_disk()
-    invariant every i in 0..done {
-      saved.progress.answers.get(addresses[i]) == Recorded { answer: :rejected, countries }
-    }
+    invariant every i in 0..done { saved.progress.answers.get(addresses[i]) == rejection }
 
     saved.record(:answered(Answered { address, answer: :rejected, countries }))
   }

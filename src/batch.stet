@@ -114,9 +114,7 @@ fn settle_all(service: Geocoder, search: Search, gap: Duration, edit saved: Chec
   }
 
   claim before Geocoder.look_up(_, _) { has_paused_for_every_reply() }
-  claim before Geocoder.look_up(_, _) {
-    after Pace.pause(_) returned _ { rate_limit.wait_for_turn returned _ }
-  }
+  claim before Geocoder.look_up(_, _) { has_turn_after_every_pause() }
 
   // The next run finds the last reply's wait in the checkpoint, or this one has slept through it.
   claim every_wait_outlives_the_run()
@@ -244,6 +242,9 @@ fn settle(service: Geocoder, address: Str, gap: Duration, edit saved: Checkpoint
   }
 
   // These are this address's share of what `settle_all` claims.
+  claim before Geocoder.look_up(_, _) { has_paused_for_every_reply() }
+  claim before Geocoder.look_up(_, _) { has_turn_after_every_pause() }
+  claim before Geocoder.look_up(_, _) { rate_limit.wait_for_turn returned _ }
   claim has_paused_for_every_reply()
   claim every_wait_outlives_the_run()
   claim if succeeds { has_recorded_every_wait() }
@@ -380,6 +381,10 @@ spec fn has_paused_for_every_reply() -> Bool {
   after Geocoder.look_up(_, _) returned reply {
     if reply.wait() is some(asked) { has_paused_for(asked) }
   }
+}
+
+spec fn has_turn_after_every_pause() -> Bool {
+  after Pace.pause(_) returned _ { rate_limit.wait_for_turn returned _ }
 }
 
 // The checkpoint has been given a wait that starts at the clock's time, and is at least this long.

@@ -168,6 +168,12 @@ fn query_of(cells: [Text], width: Size, columns: [List<Size>]) -> Query {
 
   var normals = List<Text>.filled(columns.size, ""), reason = Skip.empty_address
   for i, parts in columns {
+    invariant normals.size == columns.size and reason is not :extra_cells
+    invariant every j in 0..i { is_sent_as(normals[j], address_in(cells, columns[j])) }
+    invariant every j in i..columns.size { normals[j] == "" }
+    invariant (reason is :not_an_address)
+      == any j in 0..i { address.is_coordinates(address_in(cells, columns[j])) }
+
     typed = address_in(cells, parts)
     if address.is_coordinates(typed) {
       reason = :not_an_address
