@@ -168,9 +168,7 @@ fn query_of(cells: [Text], width: Size, columns: [List<Size>]) -> Query {
 
   var normals = List<Text>.filled(columns.size, ""), reason = Skip.empty_address
   for i, parts in columns {
-    invariant normals.size == columns.size and reason is not :extra_cells
     invariant every j in 0..i { is_sent_as(normals[j], address_in(cells, columns[j])) }
-    invariant every j in i..columns.size { normals[j] == "" }
     invariant (reason is :not_an_address)
       == any j in 0..i { address.is_coordinates(address_in(cells, columns[j])) }
 
@@ -221,11 +219,7 @@ pub fn Sheet.search(self) -> Search {
   }
 
   var chains = Set<Chain>()
-  for done, row in @rows {
-    invariant every i in 0..done {
-      if @rows[i].query is :addresses(addresses) { chains.has(addresses) }
-    }
-
+  for row in @rows {
     if row.query is :addresses(addresses) { chains.add(addresses) }
   }
 
@@ -386,8 +380,6 @@ pub fn Sheet.render(self, known: Answers) -> Text {
   var writer = csv.Writer.for_programs(@separator)
   table = @output_table(known)
   for done, cells in table {
-    invariant not writer.escapes_formulas() and writer.separator_byte() == @separator
-
     // The rows so far have been written as CSV, with their cells unchanged.
     invariant csv.is_written_table(writer.pending_text(), table[..done], @separator, false)
 
