@@ -27,7 +27,15 @@ pub fn Verdict.is_taken(self) -> Bool { self is :answered(:found(_) | :no_match)
 // request was sent, or 0s if that isn't known.
 pub data Reply { verdict: Verdict, retry_after: RetryAfter? = none, round_trip: Duration = 0s }
 
-pub fn Reply.wait(self) -> Duration? { @retry_after?.wait() }
+pub fn Reply.wait(self) -> Duration? {
+  claim match @retry_after {
+    some(:stated(wait)) => result == wait
+    some(:unreadable) => result == 60s
+    none => result is none
+  }
+
+  @retry_after?.wait()
+}
 
 // Sends one request.
 pub fn Geocoder.look_up(self, normal_address: Str) -> Reply {
