@@ -233,9 +233,10 @@ fn run(options: Options) {
 
   proof country_filter.rows_stay_inside(service.countries, input, search, earlier, saved.progress)
   save_output(options.output.path(), input, saved)
-  log_summary(input, saved.progress.answers)
 
-  pending = saved.progress.pending(search.reached(saved.progress.answers)).size
+  known = saved.progress.answers
+  log_summary(input, known)
+  pending = search.reached(known).count(address => not known.has(address))
   if pending > 0 {
     fail Failure.unfinished("addresses still pending: {pending}. Run it again to retry them")
   }
