@@ -1,28 +1,41 @@
 # geocode
 
-Adds coordinates to a CSV of addresses. It looks up each distinct address once, stays within the
-service's rate, pauses when it's told to, and resumes where it stopped.
+This command adds coordinates to a spreadsheet of addresses, saved as CSV, by asking a geocoding
+service. It's for long lists and for services that allow only a few requests a second. It looks up
+each distinct address once, however it's typed, pauses when the service tells it to, and resumes
+where it stopped.
 
-## Running it
+## Trying it
 
-Build it with `stet build`, which writes tmp/main and a TLS helper that has to stay beside it.
+This needs no account or internet, since example/demo.py runs a command against a stand-in service
+that knows three places. You need Python 3 for that. Start at the top of the project:
 
-    export GEOCODER_URL=https://geocoder.example
-    printf 'id,address\n1,12 Main Street\n2,12  MAIN ST.\n3,Atlantis\n' > sites.csv
-    tmp/main sites.csv located.csv --rate 3
+    stet build
+    cp example/sites.csv tmp
+    cd tmp
+    python3 ../example/demo.py ./main sites.csv located.csv
 
-That makes two lookups, and located.csv gets the input's rows with three more columns:
+The first two rows have the same address, so that makes two lookups. The output, located.csv, has
+the input's rows with three more columns:
 
-    id,address,latitude,longitude,reason
-    1,12 Main Street,51.5034879,-0.1276965,
-    2,12  MAIN ST.,51.5034879,-0.1276965,
-    3,Atlantis,,,no_match
+    id,address,zip,latitude,longitude,reason
+    1,12 Main Street,62701,39.8000000,-89.6500000,
+    2,12  MAIN ST.,62701,39.8000000,-89.6500000,
+    3,5 Lost Road,75001,,,no_match
 
-If it's interrupted, run the same command again.
+The answers are kept in a checkpoint file, geocode.checkpoint. If a run is interrupted, run the same
+command again, and it sends only the addresses that have no answer yet.
 
-If the input already has a column with one of those three names, as an earlier output does, the new
-ones are `latitude_2`, `longitude_2` and `reason_2`, or have the lowest higher number for which all
-three names are free. The run says what it named them.
+## Using a real service
+
+Set `GEOCODER_URL` to the service's URL, and run `main INPUT OUTPUT` without demo.py. Do that in
+another folder, or the stand-in's answers will be used. If you move `main`, move the TLS helper
+that's beside it too.
+
+The input is UTF-8, with a header row. The service has to speak Nominatim's search API:
+`GET /search?format=json&limit=1&q=ADDRESS` returns `[{"lat": …, "lon": …}]`, or `[]` for no match.
+If it needs a key, put that in the URL's query, or set `GEOCODER_TOKEN` to a bearer token, which is
+only sent over https or to this machine.
 
 | Option | Meaning | Default |
 |-|-|-|
@@ -35,27 +48,7 @@ three names are free. The run says what it named them.
 | `--separator NAME` | `comma`, `semicolon` or `tab` | `comma` |
 | `--checkpoint FILE` | Where answers are kept. Delete it to look everything up afresh | `geocode.checkpoint` |
 
-The input is UTF-8, with a header row. The service has to speak Nominatim's search API:
-`GET /search?format=json&limit=1&q=ADDRESS` returns `[{"lat": …, "lon": …}]`, or `[]` for no match.
-If it needs a key, put that in the URL's query, or set `GEOCODER_TOKEN` to a bearer token, which is
-only sent over https or to this machine.
-
-Two or more single letters in a row, each followed by a full stop, are read as one word, so
-"P.O. Box 12" and "PO Box 12" share a lookup. That has two limits:
-
-- A letter without its own full stop isn't joined, since "N. E St" isn't "NE St". So "P.O Box" stays
-  apart from "PO Box".
-- Spacing between the letters makes no difference, so "N. E. St" is read as "NE St".
-
-In an address's or a fallback's columns, a cell counts as empty if the whole of it is a placeholder:
-`NULL`, `N/A`, `#N/A`, `#REF!`, `#VALUE!`, `#NAME?`, `#DIV/0!`, `#NUM!` or `#NULL!`. Case and
-spacing make no difference, and the output keeps the cell as it was typed. Others, such as "NA" and
-"None", are looked up, since they can be places.
-
-An address is taken for coordinates if, leaving out placeholders, it has no letter, and has two or
-more full stops that each stand between digits, as "40.7,-74.0" does. Spacing makes no difference.
-It's never sent, and is skipped as an empty address is. Coordinates that are written any other way,
-such as "40.7 N 74.0 W" or "40,7; -74,0", are looked up.
+A row that has no coordinates has one of these reasons:
 
 | Reason | Why the row has no coordinates |
 |-|-|
@@ -67,19 +60,21 @@ such as "40.7 N 74.0 W" or "40,7; -74,0", are looked up.
 | `extra_cells` | The row has more cells than the header, so its address may have been split |
 | `pending` | The service failed or took no address, or the run gave up first. The next run tries again |
 
-It exits with 0 if no row is pending, and 1 if some are. It writes no output, and exits with 2 if it
-couldn't start, or 3 if it couldn't save the checkpoint or the output. An output that's a folder, or
-whose folder is missing or isn't a folder, is refused at the start, before anything is created.
-
-A 400 or 422 can be the key's fault. So it only makes an address `rejected` once the service has
-taken some address in the same run, by giving it coordinates or no match. If it takes none, those
-addresses are `pending`, and the run says to check GEOCODER_URL and the key.
+The command exits with 0 if no row is pending, and 1 if some are. It exits with 2 if it couldn't
+start, or 3 if it couldn't save the checkpoint or the output, and then it writes no output.
 
 ## Details and fallbacks
 
-`--details` adds three columns after `reason`, and `--at-least` or `--fallback` turns it on. The
-rule for suffixes then covers all six names together. Only located and `too_coarse` rows have
-details.
+A fallback is another address to try when a row's main one isn't found. This one tries the zip:
+
+    python3 ../example/demo.py ./main sites.csv located.csv --fallback zip
+
+The last row now has a place:
+
+    3,5 Lost Road,75001,48.8600000,2.3400000,,locality,Paris,1
+
+Its last three cells are the details, which `--details`, `--at-least` or `--fallback` adds. Only
+located and `too_coarse` rows have them.
 
 - `precision` comes from the place's `place_rank`. From the most exact, 28 to 30 is `building`, 26
   or 27 is `street`, 13 to 25 is `locality`, and 0 to 12 is `region`. Anything else is `unknown`,
@@ -87,10 +82,6 @@ details.
 - `matched` is its `display_name`, or empty if it has none that's text. If it begins with `=`, `+`,
   `-`, `@`, a tab or a carriage return, it gets a `'` in front, so that a spreadsheet won't run it.
 - `fallback` is 0 for the row's main address, 1 for the first `--fallback`, and so on.
-
-This tries each row's street and city, then its city and zip, and then its zip:
-
-    tmp/main sites.csv located.csv --column street --column city --fallback city+zip --fallback zip
 
 A row goes through its addresses in order, skipping any that's empty or taken for coordinates.
 
@@ -105,9 +96,14 @@ These options can change between runs, and no answered address is sent again.
 
 ## Countries
 
-The zip 75001 is both in Texas and in Paris. This says where to look:
+The zip 75001 is both in Paris and in Texas. This says where to look, and starts a new checkpoint:
 
-    tmp/main sites.csv located.csv --fallback zip --country us --country ca
+    python3 ../example/demo.py ./main sites.csv located.csv --fallback zip \
+      --country us --country ca --checkpoint america.checkpoint
+
+The last row is now in Texas:
+
+    3,5 Lost Road,75001,32.9600000,-96.8400000,,locality,Addison,1
 
 Each lookup, fallbacks and retries included, then has `countrycodes=ca,us`. The codes' case, order
 and repeats make no difference, and the address that's sent doesn't change. If the service finds
@@ -125,6 +121,36 @@ sent again. So give each set of countries its own `--checkpoint`.
 
 Earlier versions allowed `countrycodes` in GEOCODER_URL. A checkpoint that was made with such a URL
 doesn't know its countries, so you need a new one.
+
+## Fine points
+
+A 400 or 422 can be the key's fault. So it only makes an address `rejected` once the service has
+taken some address in the same run, by giving it coordinates or no match. If it takes none, those
+addresses are `pending`, and the run says to check GEOCODER_URL and the key.
+
+An output that's a folder, or whose folder is missing or isn't a folder, is refused at the start,
+before anything is created.
+
+If the input already has a column with a new column's name, as an earlier output does, the new ones
+are `latitude_2`, `longitude_2` and so on. They all get the lowest number that leaves them all free,
+and the run says what it named them.
+
+Two or more single letters in a row, each followed by a full stop, are read as one word, so
+"P.O. Box 12" and "PO Box 12" share a lookup. That has two limits:
+
+- A letter without its own full stop isn't joined, since "N. E St" isn't "NE St". So "P.O Box" stays
+  apart from "PO Box".
+- Spacing between the letters makes no difference, so "N. E. St" is read as "NE St".
+
+In an address's or a fallback's columns, a cell counts as empty if the whole of it is a placeholder:
+`NULL`, `N/A`, `#N/A`, `#REF!`, `#VALUE!`, `#NAME?`, `#DIV/0!`, `#NUM!` or `#NULL!`. Case and
+spacing make no difference, and the output keeps the cell as it was typed. Others, such as "NA" and
+"None", are looked up, since they can be places.
+
+An address is taken for coordinates if, leaving out placeholders, it has no letter, and has two or
+more full stops that each stand between digits, as "40.7,-74.0" does. Spacing makes no difference.
+It's never sent, and is skipped as an empty address is. Coordinates that are written any other way,
+such as "40.7 N 74.0 W" or "40,7; -74,0", are looked up.
 
 ## Limits
 
