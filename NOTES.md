@@ -1,5 +1,12 @@
 # Notes
 
+## Open question
+
+- Should the checkpoint survive a failed sync, a kill at that moment and a later power cut? Today
+  the next run trusts the line whose sync failed. The power cut can then lose it and up to 4 KB
+  after it, against rules 3 and 5. Copying the checkpoint at each start should mend that, at some
+  cost in time.
+
 ## Rules that must always hold
 
 1. Normalizing an address that's already normalized changes nothing.
@@ -104,6 +111,7 @@ The checkpoint
   and several inputs can share a checkpoint, even with different countries if they share no address.
 - A checkpoint from an earlier version opens. An address whose normalized form has changed since
   then is looked up once under its new form, unless that form already has an answer.
+- If two checkpoints are joined, an address's later line replaces its earlier answer and countries.
 - Only one run can use a checkpoint at a time.
 - A checkpoint can be a link. If the file that it points to is missing, the run is refused and
   creates nothing.

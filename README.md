@@ -154,149 +154,92 @@ such as "40.7 N 74.0 W" or "40,7; -74,0", are looked up.
 
 ## Limits
 
-- Apart from `uk`, no code is checked against a list of countries. So `--country zz` is sent as it
-  is, and will probably make every row `no_match`.
-- The program trusts the service to obey `countrycodes`, and doesn't check where a place is.
+These can give a row the wrong place, with no warning:
+
+- Normalizing garbles some addresses. "Via Roma 12 - 00184" is sent as `via roma 12-00184`, and
+  "West, TX" as `w tx`. Some then share another's lookup, as "Km 1.5" does with "Km 1 5", and
+  "12-14" does with "1214" if its dash is a soft hyphen.
+- A row with no street is located by its town alone. `--at-least` guards against that.
+- A short row is looked up even if its cells have shifted, as after a line break that isn't quoted.
+- Apart from `uk`, a country's code isn't checked against a list, so `--country zz` will probably
+  make every row `no_match`. The service is trusted to keep to the countries.
+- A changed GEOCODER_URL isn't noticed, so another service needs a new checkpoint.
+
+These can leave a good address without a place:
+
+- A key that goes bad partway through a run can cost ten addresses, which stay `rejected`. A 400
+  that comes and goes can cost many more.
+- A block of bad addresses holds up the good ones after it, since each run gives up after ten. A bad
+  address stays `pending` while there's no good one to send in the same run.
+- An address that always gets a 403 ends each run that sends it, and stays `pending`.
+- `--at-least` needs a service that gives `place_rank`, or every place is `too_coarse`. A place from
+  before ranks and names were kept is `unknown` too, and gets them only through a new checkpoint.
+- Over https, a reply with no length is thrown away if the server closes without TLS's closing
+  message.
 - A heading with a `+` in it can't be in a fallback.
-- Answers from before ranks and names were kept get details only through a new checkpoint. Until
-  then their places are `unknown`, so `--at-least` refuses them.
-- A key that goes bad partway through a run can still cost ten addresses, which stay `rejected`.
-- A bad address stays `pending` while there's no good one to send in the same run.
+
+These are about waits:
+
 - Retry-After is read if it's a number of seconds, an HTTP date whose zone is `GMT`, `UTC` or an
   offset such as `+0100`, or a date such as `2027-01-07T12:00:05Z` or `2027-01-07T07:00:05-05:00`.
   If a 429 or 503 has Retry-After, but no value that can be read, the run says so and acts as if it
   had said 60, even if the service meant longer. On other replies such a value is ignored.
-- There's no extra pause for a wait that may have been lost. That happens if a reply's headers break
-  off or are whole but invalid, if a redirect's body breaks off, or if a run is killed before it has
-  recorded the wait. The next request can then follow in a second or two.
+- An absurd wait is obeyed too, by later runs as well. To clear it, stop the run and delete the
+  wait's line from the checkpoint.
+- A wait is lost if a reply's headers break off or are invalid, if a redirect's body breaks off, or
+  if a run is killed before it has recorded the wait. The next request can follow in a second or
+  two.
 - Waits and the rate belong to one checkpoint. A run with another checkpoint sends during a wait, as
   does one after the checkpoint is deleted or the machine's date is set forward.
-- Apart from `countrycodes`, a changed GEOCODER_URL isn't refused, so another service needs a new
-  checkpoint. With the old one, the old service's answers are used.
-- A decimal point separates words, so "Km 1.5" shares a lookup with "Km 1 5". Spacing makes no
-  difference, so it can't be told from the full stop in "Calle Mayor 5. 28013 Madrid".
+
+These are about files and memory:
+
+- The default checkpoint is in the current folder, so a run from another folder starts afresh.
+- The checkpoint lists every answered address. It and the output can be readable by others, even if
+  the input isn't.
+- If the disk fails to sync the checkpoint and the run is killed just then, a later power cut can
+  lose that answer and up to 4 KB of those after it.
+- The whole sheet is held in memory. 500,000 rows (33 MB) with 200,000 distinct addresses took about
+  450 MB, or 780 MB with details and three fallbacks. A wide sheet needs far more: 500,000 rows of
+  61 columns took 3.5 GB.
 
 ## What's proved, and what's tested
 
-The proofs rely on Stet's libraries keeping their own claims, and most say nothing about a run that
-crashes. They start from what was read out of each of the service's replies. Reading its answer,
-rank, name and Retry-After correctly is only tested.
+The proofs rely on Stet's libraries keeping their own claims, on the disk keeping what was synced,
+and on nothing else changing the checkpoint. Most say nothing about a run that crashes. They start
+from what was read out of each reply, and reading its answer, rank, name and Retry-After correctly
+is only tested.
 
-### Normalizing
+**Normalizing.** It's proved that case makes no difference, going by Unicode's case folding. For an
+ASCII address, it's proved that normalizing again changes nothing, and that whitespace matters only
+inside a word or a number. Those two rules in other scripts are only tested, as are the Turkish ı
+and İ, abbreviations, letters with full stops, and that different places stay different.
 
-Proved:
+**Lookups.** It's proved that a run never sends an address that has an answer, and that a run that
+exits with 2 has sent nothing. No answer is made up or replaced, and each is synced before it
+counts. A later run reads back exactly those answers, even if a crash tore the last line. A 400 or
+422 becomes `rejected` only in a run where the service took another address. Unless the run gives up
+or the disk fails, every unanswered address that a row reaches is tried. The URL that's sent, the
+order of lookups, retries and giving up are only tested. So are syncing before the next lookup,
+resuming after a kill, a power cut or a failing disk, and two runs at once.
 
-- Case makes no difference, in any script, going by Unicode's case folding.
-- For an ASCII address, normalizing again changes nothing, and whitespace can be added or removed
-  anywhere but inside a word or a number.
-- For other addresses, those two rules are proved only for the steps that handle spacing,
-  punctuation and abbreviations, and not for the step that settles case and accents.
+**Waiting.** For a reply whose headers the HTTP client hands over, it's proved that the rate limiter
+is paused for the wait that was read, or for 60 s if a 429's or 503's Retry-After can't be. Each
+lookup then waits for its turn. The wait is recorded, or else slept through, and the next run pauses
+the limiter for what's left of it. That the limiter holds requests back during a pause and keeps
+them to `--rate` is only tested, as is the pause after a 429 that has no Retry-After.
 
-Only tested:
+**Countries.** It's proved that each lookup is given just the codes that were named, and that a row
+has coordinates only from an answer that was recorded for the run's countries. It's only tested that
+the codes reach the service, that their order and repeats make no difference, that a reason such as
+`no_match` never comes from other countries, and that `countrycodes` in GEOCODER_URL is refused.
 
-- Those two rules as a whole outside ASCII, and the case of the Turkish ı and İ. They're tried on
-  generated addresses and on every assigned Unicode character, or for spacing, every symbol and
-  space.
-- That different places stay different, and which words are shortened.
-- That "P.O." and the like normalize as they do without their full stops, within the limits above.
+**Rows.** It's proved that the output has every input row once, in order and with its cells
+unchanged, and that no new column has the name of one of the input's. Each row has the checkpoint's
+coordinates and details for one of its own addresses, or else its reason, by the rules above for
+fallbacks and `--at-least`. What's recognized as a placeholder or as coordinates is left out, but
+recognizing them is only tested. So are accepting valid CSV, how options choose the columns and the
+separator, the new columns' suffixes, which outputs are refused, and the exit codes.
 
-### Not sending an address twice
-
-Proved:
-
-- Whatever its options, a run never sends an address that has an answer, from the checkpoint or from
-  that run. One that gets a 400 or 422 isn't sent again in that run.
-- A run that exits with 2 has sent nothing.
-- Each lookup asks the HTTP client for one request, with no retries or redirects.
-- An address is sent only after some row has reached it. Unless the run gives up or the disk fails,
-  each address that a row reaches is tried, if it has no answer yet.
-- Each answer is recorded under the address that was sent, and is written and synced before it
-  counts. No answer is recorded unless the service gave it in that run, and none is replaced.
-- A 400 or 422 makes an address `rejected` only after the service has given coordinates or no match
-  for another in the same run. In such a run it always does, unless the disk fails.
-- A later run reads back exactly the recorded answers and the last wait, even if a crash left half a
-  line at the end of the checkpoint.
-- Opening a damaged checkpoint drops at most its last whole line, and any part of one after that.
-
-Those assume that the disk keeps what was synced, and that nothing else changes the checkpoint. If
-you add lines to it, as by joining two checkpoints, it's only proved that each answered address
-still has some answer. A later line replaces an earlier one's answer and countries.
-
-Only tested:
-
-- Putting the address in the URL, and using the file that `--checkpoint` names.
-- When a run gives up, that a 414 is a rejection at once, and the advice about the key.
-- The order of the lookups, in which addresses that have failed go last.
-- Resuming after a kill, a power cut or a failing disk, and two runs at once.
-- That each answer is on the disk before the next lookup.
-
-### Waiting
-
-Proved:
-
-- After a Retry-After that was read, the rate limiter is paused for at least that long. Every lookup
-  then has to wait for its own turn from the limiter.
-- If a 429 or 503 has Retry-After but no value was read, that counts as a wait of 60 s.
-- The whole wait is recorded in the checkpoint, before that reply's answer. If it can't be recorded,
-  the run sleeps through it before it exits.
-- Before a run's first lookup, the limiter is paused for what's left of the last recorded wait, by
-  the machine's date.
-
-Those cover only a reply that the HTTP client handed over with its headers. The limits above say
-which values are read, and when a wait can be lost.
-
-Only tested, against a scripted service:
-
-- That the limiter gives no turn during a pause, and that requests keep to `--rate`, however long it
-  takes to connect.
-- The pause after a 429 that has no Retry-After, and the pauses and limits for retries.
-
-### Countries
-
-Proved:
-
-- Any code of two letters from A to Z is accepted, except `uk`, and no other is.
-- Each lookup is given a list of the named codes in lower case, and no others. Its answer is
-  recorded with that list, and a later run reads it back.
-- A row has coordinates only from an answer that was recorded for exactly the run's countries.
-- An answer from other countries stops a run only if some row has that address, and none of the
-  row's earlier addresses has a place that's good enough.
-
-Only tested:
-
-- That the list reaches the service as `countrycodes`, and that the rest of the URL, with its
-  address, stays the same.
-- That the codes' order and repeats make no difference.
-- That a reason, such as `no_match`, never comes from a search of other countries.
-- The refusal of a GEOCODER_URL that has `countrycodes`.
-
-### Rows
-
-Proved:
-
-- The rows are the input file's CSV records, with none left out. Each of a row's addresses is its
-  own cells in the named columns, without those that were recognized as placeholders, normalized.
-  If that was recognized as coordinates, it's skipped, whatever the checkpoint has.
-- The saved output, read as CSV, is the header and then every row, once and in order, with its cells
-  unchanged.
-- The header keeps the input's headings and gains three, or six with details. They have the usual
-  names unless one is taken, and never the name of an input column, even in another case.
-- Each row has the checkpoint's coordinates for one of its own addresses, or else the reason that it
-  has none, by the rules above. So the output shows no answer that isn't on the disk.
-- A row has a fallback's coordinates only if each of its earlier addresses is skipped or has a
-  recorded answer that isn't good enough.
-- With `--at-least`, no row has coordinates whose recorded rank is unknown or not exact enough.
-- A row's details are those of its own place, with a `'` before the name as described above.
-
-Only tested:
-
-- That valid CSV is accepted, that the options choose the columns, the fallbacks, the details and
-  the separator, which outputs are refused, and which exit code a run gets.
-- Which cells are recognized as placeholders, and which addresses as coordinates.
-- What the new columns are named when a usual name is taken.
-- The built program on 500,000 rows, killed halfway and resumed, then with a fallback for each, and
-  then with `--country`.
-
-Coordinates are checked at run time to be on the globe. The whole sheet is held in memory: 500,000
-rows (33 MB) with 200,000 distinct addresses took about 450 MB, or 780 MB with details and three
-fallbacks.
+`stet prove --list-claims` lists the claims. `stet test --scripts` runs the tests, including this
+page's examples and the built program on 500,000 rows, killed halfway and resumed.
