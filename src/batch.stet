@@ -94,7 +94,7 @@ fn settle_all(service: Geocoder, search: Search, gap: Duration, edit saved: Chec
     }
   }
 
-  // Each row is carried as far as it can go, and no earlier answer is changed.
+  // Each row is carried as far as it can go.
   claim if succeeds {
     every address: Text {
       if search.has_reached(address, saved.progress.answers) {
@@ -104,6 +104,7 @@ fn settle_all(service: Geocoder, search: Search, gap: Duration, edit saved: Chec
     }
   }
 
+  // No earlier answer is changed, and each new one is kept with the countries that were searched.
   claim saved.progress.has_grown_from(old saved.progress, service.countries)
   claim before Geocoder.look_up(used, _) { used.countries == service.countries }
 
